@@ -1,0 +1,40 @@
+fn speakers_of(text: Str) -> List<Size> { split(text).map(paragraph => paragraph.speaker) }
+
+test "a turn runs over lines and paragraphs until the next label" {
+  found = split("Tape one\nANN: We left\nin May.\n\nIt rained.\nBOB: Did it?\n")
+  expect found.map(paragraph => copy paragraph.body)
+    == ["Tape one", " We left\nin May.", "It rained.", " Did it?"]
+  expect found.map(paragraph => paragraph.speaker) == [0, 1, 1, 2]
+  expect found.map(paragraph => paragraph.follows_blank_line) == [false, false, true, false]
+  expect found[1].label == "ANN:"
+  expect found[1].start == Place { line: 2, column: 5 }
+}
+
+test "a speaker is the same whatever the capitals, timestamps and remarks" {
+  expect speakers_of("ANN: a\nBob: b\nann: c\n[00:12:03] Ann: d\nAnn (0:15): e\nBOB [off]:")
+    == [1, 2, 1, 1, 1, 2]
+}
+
+test "a label is a short name" {
+  name = each("Q", "Mrs. O'Neill", "Speaker 2", "Ann's husband", "Okafor, Ann", "Éva", "李")
+  expect find_label("{name}: yes") == name
+}
+
+test "other colons don't make a label" {
+  line = each(
+    "At 10:30 we left",
+    "and he said: go",
+    "This is what he told me: go",
+    "[He + She] said: go",
+    "He said\\: go",
+    "...: go",
+    ": go",
+  )
+  expect find_label(line) is none
+}
+
+test "a byte-order mark and CR LF are ignored" {
+  expect split("\u{feff}A: a\r\n\r\nb\r\n") == split("A: a\n\nb\n")
+}
+
+expect split("").is_empty()
