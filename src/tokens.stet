@@ -1,0 +1,149 @@
+// Cuts a paragraph into words, notes, punctuation and marks.
+import ./paragraphs { Paragraph, Place }
+
+pub type Mark = open_repair | break_off | close_repair | open_filler | close_filler
+
+pub type Kind =
+  | word(Text)
+  | note(Text)     // The transcriber's own remark, with its brackets, such as [laughs].
+  | opening(Text)  // Punctuation that belongs to the next word.
+  | closing(Text)  // Punctuation that belongs to the word before.
+  | mark(Mark)
+
+// The white space before something.
+pub table Spacing | text: Str {
+  joined          | ""
+  space           | " "
+  new_line        | "\n"
+}
+
+pub fn Spacing.widest(self, other: Spacing) -> Spacing {
+  if Int(self) >= Int(other) { self } else { other }
+}
+
+pub data Token { kind: Kind, spacing: Spacing, place: Place }
+
+table mark_of(c: Char) -> Mark? {
+  '['  => :open_repair
+  '+'  => :break_off
+  ']'  => :close_repair
+  '{'  => :open_filler
+  '}'  => :close_filler
+  else => none
+}
+
+pub fn is_dash(c: Char) -> Bool { c is '—' | '–' | '-' }
+fn always_opens(c: Char) -> Bool { c is '“' | '‘' | '„' | '«' | '(' | '¿' | '¡' }
+fn is_apostrophe(c: Char) -> Bool { c is '\'' | '’' }
+
+pub fn is_punctuation(c: Char) -> Bool {
+  c is '.' | ',' | ';' | ':' | '?' | '!' | '…' | '"' | '”' | '»' | ')'
+    or is_dash(c)
+    or always_opens(c)
+    or is_apostrophe(c)
+}
+
+fn is_word_char(c: Char) -> Bool {
+  not (c.is_space() or is_punctuation(c) or mark_of(c) is not none)
+}
+
+type Scanner { chars: List<Char>, at: Size = 0, place: Place }
+
+// A paragraph reads as if it had spaces all around it.
+fn Scanner.peek(self, offset: Int = 0) -> Char { @chars.get(@at + offset) else ' ' }
+
+fn Scanner.advance(edit self, count: Int = 1) -> Text {
+  var text = ""
+  for _ in 0..count {
+    c = @chars[@at]
+    text.push_char(c)
+    @at += 1
+    @place = if c == '\n' {
+      Place { line: @place.line + 1, column: 1 }
+    } else {
+      Place { ..@place, column: @place.column + 1 }
+    }
+  }
+
+  text
+}
+
+// Returns the size of the note that starts here. A note is a bracket with no marks inside it.
+fn Scanner.note_size(self) -> Int? {
+  if @peek() != '[' { return none }
+  size = try @chars[@at + 1..].find_where(c => mark_of(c) is not none)
+  if @peek(size + 1) == ']' { size + 2 } else { none }
+}
+
+// Says whether the next character is part of a word, as the punctuation is in "don't", "'em",
+// "well-off", "wen-", "U.S", "1,000" and "10:30".
+fn Scanner.is_at_word(self, is_inside: Bool) -> Bool {
+  next = @peek(1)
+  match @peek() {
+    '\'' | '’' => is_inside or is_word_char(next)
+    '-' => next != '-' and (is_inside or is_word_char(next))
+    '.' => if is_inside { is_word_char(next) } else { next.is_digit() and @peek(-1).is_space() }
+    ',' | ':' => is_inside and @peek(-1).is_digit() and next.is_digit()
+    else => is_word_char(@peek())
+  }
+}
+
+// Reads a word or a note. A note that touches a word is a part of it, as in "walk[ed]".
+fn Scanner.read_word(edit self) -> Kind {
+  var text = "", is_spoken = false
+  loop {
+    if @note_size() is some(size) {
+      text.add(@advance(size))
+    } else if @is_at_word(is_inside: not text.is_empty()) {
+      if @peek() == '\\' and (mark_of(@peek(1)) is not none or @peek(1) is '\\' | ':') {
+        _ = @advance()
+      }
+
+      is_spoken = is_spoken or is_word_char(@peek()) or not text.ends_with("]")
+      text.add(@advance())
+    } else {
+      return if is_spoken { :word(text) } else { :note(text) }
+    }
+  }
+}
+
+// A straight quote opens if it has a gap on its left, and something to quote on its right.
+fn Scanner.is_at_opening(self) -> Bool {
+  if @peek() is not '"' | '\'' { return always_opens(@peek()) }
+  (before, after) = (@peek(-1), @peek(1))
+  (before.is_space() or is_dash(before) or always_opens(before) or before is '[' | '{' | '+')
+    and not (after.is_space() or after is ']' | '}' | '+' | ',' | ';' | '?' | '!' | ')')
+    and (after != '.' or @peek(2) == '.')
+}
+
+fn Scanner.read_punctuation(edit self) -> Kind {
+  if @is_at_opening() { return :opening(@advance()) }
+
+  // "--" and "..." each count as one piece of punctuation.
+  var size = 1
+  while @peek() is '-' | '.' and @peek(size) == @peek() { size += 1 }
+  :closing(@advance(size))
+}
+
+fn Scanner.read(edit self) -> Kind {
+  if @note_size() is not none or @is_at_word(is_inside: false) { return @read_word() }
+  mark = mark_of(@peek()) else return @read_punctuation()
+  _ = @advance()
+  :mark(mark)
+}
+
+pub fn scan(paragraph: Paragraph) -> List<Token> {
+  var scanner = Scanner { chars: paragraph.body.char_list(), place: paragraph.start }
+  var found = List<Token>(), spacing = Spacing.joined
+  while scanner.at < scanner.chars.size {
+    if scanner.peek().is_space() {
+      spacing = spacing.widest(if scanner.advance() == "\n" { :new_line } else { :space })
+    } else {
+      place = scanner.place
+      found.push(Token { kind: scanner.read(), spacing, place })
+      spacing = :joined
+    }
+  }
+
+  found
+}
