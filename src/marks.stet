@@ -1,0 +1,159 @@
+// Reads the marks in a transcript, and refuses those that make no sense.
+import ./paragraphs { Paragraph, Place }
+import ./tokens { Mark, Spacing, Token }
+import ./transcript { Repair, Role, Style, Transcript, Word }
+
+pub table Problem   | message: Str {
+  stray_plus        | `this + is in no repair of this speaker's (write \+ for a plus sign)`
+  second_plus       | "this repair already has a + (nest repairs, as in [[a + b] + c])"
+  nothing_abandoned | "this repair has no words before its +"
+  missing_plus      | "the repair that ends here has no +"
+  stray_bracket     | "this ] closes no repair of this speaker's"
+  stray_brace       | `this } closes no filler`
+  mark_in_filler    | `a filler can't hold other marks (is a } missing?)`
+  unclosed_filler   | "this filler isn't closed by the end of its paragraph"
+}
+
+pub data BadMark { place: Place, problem: Problem }
+
+type OpenRepair { place: Place, depth: Size, start: Size, break_at: Size? = none }
+
+// Each speaker has their own open repairs, which wait while someone else talks.
+type Speaker { open_repairs: List<OpenRepair> = [], depth: Size = 0, latest_word: Size? = none }
+
+// What has been read in this paragraph that concerns its next word.
+type Cursor {
+  paragraph: Size,
+  speaker: Size,
+  has_word: Bool = false,
+  open_filler: Place? = none,
+  spacing: Spacing = :joined,
+  opening: Text = "",
+  follows_mark: Bool = false,
+}
+
+type Reader {
+  words: List<Word> = [],
+  repairs: List<Repair> = [],
+  speakers: Map<Size, Speaker> = Map(),
+}
+
+fn Reader.read_mark(edit self, edit cursor: Cursor, mark: Mark, place: Place) {
+  if cursor.open_filler is not none {
+    if mark != :close_filler { fail BadMark { place, problem: :mark_in_filler } }
+    cursor.open_filler = none
+    return
+  }
+
+  edit speaker = @speakers.get_or_insert(cursor.speaker, Speaker {})
+  match mark {
+    :open_filler => cursor.open_filler = place
+    :close_filler => fail BadMark { place, problem: :stray_brace }
+    :open_repair => {
+      speaker.open_repairs.push(OpenRepair { place, depth: speaker.depth, start: @words.size })
+      speaker.depth += 1
+    }
+    :break_off => {
+      edit open = speaker.open_repairs.last() else fail BadMark { place, problem: :stray_plus }
+      if open.break_at is not none { fail BadMark { place, problem: :second_plus } }
+      has_words = speaker.latest_word is some(latest) and latest >= open.start
+      if not has_words { fail BadMark { place, problem: :nothing_abandoned } }
+      open.break_at = @words.size
+      speaker.depth = open.depth
+    }
+    :close_repair => {
+      open = speaker.open_repairs.pop() else fail BadMark { place, problem: :stray_bracket }
+      if open.break_at is none { fail BadMark { place, problem: :missing_plus } }
+      @repairs.push(open.finish(cursor.speaker, closed_at: @words.size))
+    }
+  }
+}
+
+fn OpenRepair.finish(self, speaker: Size, closed_at: Size?) -> Repair {
+  break_at = @break_at else @start
+  Repair {
+    speaker,
+    place: @place,
+    depth: @depth,
+    start: @start,
+    break_at,
+    end: closed_at else break_at,
+    is_closed: closed_at is not none,
+  }
+}
+
+fn Reader.add_word(edit self, edit cursor: Cursor, text: Str, role: Role, place: Place) {
+  // A mark parts two words even if it has no space around it, unless a dash already does.
+  if cursor.follows_mark
+      and cursor.has_word
+      and not @words[@words.size - 1].style.ends_with_dash() {
+    cursor.spacing = cursor.spacing.widest(:space)
+  }
+
+  edit speaker = @speakers.get_or_insert(cursor.speaker, Speaker {})
+  speaker.latest_word = @words.size
+  @words.push(Word {
+    text,
+    role,
+    style: Style { spacing: cursor.spacing, opening: cursor.opening },
+    speaker: cursor.speaker,
+    paragraph: cursor.paragraph,
+    place,
+    depth: speaker.depth,
+  })
+
+  cursor = Cursor { ..cursor, has_word: true, spacing: :joined, opening: "", follows_mark: false }
+}
+
+// A dash, an ellipsis or a straight quote may stand apart, and other punctuation hugs its word.
+fn Reader.add_closing(edit self, punctuation: Str, spacing: Spacing) {
+  edit closing = @words[@words.size - 1].style.closing
+  hugs = punctuation is "," | "." | ";" | ":" | "?" | "!" | ")" | "”" | "’" | "»"
+  if spacing != :joined and not hugs { closing.push(' ') }
+  closing.add(punctuation)
+}
+
+fn Reader.read_token(edit self, edit cursor: Cursor, token: Token) {
+  if cursor.opening.is_empty() { cursor.spacing = cursor.spacing.widest(token.spacing) }
+  match token.kind {
+    :word(text) => {
+      role: Role = if cursor.open_filler is none { :speech } else { :filler }
+      @add_word(edit cursor, text, role, token.place)
+    }
+    :note(text) => @add_word(edit cursor, text, :note, token.place)
+    :closing(punctuation) if cursor.has_word and cursor.opening.is_empty() => {
+      @add_closing(punctuation, token.spacing)
+      if cursor.spacing == :space { cursor.spacing = :joined }
+    }
+    :opening(punctuation) | :closing(punctuation) => cursor.opening.add(punctuation)
+    :mark(mark) => {
+      @read_mark(edit cursor, mark, token.place)
+      cursor.follows_mark = true
+    }
+  }
+}
+
+fn Reader.read_paragraph(edit self, index: Size, paragraph: Paragraph) {
+  var cursor = Cursor { paragraph: index, speaker: paragraph.speaker }
+  for token in tokens.scan(paragraph) { @read_token(edit cursor, token) }
+  if cursor.open_filler is some(place) { fail BadMark { place, problem: :unclosed_filler } }
+
+  // An empty note holds a label or punctuation that has no word to go with, as in "BOB: ...".
+  if not cursor.opening.is_empty() or (not cursor.has_word and paragraph.label is not none) {
+    @add_word(edit cursor, "", :note, paragraph.start)
+  }
+}
+
+pub fn read(text: Str) -> Transcript {
+  found = paragraphs.split(text)
+  var reader = Reader {}
+  for index, paragraph in found { reader.read_paragraph(index, paragraph) }
+
+  Reader { words, repairs: closed, speakers } = take reader
+  var repairs = closed
+  for id, speaker in speakers {
+    for open in reverse speaker.open_repairs { repairs.push(open.finish(id, closed_at: none)) }
+  }
+
+  Transcript { paragraphs: found, words, repairs }
+}

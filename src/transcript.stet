@@ -1,0 +1,39 @@
+// A transcript whose marks have been read. Its words lie in one list, in the order they were said,
+// and each repair points into that list, so that it can reach across another speaker's turn.
+import ./paragraphs { Paragraph, Place }
+import ./tokens { Spacing }
+
+pub type Role = speech | filler | note
+
+// What's printed around a word. This is all that tidying may change about a word that it keeps.
+pub data Style { spacing: Spacing, opening: Text = "", closing: Text = "" }
+
+pub fn Style.ends_with_dash(self) -> Bool { @closing.chars.last() is some(c) and tokens.is_dash(c) }
+
+pub data Word {
+  text: Text,
+  role: Role,
+  style: Style,
+  speaker: Size,
+  paragraph: Size,
+  place: Place,
+  depth: Size,  // How many repairs have this word before their +.
+}
+
+// The speaker's words in start..break_at are abandoned, and those in break_at..end replace them.
+// A repair that was never closed has no replacement, and one that has no + abandons nothing.
+pub data Repair {
+  speaker: Size,
+  place: Place,
+  depth: Size,  // How many other repairs have this one before their +.
+  start: Size,
+  break_at: Size,
+  end: Size,
+  is_closed: Bool,
+} where start <= break_at <= end
+
+pub data Transcript {
+  paragraphs: List<Paragraph>,
+  words: List<Word>,
+  repairs: List<Repair>,  // An inner repair comes before the one that holds it.
+} where repairs.all(repair => repair.end <= words.size)
