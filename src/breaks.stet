@@ -1,5 +1,6 @@
 // Shows where a speaker broke off, since the marks themselves are never printed.
 import ./transcript { Style, Transcript }
+import ./vocabulary
 
 fn has_pause(style: Style) -> Bool {
   style.closing.chars.any(c => c is not '"' | '”' | '\'' | '’' | '»' | ')' | ' ')
@@ -14,6 +15,8 @@ pub fn add_dashes(transcript: Transcript, edit styles: [Style]) {
       word => word.speaker == repair.speaker and word.role != :note
     ) else continue
     edit style = styles[repair.start + offset]
-    if not has_pause(style) and not abandoned[offset].text.ends_with("-") { style.closing.add("—") }
+    if not has_pause(style) and not vocabulary.is_fragment(abandoned[offset].text) {
+      style.closing.add("—")
+    }
   }
 }

@@ -1,0 +1,53 @@
+import ./marks
+
+fn kept(text: Str, level: Level) -> Text {
+  transcript = marks.read(text)
+  removed = find_removed(transcript, level)
+  var words = List<Text>()
+  for at, word in transcript.words {
+    if not removed[at] { words.push(word.text) }
+  }
+
+  words.join(" ")
+}
+
+test "the fluent edition loses fillers and repaired words" {
+  expect kept(`{um} in [May + {I mean} June] {you know}`, :fluent) == "in June"
+  expect kept(`[[a + b] c + d [e {um} + f]]`, :fluent) == "d f"
+  expect kept(`[a + [b + c]]`, :fluent) == "c"
+  expect kept(`[[a +] + b]`, :fluent) == "b"
+}
+
+test "the light edition loses hesitations and what's said again" {
+  expect kept(`{um, you know} [We + we] left`, :light) == "you know we left"
+  expect kept(`[[I + I] was + I {uh} was going]`, :light) == "I was going"
+  expect kept(`[I, I was, I + I was]`, :light) == "I was"
+  expect kept(`[th- th- the ho- + the house]`, :light) == "the house"
+}
+
+test "the light edition keeps a change of mind" {
+  expect kept(`[can + can't] [fif- + sixty] [I was not + I was]`, :light)
+    == "can can't fif- sixty I was not I was"
+  expect kept(`[[May + June] + June]`, :light) == "May June June"
+}
+
+test "abandoned words stay until their repair is complete" {
+  level = each(Level.light, Level.fluent)
+  expect kept(each(`[a +`, `[a +]`, `[a + {um}]`, `[a`), level) == "a"
+  expect kept(`[a + a`, level) == "a a"
+  expect kept(`[a + a-]`, level) == "a a-"
+  expect kept(`[a + [a +]]`, level) == "a a"
+  expect kept(`[a + [inaudible]]`, level) == "a [inaudible]"
+  expect kept("A: [a +\nB: a\nA: ] b", level) == "a a b"
+  expect kept("A: [a +\nB: a\nA: ]", level) == "a a "  // An empty note holds the last label.
+}
+
+test "a repair inside an unfinished one is still tidied" {
+  expect kept(`[a [b + b] c`, each(Level.light, Level.fluent)) == "a b c"
+}
+
+test "an interruption and a note outlast the repair around them" {
+  level = each(Level.light, Level.fluent)
+  expect kept("A: [we\nB: Who?\nA: went [sighs] +\nB: Oh\nA: we went]", level)
+    == "Who [sighs] Oh we went"
+}

@@ -1,0 +1,39 @@
+// What the program knows about English words.
+import unicode
+
+// Returns the form by which words are compared: in lower case, with plain apostrophes, and without
+// the brackets of an editor's insertion or the apostrophes at either end.
+pub fn key(word: Str) -> Text {
+  var plain = ""
+  for c in word.chars {
+    match c {
+      '[' | ']' => {}
+      '’' | 'ʼ' | '´' | '`' => plain.push('\'')
+      '‐' | '‑' => plain.push('-')
+      else => if not unicode.is_default_ignorable(c) { plain.push_char(c) }
+    }
+  }
+
+  unicode.lower(unicode.nfc(plain.trim_chars("'")))
+}
+
+// A fragment is a word that was cut off, such as "wen-".
+pub fn is_fragment(word: Str) -> Bool { word.ends_with("-") }
+
+// A hesitation is a sound that means nothing, however long it's drawn out. "Uh-huh" is an answer.
+pub fn is_hesitation(word: Str) -> Bool {
+  var letters = key(word).char_list()
+  letters.dedup()
+  var sound = ""
+  for letter in letters { sound.push_char(letter) }
+  sound[..] is "um" | "uh" | "uhm" | "er" | "erm" | "ah" | "hm" or (sound == "m" and word.size > 1)
+}
+
+expect key("Didn’t") == "didn't"
+expect key("’Cause") == "cause"
+expect key("walk[ed]") == "walked"
+
+test "hesitations" {
+  expect is_hesitation(each("um", "Ummm", "UH", "er", "erm", "hmm", "mm", "ah"))
+  expect not is_hesitation(each("uh-huh", "mm-hm", "like", "well", "M", "umbrella", ""))
+}
