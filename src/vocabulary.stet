@@ -1,6 +1,12 @@
 // What the program knows about English words.
 import unicode
 
+pub fn word_set(words: Str) -> Set<Text> {
+  var set = Set<Text>()
+  for word in words.words() { set.add(word) }
+  set
+}
+
 // Returns the form by which words are compared: in lower case, with plain apostrophes, and without
 // the brackets of an editor's insertion or the apostrophes at either end.
 pub fn key(word: Str) -> Text {

@@ -1,0 +1,63 @@
+// Recognizes negatives and numbers, whose loss could change what a speaker is taken to have said.
+// A false alarm only costs a reviewer a moment, so every doubt is settled by saying yes.
+import unicode
+import ./vocabulary
+
+const negatives = vocabulary.word_set("""
+  no not never none nothing nobody noone nowhere neither nor non cannot without hardly scarcely
+  barely seldom rarely nope nah naw nay nae nowt nothin nuthin nuffink ne'er dunno
+  uh-uh nuh-uh huh-uh mm-mm unh-unh
+  aint arent cant couldnt didnt doesnt dont hadnt hasnt havent isnt mightnt mustnt neednt shant
+  shouldnt wasnt werent wont wouldnt
+  cannae couldnae didnae dinnae disnae hadnae havenae isnae shouldnae wasnae willnae wouldnae
+  """)
+
+const numbers = vocabulary.word_set("""
+  zero nought naught nil one two three four five six seven eight nine ten eleven twelve thirteen
+  fourteen fifteen sixteen seventeen eighteen nineteen twenty thirty forty fifty sixty seventy
+  eighty ninety hundred thousand million billion trillion lakh crore
+  first second third fifth eighth ninth twelfth
+  once twice thrice half halves quarter dozen couple pair score both single double triple
+  fortnight tuppence twopence threepence thruppence sixpence
+  """)
+
+const number_endings = vocabulary.word_set("s es th ths eth eths ish fold something")
+
+// Says whether the word, or a part such as the "five" of "forty-five's", passes the test.
+fn has_part(key: Str, is_match: fn(Str) -> Bool) -> Bool {
+  is_match(key)
+    or unicode.split_where(key, c => not unicode.is_letter(c)).any(part => is_match(part))
+}
+
+// Says whether the word is a fragment that got far enough to suggest one of `words`, as "nev-"
+// does.
+fn is_start_of(key: Str, words: Set<Text>) -> Bool {
+  start = key.strip_suffix("-") else return false
+  start.size >= 3 and words.any(word => word.starts_with(start))
+}
+
+pub fn is_negative(word: Str) -> Bool {
+  key = vocabulary.key(word)
+  key.contains("n't") or has_part(key, part => negatives.has(part)) or is_start_of(key, negatives)
+}
+
+// A final y turns into an i before an ending, as in "fifties" and "thirtieth".
+fn is_number_word(part: Str) -> Bool {
+  numbers.has(part) or number_endings.any(ending => {
+    stem = part.strip_suffix(ending) else return false
+    numbers.has(stem) or (stem.strip_suffix("i") is some(root) and numbers.has("{root}y"))
+  })
+}
+
+// "I" and the other single letters are left out, or nearly every restart would be listed.
+fn is_roman_numeral(part: Str) -> Bool {
+  part.size >= 2 and part.chars.all(c => c is 'I' | 'V' | 'X' | 'L' | 'C' | 'D' | 'M')
+}
+
+pub fn is_number(word: Str) -> Bool {
+  key = vocabulary.key(word)
+  word.chars.any(c => unicode.category(c).label.starts_with("N"))
+    or has_part(key, is_number_word)
+    or has_part(word, is_roman_numeral)
+    or is_start_of(key, numbers)
+}
