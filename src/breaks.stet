@@ -1,22 +1,28 @@
 // Shows where a speaker broke off, since the marks themselves are never printed.
-import ./transcript { Style, Transcript }
+import ./transcript { Repair, Style, Transcript, Word }
 import ./vocabulary
 
 fn has_pause(style: Style) -> Bool {
   style.closing.chars.any(c => c is not '"' | '”' | '\'' | '’' | '»' | ')' | ' ')
 }
 
-// Puts a dash after the last abandoned word of each repair, unless the transcriber has already
-// shown the break, with punctuation or with a cut-off word.
-pub fn add_dashes(transcript: Transcript, edit styles: [Style]) {
+fn last_abandoned_word(repair: Repair, words: [Word], removed: [Bool]) -> Size? {
+  for at in reverse repair.start..repair.break_at {
+    if words[at].speaker == repair.speaker and words[at].role != :note and not removed[at] {
+      return at
+    }
+  }
+
+  none
+}
+
+// Puts a dash after any abandoned words that stay, unless the transcriber has already shown the
+// break, with punctuation or with a cut-off word.
+pub fn add_dashes(transcript: Transcript, removed: [Bool], edit styles: [Style]) {
   for repair in transcript.repairs {
-    abandoned = transcript.words[repair.start..repair.break_at]
-    offset = abandoned.find_last_where(
-      word => word.speaker == repair.speaker and word.role != :note
-    ) else continue
-    edit style = styles[repair.start + offset]
-    if not has_pause(style) and not vocabulary.is_fragment(abandoned[offset].text) {
-      style.closing.add("—")
+    at = last_abandoned_word(repair, transcript.words, removed) else continue
+    if not has_pause(styles[at]) and not vocabulary.is_fragment(transcript.words[at].text) {
+      styles[at].closing.add("—")
     }
   }
 }

@@ -1,13 +1,42 @@
 // Makes an edition from a transcript.
-import ./breaks
 import ./layout
+import ./mending
+import ./removal { Level }
+import ./report
 import ./transcript { Transcript, Word }
 
-pub fn verbatim(transcript: Transcript) -> Text {
-  var styles = transcript.words.map(word => copy word.style)
-  breaks.add_dashes(transcript, edit styles)
+// An edition can't be had without the list of its risky removals.
+pub type Edition { pub readonly text: Text, pub readonly risky_removals: List<Text> }
 
+spec fn kept_positions(removed: [Bool], count: Int) -> [Int] {
+  range_list(0, count).filter(at => not removed[at])
+}
+
+// Returns the words to print, each in its mended style.
+fn remaining_words(transcript: Transcript, level: Level) -> List<Word> {
+  // These are exactly the words that weren't removed, in their order, and with their own speakers.
+  spec kept = kept_positions(removal.find_removed(transcript, level), transcript.words.size)
+  claim result.size == kept.size
+  claim every index, at in kept {
+    result[index].text == transcript.words[at].text
+      and result[index].speaker == transcript.words[at].speaker
+  }
+
+  removed = removal.find_removed(transcript, level)
+  styles = mending.mend(transcript, removed)
   var words = List<Word>()
-  for at, word in transcript.words { words.push(Word { ..word, style: styles[at] }) }
-  layout.print(transcript.paragraphs, words)
+  for at, word in transcript.words {
+    if not removed[at] { words.push(Word { ..word, style: styles[at] }) }
+  }
+
+  words
+}
+
+pub fn make(transcript: Transcript, level: Level) -> Edition {
+  claim result.risky_removals == report.removals(transcript, level)
+
+  Edition {
+    text: layout.print(transcript.paragraphs, remaining_words(transcript, level)),
+    risky_removals: report.removals(transcript, level),
+  }
 }

@@ -1,6 +1,9 @@
 import ./marks
 
-fn verbatim_of(text: Str) -> Text { verbatim(marks.read(text)).trim_suffix("\n") }
+fn printed(text: Str, level: Level) -> Text { make(marks.read(text), level).text.trim_suffix("\n") }
+fn verbatim_of(text: Str) -> Text { printed(text, :verbatim) }
+fn light(text: Str) -> Text { printed(text, :light) }
+fn fluent(text: Str) -> Text { printed(text, :fluent) }
 
 test "a transcript with no marks is printed as it was written" {
   text = each(
@@ -10,7 +13,7 @@ test "a transcript with no marks is printed as it was written" {
     "It was .5 of 1,000 at 10:30, in the U.S., for $5.",
     "",
   )
-  expect verbatim_of(text) == text
+  expect printed(text, each(Level.all)) == text
 }
 
 test "the verbatim edition shows each break with a dash" {
@@ -23,4 +26,21 @@ test "the verbatim edition shows each break with a dash" {
 
 test "a break that's already shown needs no dash" {
   expect verbatim_of(`[I, + I] [wen- + went] [home— + out]`) == "I, I wen- went home— out"
+}
+
+test "the light edition shows the breaks that it keeps" {
+  expect light(`[[I + I] was {um} + we were] late`) == "I was— we were late"
+}
+
+test "a gap is closed up, and lines stay as they were" {
+  expect fluent(`un[happy+kind]`) == "un kind"
+  expect fluent(`home—[we + we] left`) == "home—we left"
+  expect fluent("We left [in\nMay + in June] and\n\{um\}\nwent") == "We left\nin June and\nwent"
+  expect fluent("A:\n[I + I] did") == "A:\nI did"
+}
+
+test "a turn or a paragraph with nothing left in it goes" {
+  expect fluent("A: Yes.\n\nB: \{Mm.\}\n\nC: No.") == "A: Yes.\n\nC: No."
+  expect fluent("A: Yes.\nB: \{Um.\}\n\nNo.") == "A: Yes.\nB: No."
+  expect make(marks.read(`A: {Um.}`), :fluent).text == ""
 }

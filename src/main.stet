@@ -2,8 +2,11 @@
 import cli
 import io
 import system
+import unix { Stderr }
 import ./edition
 import ./marks
+import ./removal { Level }
+import ./report
 import ./transcript { Transcript }
 
 // Makes readable editions of a transcript that has marks for [repairs + repairs] and {fillers}.
@@ -11,6 +14,8 @@ data Options { command: Command }
 
 type Command =
   | verbatim(file: cli.File?)  // print every word
+  | light(file: cli.File?)     // print it without hesitations and repetitions
+  | fluent(file: cli.File?)    // print it without fillers and abandoned words
 
 Options is cli.Cli { command as "COMMAND" }
 
@@ -35,13 +40,35 @@ fn read_transcript(file: cli.File?) -> Transcript {
   }
 }
 
-fn run(command: Command) {
-  match command {
-    :verbatim(file) => io.write_stdout(edition.verbatim(read_transcript(file)))
+fn list_for_review(lines: [Text]) {
+  for line in lines {
+    if Stderr.write("review: {line}\n") is :failed(_) {
+      fail Failure { trouble: :lost_output, message: "the list for review couldn't be written" }
+    }
   }
 }
 
-fn report(failure: Failure) -> u8 {
+fn print_edition(transcript: Transcript, level: Level) {
+  // An edition is printed only once its risky removals have gone to standard error.
+  claim before io.write_stdout(_) {
+    list_for_review(report.removals(transcript, level)) returned _
+  }
+
+  made = edition.make(transcript, level)
+  list_for_review(made.risky_removals)
+  list_for_review(report.unfinished_repairs(transcript))
+  io.write_stdout(made.text)
+}
+
+fn run(command: Command) {
+  match command {
+    :verbatim(file) => print_edition(read_transcript(file), :verbatim)
+    :light(file) => print_edition(read_transcript(file), :light)
+    :fluent(file) => print_edition(read_transcript(file), :fluent)
+  }
+}
+
+fn stop(failure: Failure) -> u8 {
   io.report(failure.trouble.exit_code, "cleanread: {system.unquoted_line(failure.message)}")
 }
 
@@ -49,8 +76,8 @@ fn main() -> u8 {
   options = cli.read<Options>("cleanread") catch e { return cli.report(e) }
   run(options.command) catch e {
     return match e {
-      Failure(failure) => report(failure)
-      io.Error(error) => report(Failure { trouble: :lost_output, message: "{error.unquoted()}" })
+      Failure(failure) => stop(failure)
+      io.Error(error) => stop(Failure { trouble: :lost_output, message: "{error.unquoted()}" })
     }
   }
 

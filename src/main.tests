@@ -15,6 +15,18 @@ test "the verbatim edition of a file, or of standard input" with scenarios {
   })
 }
 
+test "a tidied edition comes with what needs review" with scenarios {
+  with_tool(() => {
+    expect run_command("light", input: "in [1952 + 1953] [I + I] left")
+      == CommandResult { stdout: "in 1952— 1953 I left\n" }
+    expect run_command("fluent", input: "in [1952 + 1953] [I +") == CommandResult {
+      stdout: "in 1953 I—\n",
+      stderr: "review: 1:5: the fluent edition drops a number: in <<1952>> 1953 I\n"
+        + "review: 1:18: this repair is never closed, so it removes nothing\n",
+    }
+  })
+}
+
 test "a bad mark is reported with its place, and nothing is printed" with scenarios {
   with_tool(() => {
     expect run_command("verbatim", input: "A: Yes.\nB: um\}")

@@ -1,4 +1,5 @@
 // Words the lists for review, with one line for each thing to look at.
+import printf
 import unicode
 import ./removal { Level }
 import ./review { Span }
@@ -7,7 +8,7 @@ import ./transcript { Transcript, Word }
 
 const context_words = 5
 
-// Quotes the words on one line.
+// Quotes the words on one line that's safe to show on a terminal.
 fn quote(words: [Word]) -> Text {
   var quoted = ""
   for word in words {
@@ -15,7 +16,7 @@ fn quote(words: [Word]) -> Text {
     quoted.add("{word.style.opening}{word.text}{word.style.closing}")
   }
 
-  unicode.words(quoted).join(" ")
+  printf.replace_control_chars(unicode.words(quoted).join(" "))
 }
 
 // Shows the span between << and >>, with a few words of its paragraph on either side.
