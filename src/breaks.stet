@@ -2,10 +2,6 @@
 import ./transcript { Repair, Style, Transcript, Word }
 import ./vocabulary
 
-fn has_pause(style: Style) -> Bool {
-  style.closing.chars.any(c => c is not '"' | '”' | '\'' | '’' | '»' | ')' | ' ')
-}
-
 fn last_abandoned_word(repair: Repair, words: [Word], removed: [Bool]) -> Size? {
   for at in reverse repair.start..repair.break_at {
     if words[at].speaker == repair.speaker and words[at].role != :note and not removed[at] {
@@ -21,7 +17,7 @@ fn last_abandoned_word(repair: Repair, words: [Word], removed: [Bool]) -> Size? 
 pub fn add_dashes(transcript: Transcript, removed: [Bool], edit styles: [Style]) {
   for repair in transcript.repairs {
     at = last_abandoned_word(repair, transcript.words, removed) else continue
-    if not has_pause(styles[at]) and not vocabulary.is_fragment(transcript.words[at].text) {
+    if not styles[at].has_pause() and not vocabulary.is_fragment(transcript.words[at].text) {
       styles[at].closing.add("—")
     }
   }

@@ -106,11 +106,12 @@ fn Reader.add_word(edit self, edit cursor: Cursor, text: Str, role: Role, place:
 }
 
 // A dash, an ellipsis or a straight quote may stand apart, and other punctuation hugs its word.
-fn Reader.add_closing(edit self, punctuation: Str, spacing: Spacing) {
-  edit closing = @words[@words.size - 1].style.closing
+fn Reader.add_closing(edit self, cursor: Cursor, punctuation: Str, spacing: Spacing) {
+  edit word = @words[@words.size - 1]
   hugs = punctuation is "," | "." | ";" | ":" | "?" | "!" | ")" | "”" | "’" | "»"
-  if spacing != :joined and not hugs { closing.push(' ') }
-  closing.add(punctuation)
+  spaced = "{if spacing == :joined or hugs { "" } else { " " }}{punctuation}"
+  word.style.closing.add(spaced)
+  if word.role == :filler and cursor.open_filler is none { word.after_brace.add(spaced) }
 }
 
 fn Reader.read_token(edit self, edit cursor: Cursor, token: Token) {
@@ -122,7 +123,7 @@ fn Reader.read_token(edit self, edit cursor: Cursor, token: Token) {
     }
     :note(text) => @add_word(edit cursor, text, :note, token.place)
     :closing(punctuation) if cursor.has_word and cursor.opening.is_empty() => {
-      @add_closing(punctuation, token.spacing)
+      @add_closing(cursor, punctuation, token.spacing)
       if cursor.spacing == :space { cursor.spacing = :joined }
     }
     :opening(punctuation) | :closing(punctuation) => cursor.opening.add(punctuation)

@@ -2,7 +2,31 @@
 // add, drop or move a word.
 import ./breaks
 import ./gaps { Gap }
+import ./sentences
 import ./transcript { Style, Transcript, Word }
+
+// Mends the punctuation of the word before the gap. Abandoned words take their own punctuation with
+// them, so only the fillers that come before any of those can leave some behind.
+fn mend_closing(gap: Gap, words: [Word], edit styles: [Style]) {
+  at = gap.previous else return
+  previous = words[at]
+  removed = gap.removed_beside(words, at)
+  if removed.is_empty() { return }
+
+  fillers = removed[..removed.find_where(word => word.role != :filler) else removed.size]
+  after_fillers = words.get(at + 1 + fillers.size)
+  if sentences.moved_stop(previous, fillers, in_paragraph_of(previous, after_fillers))
+      is some(closing) {
+    styles[at].closing = closing
+  } else if in_paragraph_of(previous, words.get(at + 1 + removed.size)) is none
+      and fillers.size < removed.size {
+    styles[at].closing = sentences.interrupted(previous)
+  }
+}
+
+fn in_paragraph_of(word: Word, other: Word?) -> Word? {
+  if other?.paragraph == word.paragraph { other } else { none }
+}
 
 // Closes up the gap, but keeps a line break that was in it.
 fn mend_spacing(gap: Gap, words: [Word], edit styles: [Style]) {
@@ -23,7 +47,11 @@ fn mend_spacing(gap: Gap, words: [Word], edit styles: [Style]) {
 pub fn mend(transcript: Transcript, removed: [Bool]) -> List<Style> {
   words = transcript.words
   var styles = words.map(word => copy word.style)
-  for gap in gaps.find(words, removed) { mend_spacing(gap, words, edit styles) }
+  for gap in gaps.find(words, removed) {
+    mend_closing(gap, words, edit styles)
+    mend_spacing(gap, words, edit styles)
+  }
+
   breaks.add_dashes(transcript, removed, edit styles)
   styles
 }

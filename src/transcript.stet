@@ -10,10 +10,16 @@ pub data Style { spacing: Spacing, opening: Text = "", closing: Text = "" }
 
 pub fn Style.ends_with_dash(self) -> Bool { @closing.chars.last() is some(c) and tokens.is_dash(c) }
 
+// Says whether the word is followed by anything more than closing quotes and parentheses.
+pub fn Style.has_pause(self) -> Bool {
+  @closing.chars.any(c => c is not '"' | '”' | '\'' | '’' | '»' | ')' | ' ')
+}
+
 pub data Word {
   text: Text,
   role: Role,
   style: Style,
+  after_brace: Text = "",  // The part of a filler's closing punctuation that's outside its braces.
   speaker: Size,
   paragraph: Size,
   place: Place,
