@@ -1,6 +1,7 @@
 // Works out the punctuation and spacing of an edition. It returns only styles, so no rule here can
 // add, drop or move a word.
 import ./breaks
+import ./commas
 import ./gaps { Gap }
 import ./sentences
 import ./transcript { Style, Transcript, Word }
@@ -14,12 +15,12 @@ fn mend_closing(gap: Gap, words: [Word], edit styles: [Style]) {
   if removed.is_empty() { return }
 
   fillers = removed[..removed.find_where(word => word.role != :filler) else removed.size]
-  after_fillers = words.get(at + 1 + fillers.size)
-  if sentences.moved_stop(previous, fillers, in_paragraph_of(previous, after_fillers))
-      is some(closing) {
+  after_fillers = in_paragraph_of(previous, words.get(at + 1 + fillers.size))
+  if sentences.moved_stop(previous, fillers, after_fillers) is some(closing) {
     styles[at].closing = closing
-  } else if in_paragraph_of(previous, words.get(at + 1 + removed.size)) is none
-      and fillers.size < removed.size {
+  } else if in_paragraph_of(previous, words.get(at + 1 + removed.size)) is some(next) {
+    styles[at].closing = commas.mended_closing(previous, fillers, next)
+  } else if fillers.size < removed.size {
     styles[at].closing = sentences.interrupted(previous)
   }
 }

@@ -35,3 +35,30 @@ test "a sentence that's interrupted in a repair ends with a dash" {
   expect fluent("A: We left in [May\nB: When?\nA: + June].") == "A: We left in—\nB: When?\nA: June."
   expect fluent("A: Yes. [We +\nB: When?\nA: We] left.") == "A: Yes.\nB: When?\nA: We left."
 }
+
+test "commas that only set off a filler go with it" {
+  expect fluent(`I was, {um,} going.`) == "I was going."
+  expect fluent(`We walked, {you know}, home.`) == "We walked home."
+  expect fluent(`It was a, {um,} {like,} big house.`) == "It was a big house."
+  expect fluent(`And, {um,} we met, {uh,} John in, {um} 1952.`) == "And we met John in 1952."
+  expect fluent(`I was {um}, going {um,} home.`) == "I was going home."
+  expect fluent(`I was, {um,} [go- + going].`) == "I was going."
+}
+
+test "a comma that the sentence needs stays" {
+  expect fluent(`Well, {um,} nobody came.`) == "Well, nobody came."
+  expect fluent(`No, {um,} never.`) == "No, never."
+  expect fluent(`When it ended, {um,} we left.`) == "When it ended, we left."
+  expect fluent(`Yes it was, {um,} but only once.`) == "Yes it was, but only once."
+  expect fluent(`We grew beans, {um,} peas, and leeks.`) == "We grew beans, peas, and leeks."
+  expect fluent(`Let's eat, {um,} Grandma.`) == "Let's eat, Grandma."
+  expect fluent(`About twenty, {um,} five of them.`) == "About twenty, five of them."
+  expect fluent(`At last, {um} spring came.`) == "At last, spring came."
+  expect fluent(`At last, [we, + spring] came.`) == "At last, spring came."
+}
+
+test "a pause outside a filler's braces is the sentence's own" {
+  expect fluent(`When it ended {you know}, spring came.`) == "When it ended, spring came."
+  expect fluent(`It ended {um}—at last.`) == "It ended—at last."
+  expect fluent(`It ended—{um}—at last.`) == "It ended—at last."
+}

@@ -34,13 +34,10 @@ table mark_of(c: Char) -> Mark? {
 
 pub fn is_dash(c: Char) -> Bool { c is '—' | '–' | '-' }
 fn always_opens(c: Char) -> Bool { c is '“' | '‘' | '„' | '«' | '(' | '¿' | '¡' }
-fn is_apostrophe(c: Char) -> Bool { c is '\'' | '’' }
+pub fn is_closer(c: Char) -> Bool { c is '"' | '”' | '\'' | '’' | '»' | ')' }
 
 pub fn is_punctuation(c: Char) -> Bool {
-  c is '.' | ',' | ';' | ':' | '?' | '!' | '…' | '"' | '”' | '»' | ')'
-    or is_dash(c)
-    or always_opens(c)
-    or is_apostrophe(c)
+  c is '.' | ',' | ';' | ':' | '?' | '!' | '…' or is_dash(c) or always_opens(c) or is_closer(c)
 }
 
 fn is_word_char(c: Char) -> Bool {

@@ -12,7 +12,7 @@ pub fn Style.ends_with_dash(self) -> Bool { @closing.chars.last() is some(c) and
 
 // Says whether the word is followed by anything more than closing quotes and parentheses.
 pub fn Style.has_pause(self) -> Bool {
-  @closing.chars.any(c => c is not '"' | '”' | '\'' | '’' | '»' | ')' | ' ')
+  @closing.chars.any(c => c != ' ' and not tokens.is_closer(c))
 }
 
 pub data Word {
