@@ -3,6 +3,7 @@
 import ./breaks
 import ./commas
 import ./gaps { Gap }
+import ./quotes
 import ./sentences
 import ./transcript { Style, Transcript, Word }
 
@@ -50,6 +51,7 @@ pub fn mend(transcript: Transcript, removed: [Bool]) -> List<Style> {
   var styles = words.map(word => copy word.style)
   for gap in gaps.find(words, removed) {
     mend_closing(gap, words, edit styles)
+    quotes.mend(gap, words, edit styles)
     mend_spacing(gap, words, edit styles)
   }
 

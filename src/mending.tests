@@ -62,3 +62,19 @@ test "a pause outside a filler's braces is the sentence's own" {
   expect fluent(`It ended {um}—at last.`) == "It ended—at last."
   expect fluent(`It ended—{um}—at last.`) == "It ended—at last."
 }
+
+test "a quote or a parenthesis moves off a removed word" {
+  expect fluent(`He said, "[I + I] won't."`) == `He said, "I won't."`
+  expect fluent(`He said, “{um,} go, {you know}.” I went.`) == `He said, “go.” I went.`
+  expect fluent(`It rained ({um} a lot, {like}), so we left.`) == "It rained (a lot), so we left."
+  expect fluent("A: He said, \"[I\nB: Who?\nA: + I] won't.\"")
+    == "A: He said—\nB: Who?\nA: \"I won't.\""
+}
+
+test "a quote is never doubled or left alone" {
+  expect fluent(`He said, ["Go" + "Stay"].`) == `He said, "Stay".`
+  expect fluent(`He said, ["Go + "Stay]."`) == `He said, "Stay."`
+  expect fluent(`[He said, "Go + She said, "Stay]."`) == `She said, "Stay."`
+  expect fluent(`"Go [home" + away"]`) == `"Go away"`
+  expect fluent(`It was ({you know}) cold.`) == "It was cold."
+}
