@@ -4,14 +4,15 @@ import ./transcript { Word }
 // One speaker's removed words, between two of theirs that stay. It may reach across other turns.
 pub data Gap { previous: Size?, removed: List<Size>, next: Size? }
 
-pub fn find(words: [Word], removed: [Bool]) -> List<Gap> {
+// A gap reaches past the words that `is_skipped` picks by their positions.
+pub fn find(words: [Word], removed: [Bool], is_skipped: fn(Size) -> Bool) -> List<Gap> {
   var gaps = List<Gap>(), open_gaps = Map<Size, Gap>()
   for at, word in words {
     edit open =
       open_gaps.get_or_insert(word.speaker, Gap { previous: none, removed: [], next: none })
     if removed[at] {
       open.removed.push(at)
-    } else {
+    } else if not is_skipped(at) {
       if not open.removed.is_empty() { gaps.push(Gap { ..open, next: at }) }
       open = Gap { previous: at, removed: [], next: none }
     }

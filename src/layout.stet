@@ -1,4 +1,5 @@
 // Prints words as lines and paragraphs, under their speakers' labels.
+import ./capitals
 import ./paragraphs { Paragraph }
 import ./transcript { Word }
 
@@ -22,7 +23,9 @@ pub fn print(paragraphs: [Paragraph], words: [Word]) -> Text {
       output.add(word.style.spacing.text)
     }
 
-    output.add("{word.style.opening}{word.text}{word.style.closing}")
+    output.add(
+      "{word.style.opening}{capitals.apply(word.style.initial, word.text)}{word.style.closing}"
+    )
   }
 
   if not output.is_empty() { output.push('\n') }

@@ -1,6 +1,7 @@
-// Works out the punctuation and spacing of an edition. It returns only styles, so no rule here can
-// add, drop or move a word.
+// Works out the punctuation, capitals and spacing of an edition. It returns only styles, so no rule
+// here can add, drop or move a word.
 import ./breaks
+import ./capitals
 import ./commas
 import ./gaps { Gap }
 import ./quotes
@@ -46,15 +47,28 @@ fn mend_spacing(gap: Gap, words: [Word], edit styles: [Style]) {
   }
 }
 
+// A capital passes over a note such as [laughs], unless a sentence ends there.
+fn mend_capitals(words: [Word], removed: [Bool], edit styles: [Style]) {
+  found = gaps.find(words, removed, at => {
+    words[at].role == :note and not sentences.ends_sentence("", styles[at].closing)
+  })
+
+  for gap in found {
+    next = gap.next else continue
+    styles[next].initial = capitals.initial_after(gap, words[next], words, styles)
+  }
+}
+
 pub fn mend(transcript: Transcript, removed: [Bool]) -> List<Style> {
   words = transcript.words
   var styles = words.map(word => copy word.style)
-  for gap in gaps.find(words, removed) {
+  for gap in gaps.find(words, removed, _ => false) {
     mend_closing(gap, words, edit styles)
     quotes.mend(gap, words, edit styles)
     mend_spacing(gap, words, edit styles)
   }
 
+  mend_capitals(words, removed, edit styles)
   breaks.add_dashes(transcript, removed, edit styles)
   styles
 }

@@ -78,3 +78,30 @@ test "a quote is never doubled or left alone" {
   expect fluent(`"Go [home" + away"]`) == `"Go away"`
   expect fluent(`It was ({you know}) cold.`) == "It was cold."
 }
+
+test "a word that now begins a sentence gets a capital" {
+  expect fluent(`{Um,} we left. [It + it] rained? {uh} élan.`) == "We left. It rained? Élan."
+  expect fluent(`It was cold, {you know}. {So,} 'cause of that`) == "It was cold. 'Cause of that"
+  expect fluent(`He said, "{Um,} go." {Well,} nobody did.`) == `He said, "Go." Nobody did.`
+  expect fluent(`We left at 5 p.m. {Um,} nobody saw.`) == "We left at 5 p.m. Nobody saw."
+  expect fluent(`Yes. [sighs] {Um,} [laughs] we left.`) == "Yes. [sighs] [laughs] We left."
+  expect fluent("A: Yes. [We\nB: Who?\nA: + we] left.") == "A: Yes.\nB: Who?\nA: We left."
+}
+
+test "a word in mid-sentence gets no capital" {
+  expect fluent(`Then [I + we] left at 5 p.m. {um} on foot.`) == "Then we left at 5 p.m. on foot."
+  expect fluent(`"Why?" {um} she said... {uh} twice.`) == `"Why?" she said... twice.`
+  expect fluent(`Ask Mr. [Smith + de Souza].`) == "Ask Mr. de Souza."
+  expect fluent("A: We left [in\nB: When?\nA: + on] foot.") == "A: We left—\nB: When?\nA: on foot."
+}
+
+test "a restart in mid-sentence loses its capital" {
+  expect fluent(`And then [I went. + We drove] home.`) == "And then we drove home."
+  expect fluent(`So, [it + They'd] left.`) == "So, they'd left."
+}
+
+test "a name keeps its capitals" {
+  expect fluent(`So [we + I] saw [her + Mary] in [Leeds + The Hague].`)
+    == "So I saw Mary in The Hague."
+  expect fluent(`{Um,} eBay had [the + IT] and vitamin [B + A].`) == "eBay had IT and vitamin A."
+}

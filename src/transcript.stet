@@ -5,8 +5,15 @@ import ./tokens { Spacing }
 
 pub type Role = speech | filler | note
 
-// What's printed around a word. This is all that tidying may change about a word that it keeps.
-pub data Style { spacing: Spacing, opening: Text = "", closing: Text = "" }
+pub type Initial = as_written | upper | lower
+
+// How a word is printed. This is all that tidying may change about a word that it keeps.
+pub data Style {
+  spacing: Spacing,
+  opening: Text = "",
+  closing: Text = "",
+  initial: Initial = :as_written,
+}
 
 pub fn Style.ends_with_dash(self) -> Bool { @closing.chars.last() is some(c) and tokens.is_dash(c) }
 
