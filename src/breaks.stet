@@ -1,5 +1,5 @@
 // Shows where a speaker broke off, since the marks themselves are never printed.
-import ./transcript { Repair, Style, Transcript, Word }
+import ./transcript { Repair, Style, Word }
 import ./vocabulary
 
 fn last_abandoned_word(repair: Repair, words: [Word], removed: [Bool]) -> Size? {
@@ -14,10 +14,10 @@ fn last_abandoned_word(repair: Repair, words: [Word], removed: [Bool]) -> Size? 
 
 // Puts a dash after any abandoned words that stay, unless the transcriber has already shown the
 // break, with punctuation or with a cut-off word.
-pub fn add_dashes(transcript: Transcript, removed: [Bool], edit styles: [Style]) {
-  for repair in transcript.repairs {
-    at = last_abandoned_word(repair, transcript.words, removed) else continue
-    if not styles[at].has_pause() and not vocabulary.is_fragment(transcript.words[at].text) {
+pub fn add_dashes(words: [Word], repairs: [Repair], removed: [Bool], edit styles: [Style]) {
+  for repair in repairs {
+    at = last_abandoned_word(repair, words, removed) else continue
+    if not styles[at].has_pause() and not vocabulary.is_fragment(words[at].text) {
       styles[at].closing.add("—")
     }
   }

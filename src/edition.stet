@@ -1,4 +1,5 @@
 // Makes an edition from a transcript.
+import ./interruptions
 import ./layout
 import ./mending
 import ./removal { Level }
@@ -23,9 +24,10 @@ fn remaining_words(transcript: Transcript, level: Level) -> List<Word> {
   }
 
   removed = removal.find_removed(transcript, level)
-  styles = mending.mend(transcript, removed)
+  joined = interruptions.rejoin(transcript.words, removed)
+  styles = mending.mend(joined, transcript.repairs, removed)
   var words = List<Word>()
-  for at, word in transcript.words {
+  for at, word in joined {
     if not removed[at] { words.push(Word { ..word, style: styles[at] }) }
   }
 

@@ -44,3 +44,16 @@ test "a turn or a paragraph with nothing left in it goes" {
   expect fluent("A: Yes.\nB: \{Um.\}\n\nNo.") == "A: Yes.\nB: No."
   expect make(marks.read(`A: {Um.}`), :fluent).text == ""
 }
+
+test "a sentence is rejoined when nothing is left of what interrupted it" {
+  expect fluent(
+    "A: We left in [May\nB: \{Mm.\}\nA: + June], and\nB: \{Mm.\}\nA: ran.\n\nThen we hid."
+  ) == "A: We left in June, and ran.\n\nThen we hid."
+  expect fluent("A: We left—\nB: \{Mm.\}\nA: —in June.") == "A: We left—in June."
+  expect fluent("A: We left \{um,\}\nB: \{Mm.\}\nA: in June.") == "A: We left in June."
+}
+
+test "turns stay apart if the first one's sentence had ended" {
+  expect fluent("A: We left.\nB: \{Mm.\}\nA: It rained.") == "A: We left.\nA: It rained."
+  expect fluent("A: We left, \{um.\}\nB: \{Mm.\}\nA: It rained.") == "A: We left.\nA: It rained."
+}

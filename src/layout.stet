@@ -14,10 +14,13 @@ fn heading(passed: [Paragraph], first: Word, is_at_top: Bool) -> Text {
 }
 
 pub fn print(paragraphs: [Paragraph], words: [Word]) -> Text {
-  var output = "", next_paragraph: Size = 0
+  var output = "", next_paragraph: Size = 0, speaker: Size? = none
   for word in words {
     if word.paragraph >= next_paragraph {
-      output.add(heading(paragraphs[next_paragraph..word.paragraph + 1], word, output.is_empty()))
+      // A speaker who is still talking doesn't need the label of an earlier paragraph.
+      from = if speaker == word.speaker { word.paragraph } else { next_paragraph }
+      output.add(heading(paragraphs[from..word.paragraph + 1], word, output.is_empty()))
+      speaker = word.speaker
       next_paragraph = word.paragraph + 1
     } else {
       output.add(word.style.spacing.text)

@@ -6,7 +6,7 @@ import ./commas
 import ./gaps { Gap }
 import ./quotes
 import ./sentences
-import ./transcript { Style, Transcript, Word }
+import ./transcript { Repair, Style, Word }
 
 // Mends the punctuation of the word before the gap. Abandoned words take their own punctuation with
 // them, so only the fillers that come before any of those can leave some behind.
@@ -16,19 +16,20 @@ fn mend_closing(gap: Gap, words: [Word], edit styles: [Style]) {
   removed = gap.removed_beside(words, at)
   if removed.is_empty() { return }
 
+  next = if gap.next is some(each) and words[each].paragraph == previous.paragraph {
+    words.get(each)
+  } else {
+    none
+  }
+
   fillers = removed[..removed.find_where(word => word.role != :filler) else removed.size]
-  after_fillers = in_paragraph_of(previous, words.get(at + 1 + fillers.size))
-  if sentences.moved_stop(previous, fillers, after_fillers) is some(closing) {
+  if sentences.moved_stop(previous, fillers, removed.get(fillers.size) else next) is some(closing) {
     styles[at].closing = closing
-  } else if in_paragraph_of(previous, words.get(at + 1 + removed.size)) is some(next) {
-    styles[at].closing = commas.mended_closing(previous, fillers, next)
+  } else if next is some(word) {
+    styles[at].closing = commas.mended_closing(previous, fillers, word)
   } else if fillers.size < removed.size {
     styles[at].closing = sentences.interrupted(previous)
   }
-}
-
-fn in_paragraph_of(word: Word, other: Word?) -> Word? {
-  if other?.paragraph == word.paragraph { other } else { none }
 }
 
 // Closes up the gap, but keeps a line break that was in it.
@@ -59,8 +60,7 @@ fn mend_capitals(words: [Word], removed: [Bool], edit styles: [Style]) {
   }
 }
 
-pub fn mend(transcript: Transcript, removed: [Bool]) -> List<Style> {
-  words = transcript.words
+pub fn mend(words: [Word], repairs: [Repair], removed: [Bool]) -> List<Style> {
   var styles = words.map(word => copy word.style)
   for gap in gaps.find(words, removed, _ => false) {
     mend_closing(gap, words, edit styles)
@@ -69,6 +69,6 @@ pub fn mend(transcript: Transcript, removed: [Bool]) -> List<Style> {
   }
 
   mend_capitals(words, removed, edit styles)
-  breaks.add_dashes(transcript, removed, edit styles)
+  breaks.add_dashes(words, repairs, removed, edit styles)
   styles
 }
