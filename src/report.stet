@@ -1,9 +1,11 @@
 // Words the lists for review, with one line for each thing to look at.
 import printf
 import unicode
+import ./doublings { Doublings }
 import ./removal { Level }
 import ./review { Span }
 import ./sensitive
+import ./stumbles
 import ./transcript { Transcript, Word }
 
 const context_words = 5
@@ -46,5 +48,12 @@ pub fn unfinished_repairs(transcript: Transcript) -> List<Text> {
   review.unfinished_repairs(transcript).map(repair => {
     reason = if repair.is_closed { "has no replacement" } else { "is never closed" }
     "{repair.place}: this repair {reason}, so it removes nothing"
+  })
+}
+
+pub fn suggestions(transcript: Transcript, doublings: Doublings) -> List<Text> {
+  words = transcript.words
+  stumbles.find(transcript, doublings).map(stumble => {
+    "{words[stumble.span.start].place}: {stumble.kind.description}: {in_context(words, stumble.span)}"
   })
 }

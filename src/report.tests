@@ -36,3 +36,33 @@ test "unfinished repairs are listed in order" {
     "1:6: this repair has no replacement, so it removes nothing",
   ]
 }
+
+fn suggested(text: Str, extra: Str = "") -> List<Text> {
+  suggestions(marks.read(text), Doublings(extra))
+}
+
+test "unmarked stumbles are suggested" {
+  expect suggested("The the cat") == ["1:1: repetition: <<The the>> cat"]
+  expect suggested(`so we were, {um,} we were late`)
+    == ["1:4: repetition: so <<we were, um, we were>> late"]
+  expect suggested("we, er, wen- went")
+    == ["1:5: hesitation: we, <<er,>> wen- went", "1:9: cut-off word: we, er, <<wen->> went"]
+  expect suggested("I [I + I] went") == ["1:1: repetition: <<I I I>> went"]
+}
+
+test "what's marked, meant or far apart isn't suggested" {
+  expect suggested(
+    each(
+      `[the + the] {um} [wen- + went]`,
+      "We had had enough, and I knew that that was that.",
+      `I liked it. It rained on "it." It was it; it was.`,
+      "A: Why\nB: Why\n\nWhy",
+      "pre- and post-war 35 mm film [laughs] [laughs]",
+    )
+  ).is_empty()
+}
+
+test "a listed doubling is spared" {
+  expect suggested("in Wagga Wagga").size == 1
+  expect suggested("in Wagga Wagga", extra: "wagga wagga").is_empty()
+}
