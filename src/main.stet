@@ -3,6 +3,7 @@ import cli
 import io
 import system
 import unix { Stderr }
+import ./doublings { Doublings }
 import ./edition
 import ./marks
 import ./removal { Level }
@@ -16,6 +17,12 @@ type Command =
   | verbatim(file: cli.File?)  // print every word
   | light(file: cli.File?)     // print it without hesitations and repetitions
   | fluent(file: cli.File?)    // print it without fillers and abandoned words
+  // list risky removals, unfinished repairs and unmarked stumbles
+  | review(file: cli.File?, Review)
+
+data Review {
+  spare: cli.File?,  // more doublings not to suggest, one on each line
+}
 
 Options is cli.Cli { command as "COMMAND" }
 
@@ -27,16 +34,28 @@ table Trouble | exit_code: u8 {
 
 data Failure { trouble: Trouble, message: Text }
 
+fn name_of(file: cli.File?) -> Text { file?.text() else "stdin" }
+
 // Reads standard input if there's no file.
-fn read_transcript(file: cli.File?) -> Transcript {
-  name = file?.text() else "stdin"
+fn read_text(file: cli.File?) -> Text {
   bytes = io.reader_or_stdin(file?.path()).read_all() catch e {
     fail Failure { trouble: :bad_input, message: "{e.unquoted()}" }
   }
 
-  text = bytes.utf8() else fail Failure { trouble: :bad_input, message: "{name}: not UTF-8" }
-  marks.read(text) catch e {
-    fail Failure { trouble: :bad_marks, message: "{name}:{e.place}: {e.problem.message}" }
+  bytes.into_text() else fail Failure { trouble: :bad_input, message: "{name_of(file)}: not UTF-8" }
+}
+
+fn read_transcript(file: cli.File?) -> Transcript {
+  marks.read(read_text(file)) catch marks.BadMark(e) {
+    fail Failure { trouble: :bad_marks, message: "{name_of(file)}:{e.place}: {e.problem.message}" }
+  }
+}
+
+fn read_doublings(file: cli.File?) -> Doublings {
+  list = if file is none { "" } else { read_text(file) }
+  Doublings(list) catch e {
+    message = "{name_of(file)}:{e.line}: expected words that are said twice, such as had had"
+    fail Failure { trouble: :bad_input, message }
   }
 }
 
@@ -65,6 +84,8 @@ fn run(command: Command) {
     :verbatim(file) => print_edition(read_transcript(file), :verbatim)
     :light(file) => print_edition(read_transcript(file), :light)
     :fluent(file) => print_edition(read_transcript(file), :fluent)
+    :review(file, review) =>
+      io.write_stdout(report.full(read_transcript(file), read_doublings(review.spare)))
   }
 }
 

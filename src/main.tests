@@ -27,6 +27,47 @@ test "a tidied edition comes with what needs review" with scenarios {
   })
 }
 
+const interview_review = """
+  Removals with a negative or a number (1)
+    1:31: the fluent edition drops a number: Um, we we left in <<1952>> 1953.
+
+  Unfinished repairs (0)
+
+  Possible stumbles with no marks (0)
+
+  """
+
+test "the review covers both tidied editions" with scenarios {
+  with_tool(() => {
+    expect run_command("review ann.txt") == CommandResult { stdout: interview_review }
+    expect run_command("review", input: "[no + no] the the [end").stdout == """
+      Removals with a negative or a number (2)
+        1:2: the light edition drops a negative: <<no>> no the the end
+        1:2: the fluent edition drops a negative: <<no>> no the the end
+
+      Unfinished repairs (1)
+        1:19: this repair is never closed, so it removes nothing
+
+      Possible stumbles with no marks (1)
+        1:11: repetition: no no <<the the>> end
+
+      """
+  })
+}
+
+test "--spare lists more doublings" with scenarios {
+  with_tool(() => {
+    write_file("good", "Wagga Wagga\n")
+    expect run_command("review", input: "Wagga Wagga").stdout.contains("no marks (1)")
+    expect run_command("review --spare good", input: "Wagga Wagga").stdout.contains("no marks (0)")
+    write_file("bad", "so so\nWagga\n")
+    expect run_command("review ann.txt --spare bad") == CommandResult {
+      exit_code: 2,
+      stderr: "cleanread: bad:2: expected words that are said twice, such as had had\n",
+    }
+  })
+}
+
 test "a bad mark is reported with its place, and nothing is printed" with scenarios {
   with_tool(() => {
     expect run_command("verbatim", input: "A: Yes.\nB: um\}")

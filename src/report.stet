@@ -57,3 +57,18 @@ pub fn suggestions(transcript: Transcript, doublings: Doublings) -> List<Text> {
     "{words[stumble.span.start].place}: {stumble.kind.description}: {in_context(words, stumble.span)}"
   })
 }
+
+fn section(title: Str, lines: [Text]) -> Text {
+  var text = "{title} ({lines.size})\n"
+  for line in lines { text.add("  {line}\n") }
+  text
+}
+
+pub fn full(transcript: Transcript, doublings: Doublings) -> Text {
+  risky = removals(transcript, :light) + removals(transcript, :fluent)
+  [
+    section("Removals with a negative or a number", risky),
+    section("Unfinished repairs", unfinished_repairs(transcript)),
+    section("Possible stumbles with no marks", suggestions(transcript, doublings)),
+  ].join("\n")
+}
