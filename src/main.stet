@@ -5,6 +5,7 @@ import system
 import unix { Stderr }
 import ./doublings { Doublings }
 import ./edition
+import ./folder
 import ./marks
 import ./removal { Level }
 import ./report
@@ -19,12 +20,19 @@ type Command =
   | fluent(file: cli.File?)    // print it without fillers and abandoned words
   // list risky removals, unfinished repairs and unmarked stumbles
   | review(file: cli.File?, Review)
+  | write(file: cli.File, Write)  // save all three editions and the review
+
+data Write {
+  out: cli.File,     // the folder to save them in
+  spare: cli.File?,  // more doublings not to suggest, one on each line
+}
 
 data Review {
   spare: cli.File?,  // more doublings not to suggest, one on each line
 }
 
 Options is cli.Cli { command as "COMMAND" }
+Write is cli.Cli { out as "-o --out FOLDER" }
 
 table Trouble | exit_code: u8 {
   bad_marks   | 1
@@ -79,11 +87,28 @@ fn print_edition(transcript: Transcript, level: Level) {
   io.write_stdout(made.text)
 }
 
+fn write_all(file: cli.File, options: Write) {
+  transcript = read_transcript(file)
+  doublings = read_doublings(options.spare)
+  stem = folder.stem_of(file.text())
+  for input in [some(file), options.spare] {
+    if input is some(named) and folder.would_replace(options.out.path(), stem, named.path()) {
+      fail Failure {
+        trouble: :bad_input,
+        message: "{named.text()}: an output would replace this file",
+      }
+    }
+  }
+
+  folder.save(options.out.path(), stem, transcript, doublings)
+}
+
 fn run(command: Command) {
   match command {
     :verbatim(file) => print_edition(read_transcript(file), :verbatim)
     :light(file) => print_edition(read_transcript(file), :light)
     :fluent(file) => print_edition(read_transcript(file), :fluent)
+    :write(file, options) => write_all(file, options)
     :review(file, review) =>
       io.write_stdout(report.full(read_transcript(file), read_doublings(review.spare)))
   }

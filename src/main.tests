@@ -1,5 +1,7 @@
 // These tests run the real main on a simulated machine.
-import server/scenarios { CommandResult, run_command, start_command, write_file }
+import server/scenarios {
+  CommandResult, check_concurrent, read_file, run_command, start_command, write_file,
+}
 
 const interview = "ANN: \{Um,\} [we + we] left in [1952 + 1953].\n"
 
@@ -65,6 +67,41 @@ test "--spare lists more doublings" with scenarios {
       exit_code: 2,
       stderr: "cleanread: bad:2: expected words that are said twice, such as had had\n",
     }
+  })
+}
+
+test "write saves the three editions and the review" with scenarios {
+  with_tool(() => {
+    for _ in 0..2 {
+      expect run_command("write ann.txt --out out") == CommandResult {}
+    }
+
+    expect read_file("out/ann.verbatim.txt") == "ANN: Um, we— we left in 1952— 1953.\n"
+    expect read_file("out/ann.light.txt") == "ANN: We left in 1952— 1953.\n"
+    expect read_file("out/ann.fluent.txt") == "ANN: We left in 1953.\n"
+    expect read_file("out/ann.review.txt") == interview_review
+  })
+}
+
+test "write leaves the folder alone if a mark is bad, and never replaces an input" with scenarios {
+  with_tool(() => {
+    write_file("ann.light.txt", "so so")
+    write_file("ann.md", "]")
+    expect run_command("write ann.md --out .").exit_code == 1
+    expect run_command("write ann.txt --out . --spare ann.light.txt") == CommandResult {
+      exit_code: 2,
+      stderr: "cleanread: ann.light.txt: an output would replace this file\n",
+    }
+
+    expect read_file("ann.light.txt") == "so so"
+    expect read_file("ann.review.txt") is none
+  })
+}
+
+test "two writes to the same names don't mix their files" with scenarios {
+  with_tool(() => {
+    write_file("ann.md", "[no + yes]")
+    check_concurrent("write ann.txt --out out", "write ann.md --out out")
   })
 }
 
