@@ -1,4 +1,7 @@
 // Shows where a speaker broke off, since the marks themselves are never printed.
+import unicode
+import ./sentences
+import ./tokens
 import ./transcript { Repair, Style, Word }
 import ./vocabulary
 
@@ -12,13 +15,25 @@ fn last_abandoned_word(repair: Repair, words: [Word], removed: [Bool]) -> Size? 
   none
 }
 
-// Puts a dash after any abandoned words that stay, unless the transcriber has already shown the
-// break, with punctuation or with a cut-off word.
+// The dot of "Mr." shows no break, but a cut-off word does.
+fn shows_break(word: Str, style: Style) -> Bool {
+  if style.closing == "." { return sentences.ends_sentence(word, ".") }
+  style.has_pause() or vocabulary.is_fragment(word)
+}
+
+fn closers_in(closing: Str) -> Text {
+  unicode.split_where(closing, c => not tokens.is_closer(c)).join("")
+}
+
+// Puts a dash after any abandoned words that stay, unless the transcriber's own punctuation still
+// shows the break. The dash replaces a stop that a filler left behind, so that an unfinished
+// "[it was + {um}]." doesn't read as "it was."
 pub fn add_dashes(words: [Word], repairs: [Repair], removed: [Bool], edit styles: [Style]) {
   for repair in repairs {
     at = last_abandoned_word(repair, words, removed) else continue
-    if not styles[at].has_pause() and not vocabulary.is_fragment(words[at].text) {
-      styles[at].closing.add("—")
-    }
+    word = words[at]
+    if shows_break(word.text, word.style) and shows_break(word.text, styles[at]) { continue }
+    moved_closers = closers_in(styles[at].closing).trim_prefix(closers_in(word.style.closing))
+    styles[at].closing = "{word.style.closing.trim_suffix(",")}—{moved_closers}"
   }
 }

@@ -64,7 +64,7 @@ pub fn mended_closing(previous: Word, fillers: [Word], next: Word) -> Text {
   }
 
   // A comma or a dash outside the braces is the sentence's own.
-  if previous.style.has_pause() { return closing }
+  if previous.style.has_pause() or previous.role == :note { return closing }
   pause = unicode.trim_where(last.after_brace, tokens.is_closer)
   if pause == "," and leads_on(previous, next) { closing } else { closing + pause }
 }

@@ -29,7 +29,7 @@ type Cursor {
   open_filler: Place? = none,
   spacing: Spacing = :joined,
   opening: Text = "",
-  follows_mark: Bool = false,
+  latest_mark: Mark? = none,
 }
 
 type Reader {
@@ -83,8 +83,11 @@ fn OpenRepair.finish(self, speaker: Size, closed_at: Size?) -> Repair {
 }
 
 fn Reader.add_word(edit self, edit cursor: Cursor, text: Str, role: Role, place: Place) {
-  // A mark parts two words even if it has no space around it, unless a dash already does.
-  if cursor.follows_mark
+  // A mark parts two words even if it has no space around it, unless a dash already does, or
+  // the second is an ending, as in "[Tom + John]'s".
+  is_ending = cursor.latest_mark == :close_repair and text.chars.first() is some('\'' | '’' | '-')
+  if cursor.latest_mark is not none
+      and not is_ending
       and cursor.has_word
       and not @words[@words.size - 1].style.ends_with_dash() {
     cursor.spacing = cursor.spacing.widest(:space)
@@ -102,7 +105,7 @@ fn Reader.add_word(edit self, edit cursor: Cursor, text: Str, role: Role, place:
     depth: speaker.depth,
   })
 
-  cursor = Cursor { ..cursor, has_word: true, spacing: :joined, opening: "", follows_mark: false }
+  cursor = Cursor { ..cursor, has_word: true, spacing: :joined, opening: "", latest_mark: none }
 }
 
 // A dash, an ellipsis or a straight quote may stand apart, and other punctuation hugs its word.
@@ -129,7 +132,7 @@ fn Reader.read_token(edit self, edit cursor: Cursor, token: Token) {
     :opening(punctuation) | :closing(punctuation) => cursor.opening.add(punctuation)
     :mark(mark) => {
       @read_mark(edit cursor, mark, token.place)
-      cursor.follows_mark = true
+      cursor.latest_mark = mark
     }
   }
 }

@@ -29,6 +29,8 @@ fn mend_closing(gap: Gap, words: [Word], edit styles: [Style]) {
     styles[at].closing = commas.mended_closing(previous, fillers, word)
   } else if fillers.size < removed.size {
     styles[at].closing = sentences.interrupted(previous)
+  } else if not fillers[fillers.size - 1].style.has_pause() {
+    styles[at].closing = previous.style.closing.trim_suffix(",")
   }
 }
 

@@ -105,3 +105,20 @@ test "a name keeps its capitals" {
     == "So I saw Mary in The Hague."
   expect fluent(`{Um,} eBay had [the + IT] and vitamin [B + A].`) == "eBay had IT and vitamin A."
 }
+
+test "a break is shown whatever punctuation is near it" {
+  expect fluent(`"Yes, [it was + {um}]." He left.`) == `"Yes, it was—" He left.`
+  expect fluent(`I saw [the, {um,} + a-] one`) == "I saw the— a- one"
+  expect fluent(`Ask [Mr. + Mrs. Jones`) == "Ask Mr.— Mrs. Jones"
+}
+
+test "an ending stays on the word that was repaired" {
+  expect fluent(`[Tom + John]'s [two + three]-room house`) == "John's three-room house"
+}
+
+test "no comma is left dangling" {
+  expect fluent(`The end, {you know}`) == "The end"
+  expect fluent(`Yes. [laughs] {Um}, we left.`) == "Yes. [laughs] We left."
+}
+
+expect fluent(`"Yes." {um} that was it.`) == `"Yes." That was it.`

@@ -23,7 +23,7 @@ fn has_full_stop(punctuation: Str) -> Bool {
 
 // Says whether a sentence surely ends with this word, when it's followed by `closing`.
 pub fn ends_sentence(word: Str, closing: Str) -> Bool {
-  if closing.ends_with(".") {
+  if unicode.trim_where(closing, tokens.is_closer).ends_with(".") {
     has_full_stop(closing) and not is_abbreviation(word)
   } else {
     closing.ends_with("?") or closing.ends_with("!")
