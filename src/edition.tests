@@ -57,3 +57,9 @@ test "turns stay apart if the first one's sentence had ended" {
   expect fluent("A: We left.\nB: \{Mm.\}\nA: It rained.") == "A: We left.\nA: It rained."
   expect fluent("A: We left, \{um.\}\nB: \{Mm.\}\nA: It rained.") == "A: We left.\nA: It rained."
 }
+
+test "speech that looks like a label is never dropped" {
+  expect fluent("A: And then\nMother never said: \{um\}") == "A: And then\nMother never said:"
+  expect fluent("A: He said\nthis: \{um\}\nB: Yes?") == "A: He said\nthis:\nB: Yes?"
+  expect fluent("a: Yes.\nb: \{Mm.\}\na: No.\nb: Oh.") == "a: Yes.\na: No.\nb: Oh."
+}

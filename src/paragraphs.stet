@@ -13,6 +13,7 @@ pub data Paragraph {
   label: Text?,   // As it was written, with its colon.
   speaker: Size,  // Speaker 0 has whatever comes before the first label.
   follows_blank_line: Bool,
+  has_doubtful_label: Bool = false,  // It might be speech, such as "Mother said:".
   start: Place,
   body: Text,
 }
@@ -63,6 +64,21 @@ fn find_label(line: Str) -> Str? {
   none
 }
 
+// A label is doubtful if it's used only once, and has a word in lower case.
+fn find_doubtful_labels(edit paragraphs: [Paragraph]) {
+  var turn_counts = Map<Size, Int>()
+  for paragraph in paragraphs {
+    if paragraph.label is not none { turn_counts.increment(paragraph.speaker) }
+  }
+
+  for edit paragraph in paragraphs {
+    label = paragraph.label else continue
+    words = unicode.words(without_remarks(label.trim_suffix(":")))
+    paragraph.has_doubtful_label = turn_counts.get(paragraph.speaker) == 1
+      and words.any(word => word.chars.first() is some(c) and unicode.is_lower(c))
+  }
+}
+
 pub fn split(text: Str) -> List<Paragraph> {
   var paragraphs = List<Paragraph>(), speakers = Map<Text, Size>()
   var speaker: Size = 0, follows_blank_line = false
@@ -92,5 +108,6 @@ pub fn split(text: Str) -> List<Paragraph> {
     follows_blank_line = false
   }
 
+  find_doubtful_labels(edit paragraphs)
   paragraphs
 }
