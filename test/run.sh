@@ -23,6 +23,25 @@ echo 'ANN: Um, we— we left in 1952— 1953.' > expected
 expect_exit 0 "$PROGRAM" verbatim ann.txt
 diff expected out
 
+echo 'ANN: We left in 1953.' > expected
+expect_exit 0 "$PROGRAM" fluent < ann.txt
+diff expected out
+expect_text err '<<1952>>'
+
+expect_exit 0 "$PROGRAM" write ann.txt --out editions/1
+diff expected editions/1/ann.fluent.txt
+expect_text editions/1/ann.review.txt '<<1952>>'
+
+# If the risky removals can't be listed, the edition isn't printed.
+if [ -w /dev/full ]; then
+  expect_exit 3 sh -c '"$PROGRAM" fluent ann.txt 2> /dev/full'
+  test ! -s out
+fi
+
+echo 'ANN: a + b' > bad.txt
+expect_exit 1 "$PROGRAM" light bad.txt
+expect_text err 'bad.txt:1:8:'
+
 expect_exit 2 "$PROGRAM" verbatim missing
 expect_text err 'no such file or folder'
 

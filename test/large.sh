@@ -1,0 +1,14 @@
+#!/bin/sh
+# Runs the built program on a million words, and on repairs that nest 2,000 deep.
+set -eu
+
+repeat() { awk -v count="$1" -v text="$2" 'BEGIN { while (count-- > 0) printf "%s", text }'; }
+
+repeat 60000 'A: {Um,} [we + we] left in [1952 +\nB: When?\nA: 1953], {you know}.\n' > long.txt
+"$PROGRAM" write long.txt --out out
+repeat 60000 'A: We left in—\nB: When?\nA: 1953.\n' | cmp - out/long.fluent.txt
+test "$(grep -c 'drops a number' out/long.review.txt)" = 60000
+
+{ repeat 2000 '['; printf 'never'; repeat 2000 ' + again]'; } > deep.txt
+test "$("$PROGRAM" fluent deep.txt 2> review)" = Again
+grep -q 'drops a negative' review
