@@ -16,3 +16,37 @@
 4. One speaker's repair never removes the words of someone who interrupts it.
 5. The verbatim edition has every word.
 6. A suggestion never changes an edition, and a listed doubling is never suggested.
+
+## Other rules
+Reading:
+- A label is up to four words and a colon, at the start of a line. If it has several words, the
+  first can't begin in lower case. Capitals, and a timestamp or remark in brackets at either end,
+  don't make it a different speaker.
+- A filler holds only words and notes, and has to close in its own paragraph.
+- A stray `+`, `]` or `}`, a second `+`, or a `+` with nothing before it stops the run, with no
+  output. A repair that's never closed doesn't, and is listed for review.
+- A bracket with no marks inside is a note, so `[the the]` is printed as it is. A note that touches
+  a word, as in `walk[ed]`, is part of that word.
+- Line breaks are kept. Runs of spaces, and of blank lines, shrink to one.
+
+Mending:
+- The dash at a break has a space after it, so that "1952— 1953" isn't read as a range. There's no
+  dash if the transcriber's punctuation or a cut-off word already shows the break.
+- Abandoned words take their punctuation with them. Quotes and parentheses stay in pairs.
+- Punctuation after a filler's `}` is the sentence's, and moves to the word before. From inside the
+  braces only a stop, a colon or a semicolon moves, and `?` or `!` becomes a full stop.
+- A pair of commas around a filler goes, unless the words beside it suggest a new clause, a list, an
+  aside, a name or a number. This is a guess from word lists.
+- A word that now begins a sentence gets a capital. After a restart in mid-sentence, only a common
+  word such as "We" loses one, since any other might be a name.
+- A turn with nothing left in it goes, and a sentence that it interrupted is rejoined under its first
+  label. A label that's used once and has a lower-case word stays, since it might be speech.
+
+Review:
+- A removal is a run of removed words in one paragraph. It's listed even if the replacement repeats
+  the negative or the number.
+- Numbers include figures, number words, ordinals, Roman numerals of two letters or more, and words
+  such as "half" and "twice". Negatives include "hardly", "without" and "uh-uh". A cut-off word
+  counts if its three or more letters could begin either.
+- The suggestions are hesitations, cut-off words, and up to six words said twice in one sentence.
+- In a `--spare` file, `#` begins a comment, and a line that isn't a doubling is refused.
