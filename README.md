@@ -95,8 +95,8 @@ Proved:
 - The verbatim edition removes nothing, and the fluent one removes all that those rules allow. Which
   of those words the light edition removes is only tested.
 - Every removed word that's recognized as a negative or a number is inside a listed removal, and an
-  edition is printed only after that list has been written. Recognizing those words, which goes by
-  English word lists, and wording the list are only tested.
+  edition is printed only after the step that writes that list has succeeded. Recognizing those
+  words, which goes by English word lists, is only tested, and so is what that step writes.
 
 Also only tested: the suggestions, the `review` and `write` commands, and that a crash during
 `write` never leaves an edition beside another run's review. Generated transcripts are compared with
