@@ -1,0 +1,151 @@
+// Checks that timestamps change nothing but the labels, however they're written.
+import unicode
+import ./doublings { Doublings }
+import ./edition
+import ./marks
+import ./paragraphs
+import ./removal { Level }
+import ./report
+
+table Brackets | open: Str | close: Str {
+  bare         | ""        | ""
+  round        | "("       | ")"
+  square       | "["       | "]"
+}
+
+table Gap  | text: Str {
+  space    | " "
+  spaces   | "   "
+  tab      | "\t"
+  no_break | "\u{a0}"
+}
+
+data Timestamp { first: u8, second: u8, third: u8?, fraction: u16?, brackets: Brackets, gap: Gap }
+
+fn Timestamp.written(self) -> Text {
+  var time = "{@first}:{Int(@second).zero_pad(2)}"
+  if @third is some(third) { time.add(":{third}") }
+  if @fraction is some(fraction) { time.add(".{fraction}") }
+  "{@brackets.open}{time}{@brackets.close}"
+}
+
+// A bar parts a name from its remarks, so a timestamp can go at any bar, or at either end.
+table Speaker | person: Int | parts: Str {
+  ann         | 1           | "ANN"
+  bob         | 2           | "BOB"
+  ann_aside   | 1           | "Ann|(laughing)"
+  bob_aside   | 2           | "[Tape 2]|Bob|[off]|(softly)"
+  four_words  | 3           | "Dr. Mary Ann Smith"
+  second      | 4           | "Speaker 2"
+  third       | 5           | "Speaker 3"
+  polly       | 6           | "Mary (Polly) Smith"
+  molly       | 7           | "Mary (Molly) Jones"
+  doubtful    | 8           | "Éva's husband"
+  lower_case  | 9           | "q"
+}
+
+table Speech | text: Str {
+  words      | " We left"
+  sentence   | " in May."
+  filler     | ` {Mm.}`
+  repetition | " [no + no]"
+  begun      | " [in 1952 +"
+  finished   | " 1953], the the end"
+  wrapped    | " at\n10:30 or so"
+  paragraphs | " \{um\}\n\nYes."
+}
+
+data Turn { speaker: Speaker, timestamp: Timestamp?, position: u8, speech: Speech }
+
+fn Turn.label(self) -> Text {
+  parts = @speaker.parts.split('|').list()
+  timestamp = @timestamp else return "{parts.join(" ")}:"
+  at = Int(@position) % (parts.size + 1)
+  sides = [parts[..at].join(" "), timestamp.written(), parts[at..].join(" ")]
+  "{sides.filter(side => side != "").join(timestamp.gap.text)}:"
+}
+
+fn Turn.untimed(self) -> Turn { Turn { ..self, timestamp: none } }
+
+fn written(turns: [Turn]) -> Text {
+  turns.map(turn => "{turn.label()}{turn.speech.text}\n").join("")
+}
+
+// Leaves out each turn that would close a repair that its speaker hasn't begun.
+fn well_marked(turns: [Turn]) -> List<Turn> {
+  var kept = List<Turn>(), open_repairs = Map<Int, Int>()
+  for turn in turns {
+    edit open = open_repairs.get_or_insert(turn.speaker.person, 0)
+    if turn.speech == :begun { open += 1 }
+    if turn.speech == :finished {
+      if open == 0 { continue }
+      open -= 1
+    }
+
+    kept.push(turn)
+  }
+
+  kept
+}
+
+test "every turn is read as its own speaker's, with its label as written" (turns: List<Turn>) {
+  found = paragraphs.split(written(turns)).filter(paragraph => paragraph.label is not none)
+  expect found.filter_map(paragraph => copy paragraph.label) == turns.map(turn => turn.label())
+  for at, turn in turns {
+    expect found.map(paragraph => paragraph.speaker == found[at].speaker)
+      == turns.map(other => other.speaker.person == turn.speaker.person)
+  }
+}
+
+// Takes the timestamps out of an edition's labels, which have to be the turns' own, in their order.
+fn untimed_edition(text: Str, turns: [Turn]) -> Text {
+  var untimed = "", next = 0
+  for line in text.lines() {
+    if turns[next..].find_where(turn => line.starts_with(turn.label())) is some(skipped) {
+      turn = turns[next + skipped]
+      untimed.add("{turn.untimed().label()}{line.trim_prefix(turn.label())}\n")
+      next += skipped + 1
+    } else {
+      expect not turns.any(turn => line.starts_with(turn.untimed().label()))
+      untimed.add("{line}\n")
+    }
+  }
+
+  untimed
+}
+
+fn without_columns(review: Str) -> List<Text> {
+  review.lines().map(line => match line.cut(':') {
+    (row, some(rest)) => "{row}{unicode.split_prefix_where(rest, c => c.is_digit()).1}"
+    _ => copy line
+  })
+}
+
+test "the editions and the review are the same as with no timestamps" (drawn: List<Turn>) {
+  turns = well_marked(drawn)
+  timed = marks.read(written(turns))
+  untimed = marks.read(written(turns.map(turn => turn.untimed())))
+  for level in Level.all {
+    expect untimed_edition(edition.make(timed, level).text, turns)
+      == edition.make(untimed, level).text
+  }
+
+  expect without_columns(report.full(timed, Doublings()))
+    == without_columns(report.full(untimed, Doublings()))
+}
+
+fn fluent(text: Str) -> Text { edition.make(marks.read(text), :fluent).text }
+
+test "one speaker's repair is nobody else's" (owner: Turn, other: Turn, owner_again: Turn) {
+  if other.speaker.person == owner.speaker.person { return }
+  (first, second) = (owner.label(), other.label())
+  third = Turn { ..owner_again, speaker: owner.speaker }.label()
+  expect fluent("{first} In [May\n{second} When?\n{third} + June].")
+    == "{first} In—\n{second} When?\n{third} June.\n"
+  expect fluent("{first} In [May +\n{second} June?\n{third} ] Yes.")
+    == "{first} In May—\n{second} June?\n{third} Yes.\n"
+  expect fluent("{first} In [May +\n{second} June].") fails marks.BadMark {
+    problem: :stray_bracket,
+    ..,
+  }
+}
