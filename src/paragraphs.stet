@@ -1,5 +1,6 @@
 // Splits a transcript into paragraphs, and works out who is speaking in each.
 import unicode
+import ./timestamps
 
 // Lines and columns count from 1, and a column counts characters.
 pub data Place { line: Int, column: Int }
@@ -20,7 +21,7 @@ pub data Paragraph {
 
 const max_words_in_name = 4
 
-// Removes a timestamp or a remark from either end, as in "[00:12] ANN" or "ANN (laughing)".
+// Removes a remark from either end, as in "[Tape 2] ANN" or "ANN (laughing)".
 fn without_remarks(label: Str) -> Str {
   var name = label.trim()
   if name.starts_with("[") and name.cut(']') is (remark, some(rest)) and is_plain(remark[1..]) {
@@ -36,6 +37,14 @@ fn without_remarks(label: Str) -> Str {
   }
 
   name
+}
+
+// Returns what's left of a label without its timestamps and remarks. A time can't be cut out of the
+// middle of a name, or "At 10:30 he said" would pass for one.
+fn name_in(label: Str) -> Text {
+  untimed = timestamps.strip(label)
+  name = without_remarks(untimed)
+  if label.contains(name) { name } else { without_remarks(label) }
 }
 
 fn is_plain(text: Str) -> Bool {
@@ -58,7 +67,7 @@ fn find_label(line: Str) -> Str? {
   for at, byte in line.bytes {
     if byte != ':' { continue }
     if line[at + 1..].chars.first() is some(next) and not next.is_space() { continue }
-    return if is_name(without_remarks(line[..at])) { line[..at] } else { none }
+    return if is_name(name_in(line[..at])) { line[..at] } else { none }
   }
 
   none
@@ -73,9 +82,9 @@ fn find_doubtful_labels(edit paragraphs: [Paragraph]) {
 
   for edit paragraph in paragraphs {
     label = paragraph.label else continue
-    words = unicode.words(without_remarks(label.trim_suffix(":")))
+    name = name_in(label.trim_suffix(":"))
     paragraph.has_doubtful_label = turn_counts.get(paragraph.speaker) == 1
-      and words.any(word => word.chars.first() is some(c) and unicode.is_lower(c))
+      and unicode.words(name).any(word => word.chars.first() is some(c) and unicode.is_lower(c))
   }
 }
 
@@ -90,7 +99,7 @@ pub fn split(text: Str) -> List<Paragraph> {
 
     if find_label(line) is some(label) {
       next_speaker = speakers.size + 1
-      speaker = speakers.get_or_insert(unicode.name_key(without_remarks(label)), next_speaker)
+      speaker = speakers.get_or_insert(unicode.name_key(name_in(label)), next_speaker)
       paragraphs.push(Paragraph {
         label: "{label.trim()}:",
         speaker,

@@ -15,6 +15,11 @@ test "a speaker is the same whatever the capitals, timestamps and remarks" {
     == [1, 2, 1, 1, 1, 2]
 }
 
+test "a time in a remark, or after the label's colon, is no part of the name" {
+  expect speakers_of("ANN: a\n[0:12 - 0:15] Ann: b\nAnn (at 0:16 or so): c") == [1, 1, 1]
+  expect split("0:12 ANN: 10:30 it was")[0].body == " 10:30 it was"
+}
+
 test "a label is a short name" {
   name = each("Q", "Mrs. O'Neill", "Speaker 2", "Ann's husband", "Okafor, Ann", "Éva", "李")
   expect find_label("{name}: yes") == name
@@ -23,6 +28,14 @@ test "a label is a short name" {
 test "other colons don't make a label" {
   line = each(
     "At 10:30 we left",
+    "At 10:30 he said: go",
+    "10:30 or so",
+    "10:30: we left",
+    "(10:30): we left",
+    "10:30am: we left",
+    "10:30 and he said: go",
+    "10:30 This is what he said: go",
+    "10:30 Mother said\\: go",
     "and he said: go",
     "This is what he told me: go",
     "[He + She] said: go",
