@@ -17,9 +17,13 @@ fn is_time(text: Str) -> Bool {
 // brackets or stand apart, so "10:30am" has none.
 fn timestamp_around(label: Str, start: Size, end: Size) -> (Size, Size)? {
   if not is_time(label[start..end]) { return none }
-  match (label[..start].chars.last() else ' ', label[end..].chars.first() else ' ') {
+
+  // chars.last() reads all of its text, so it's given only as much as one character can take up.
+  before = label[..start].last_bytes(4).chars.last() else ' '
+  after = label[end..].chars.first() else ' '
+  match (before, after) {
     ('(', ')') | ('[', ']') => (start - 1, end + 1)
-    (before, after) if before.is_space() and after.is_space() => (start, end)
+    _ if before.is_space() and after.is_space() => (start, end)
     else => none
   }
 }

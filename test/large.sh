@@ -1,5 +1,6 @@
 #!/bin/sh
-# Runs the built program on a million words, and on repairs that nest 2,000 deep.
+# Runs the built program on a million words, with and without timestamps, on a million times in one
+# line, and on repairs that nest 2,000 deep.
 set -eu
 
 repeat() { awk -v count="$1" -v text="$2" 'BEGIN { while (count-- > 0) printf "%s", text }'; }
@@ -8,6 +9,14 @@ repeat 60000 'A: {Um,} [we + we] left in [1952 +\nB: When?\nA: 1953], {you know}
 "$PROGRAM" write long.txt --out out
 repeat 60000 'A: We left in—\nB: When?\nA: 1953.\n' | cmp - out/long.fluent.txt
 test "$(grep -c 'drops a number' out/long.review.txt)" = 60000
+
+repeat 60000 '0:01 A: {Um,} [we + we] left in [1952 +\n(0:04.5) B: When?\nA 0:00:06: 1953], {you know}.\n' > timed.txt
+"$PROGRAM" write timed.txt --out out
+repeat 60000 '0:01 A: We left in—\n(0:04.5) B: When?\nA 0:00:06: 1953.\n' | cmp - out/timed.fluent.txt
+test "$(grep -c 'drops a number' out/timed.review.txt)" = 60000
+
+{ repeat 1000000 '1:02 '; echo 'was what he said to me: go'; } > times.txt
+"$PROGRAM" verbatim times.txt | cmp - times.txt
 
 { repeat 2000 '['; printf 'never'; repeat 2000 ' + again]'; } > deep.txt
 test "$("$PROGRAM" fluent deep.txt 2> review)" = Again
