@@ -8,20 +8,21 @@
   nothing: hesitation sounds, and abandoned words that the replacement says again.
 - **Is "unhappy" a negative?** Not here. Negatives are English words such as "not", "never" and
   "didn't", and not words with a negative prefix, apart from "non-".
+- **Is `(laughing) BOB:` the same speaker as `BOB:`?** Not here. Round brackets before a name are set
+  aside only if they hold just a timestamp, and otherwise they're part of the name.
 
 ## Rules that must always hold
 1. A tidied edition keeps the speaker's remaining words in their original order, and adds none.
 2. Abandoned words are removed only when their repair is complete.
 3. A removal that contains a negative or a number is always listed for review.
-4. One speaker's repair never removes the words of someone who interrupts it.
+4. One speaker's repair never removes another's words, and is never completed by them.
 5. The verbatim edition has every word.
 6. A suggestion never changes an edition, and a listed doubling is never suggested.
+7. Apart from the labels as printed and the columns in the review, a transcript gives the same
+   editions and review however its timestamps are written, and with none.
 
 ## Other rules
 Reading:
-- A label is up to four words and a colon, at the start of a line. If it has several words, the
-  first can't begin in lower case. Capitals, and a timestamp or remark in brackets at either end,
-  don't make it a different speaker.
 - A filler holds only words and notes, and has to close in its own paragraph.
 - A stray `+`, `]` or `}`, a second `+`, or a `+` with nothing before it stops the run, with no
   output. A repair that's never closed doesn't, and is listed for review.

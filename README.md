@@ -20,7 +20,7 @@ read, and 3 if output couldn't be written.
 
 | Write | For |
 |-|-|
-| `ANN:` at the start of a line | a speaker's turn |
+| `ANN:` or `00:12:01 ANN:` at the start of a line | a speaker's turn (see Labels) |
 | `[we went + we drove]` | a repair: the abandoned words, a plus, and their replacement |
 | `{um}`, `{you know}` | a filler |
 | `[laughs]` | a note, which every edition keeps |
@@ -35,6 +35,32 @@ in a later turn of the same speaker. This is examples/mill.txt:
     [[We + we] didn't + we hardly] had shoes. Mother had had the the same job. [She wove +
     INTERVIEWER: At the same mill?
     ANN: she spun] cotton there for years.
+
+## Labels
+
+No rule can tell every label from speech, so this is exactly what counts as one. **Any other line is
+taken as more words of the speaker before,** whose repairs can remove them or be completed by them.
+
+A label runs from the start of a line to the first colon that's followed by white space or ends the
+line. Apart from any timestamps and remarks, it has to be a name.
+
+- A **name** is one to four words, with at least one letter or digit, and with none of
+  `[ ] { } + \ : ; ? ! " “ ”`. If it has several words, the first can't begin in lower case.
+- A **timestamp** is two or three groups of digits joined by colons, and may end in a dot and more
+  digits: `12:04`, `0:12:04`, `00:12:04.5`. It goes before the name or after it, on either side of a
+  remark. It's either bare, and set off by white space, or alone in round or square brackets, with
+  no spaces inside them.
+- A **remark** is in brackets, and has none of `[ ] { } + \` inside. There can be one in square
+  brackets before the name. After the name there can be one in square brackets, one in round ones,
+  or both in that order. The round one runs from the first `(` to the `)` that ends the label.
+
+Labels are the same speaker if their names differ only in capitals. So `BOB:`, `00:12:04 BOB:`,
+`(12:04) Bob:`, `BOB [0:12:04]:` and `12:04 BOB (laughing):` are all Bob. A timestamp is printed as
+it was written, and goes only when its label goes. It's never listed as a removed number.
+
+These are speech: `10:30 or so`, `10:30: we left`, `At 10:30 he said: go`, `van Dyke: Yes` and
+`BOB:Yes`. So is a bare time after a label's colon. These are labels, even on a line that was only
+wrapped: `Mother said:`, `10:30 sharp:` and `It was 10:30:`. To keep one as speech, end it with `\:`.
 
 ## The editions
 
@@ -100,4 +126,6 @@ Proved:
 
 Also only tested: the suggestions, the `review` and `write` commands, and that a crash during
 `write` never leaves an edition beside another run's review. Generated transcripts are compared with
-a model, and a script runs a million words, which take about 2 seconds and 550 MB.
+a model. Others, with timestamps in every form, are checked to give each turn to its own speaker, and
+to have the same editions and review as with none, apart from the labels and the columns. A script
+runs a million words, which take about 2 seconds and 550 MB.
