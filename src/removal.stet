@@ -118,7 +118,7 @@ pub fn find_removed(transcript: Transcript, level: Level) -> List<Bool> {
     if not is_complete(repair, words) { continue }
     if level == :light and not is_repetition(repair, words, removed) { continue }
     for at in repair.start..repair.break_at {
-      if words[at].speaker == repair.speaker and words[at].role != :note { removed[at] = true }
+      if words[at].speaker == repair.speaker and words[at].role == :speech { removed[at] = true }
     }
   }
 

@@ -31,6 +31,10 @@ test "the light edition keeps a change of mind" {
   expect kept(`[[May + June] + June]`, :light) == "May June June"
 }
 
+test "the light edition keeps a filler that means something, on either side of a +" {
+  expect kept(each(`[I {um, no} + I] did`, `[I + {um, no} I] did`), :light) == "no I did"
+}
+
 test "abandoned words stay until their repair is complete" {
   level = each(Level.light, Level.fluent)
   expect kept(each(`[a +`, `[a +]`, `[a + {um}]`, `[a`), level) == "a"
