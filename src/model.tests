@@ -1,4 +1,5 @@
-// Checks whole editions against a model, which works on the tree of marks and not on its text.
+// Checks whole editions against a model, which works on each speaker's tree of marks and not on
+// its text. The speakers may cut in on each other anywhere, so all can have repairs open at once.
 import unicode
 import ./doublings { Doublings }
 import ./edition
@@ -6,19 +7,26 @@ import ./marks
 import ./removal { Level }
 import ./report
 
-table Said | text: Str | is_sensitive: Bool {
-  we       | "we"      | false
-  went     | "went"    | false
-  capital  | "The"     | false
-  fragment | "wen-"    | false
-  negative | "never"   | true
-  number   | "1952"    | true
+table Person | label: Str {
+  ann        | "ANN:"
+  bob        | "BOB:"
+  cy         | "CY:"
 }
 
-table Filler | text: Str | is_sensitive: Bool {
-  hesitation | "um"      | false
-  phrase     | "like"    | false
-  negative   | "no"      | true
+table Said | text: Str {
+  we       | "we"
+  went     | "went"
+  capital  | "The"
+  article  | "the"
+  fragment | "wen-"
+  negative | "never"
+  number   | "1952"
+}
+
+table Filler | text: Str {
+  hesitation | "um"
+  phrase     | "like"
+  negative   | "no"
 }
 
 table Pause  | text: Str {
@@ -34,78 +42,204 @@ type Piece =
   | filler(Filler)
   | pause(Pause)
   | note
-  | interruption(Said)
   | repair(Said, List<Piece>, List<Piece>)  // It abandons at least that one word.
+  | restart(Said, List<Piece>)              // The same, with a replacement that begins alike.
 
-fn written(pieces: [Piece]) -> Text {
-  pieces
-    .map(piece => match piece {
-      :word(said) => " {said.text}"
-      :filler(filler) => " \{{filler.text}\}"
-      :pause(pause) => copy pause.text
-      :note => " [laughs]"
-      :interruption(said) => "\nBOB: {said.text}\nANN: "
-      :repair(first, abandoned, replacement) =>
-        " [{first.text}{written(abandoned)} +{written(replacement)}]"
-    })
-    .join("")
+// A repair that's never closed holds all that its speaker says later.
+type Part = piece(Piece) | unclosed(Said, has_plus: Bool)
+
+// One word, mark or pause as it's written. A word also has its letters, and the editions that
+// keep it.
+data Atom {
+  written: Text,
+  word: Text? = none,
+  is_speech: Bool = false,
+  editions: List<Level> = [:verbatim, :light, :fluent],
+}
+
+fn spoken(said: Said) -> Atom {
+  Atom { written: " {said.text}", word: said.text.lower_ascii(), is_speech: true }
+}
+
+fn speech_in(atoms: [Atom], level: Level) -> List<Text> {
+  atoms
+    .filter(atom => atom.is_speech and atom.editions.has(level))
+    .filter_map(atom => copy atom.word)
 }
 
 fn is_replacement(pieces: [Piece]) -> Bool {
   pieces.any(piece => match piece {
-    :word(said) => said != :fragment
-    :repair(_, _, replacement) => is_replacement(replacement)
+    :word(said) | :restart(said, _) if said != :fragment => true
+    :repair(_, _, replacement) | :restart(_, replacement) => is_replacement(replacement)
     else => false
   })
 }
 
-data Heard { speaker: Text, text: Text, is_fluent: Bool, is_sensitive: Bool = false }
+// Says whether these are the replacement's first words, with any number of cut-off tries at each.
+fn is_one_try(tried: [Text], replacement: [Text]) -> Bool {
+  first = tried.first() else return true
+  wanted = replacement.first() else return false
+  if first == "wen-" {
+    return wanted.starts_with("wen") and is_one_try(tried[1..], replacement)
+  }
 
-fn heard(pieces: [Piece], is_replaced: Bool = false) -> List<Heard> {
-  pieces.flat_map(piece => match piece {
-    :word(said) => [spoken("ANN", said, not is_replaced)]
-    :filler(filler) => [
-      Heard {
-        speaker: "ANN",
-        text: filler.text,
-        is_fluent: false,
-        is_sensitive: filler.is_sensitive,
-      },
-    ]
-    :pause(_) => List<Heard>()
-    :note => [Heard { speaker: "ANN", text: "laughs", is_fluent: true }]
-    :interruption(said) => [spoken("BOB", said, true)]
-    :repair(first, abandoned, replacement) => {
-      goes = is_replaced or is_replacement(replacement)
-      heard([:word(first)], goes) + heard(abandoned, goes) + heard(replacement, is_replaced)
+  first == wanted and is_one_try(tried[1..], replacement[1..])
+}
+
+// Each try goes on for as long as it can.
+fn is_only_tries(abandoned: [Text], replacement: [Text]) -> Bool {
+  for size in reverse 1..abandoned.size + 1 {
+    if is_one_try(abandoned[..size], replacement) {
+      return is_only_tries(abandoned[size..], replacement)
     }
+  }
+
+  abandoned.is_empty()
+}
+
+fn repaired(first: Said, rest: [Piece], replacement: [Piece]) -> List<Atom> {
+  var before = [spoken(first)] + atoms_of(rest)
+  after = atoms_of(replacement)
+  is_repeated = is_only_tries(speech_in(before, :light), speech_in(after, :light))
+  for edit atom in before {
+    if atom.is_speech and is_replacement(replacement) {
+      atom.editions.retain(level => level == :verbatim or (level == :light and not is_repeated))
+    }
+  }
+
+  [Atom { written: " [" }] + before + [Atom { written: " +" }] + after + [Atom { written: "]" }]
+}
+
+fn atoms_of(pieces: [Piece]) -> List<Atom> {
+  pieces.flat_map(piece => match piece {
+    :word(said) => [spoken(said)]
+    :filler(filler) => {
+      editions: List<Level> = if filler == :hesitation { [:verbatim] } else { [:verbatim, :light] }
+      [Atom { written: " \{{filler.text}\}", word: filler.text, editions }]
+    }
+    :pause(pause) => [Atom { written: pause.text }]
+    :note => [Atom { written: " [laughs]", word: "laughs" }]
+    :repair(first, abandoned, replacement) => repaired(first, abandoned, replacement)
+    :restart(first, rest) => repaired(first, rest.first_items(2), [Piece.word(first)] + rest)
   })
 }
 
-fn spoken(speaker: Str, said: Said, is_fluent: Bool) -> Heard {
-  Heard {
-    speaker,
-    text: said.text.trim_suffix("-").lower_ascii(),
-    is_fluent,
-    is_sensitive: said.is_sensitive,
-  }
+fn script_of(parts: [Part]) -> List<Atom> {
+  parts.flat_map(part => match part {
+    :piece(piece) => atoms_of([piece])
+    :unclosed(said, has_plus) => [
+      Atom { written: " [" },
+      spoken(said),
+      Atom { written: if has_plus { " +" } else { "" } },
+    ]
+  })
 }
 
-// Reads an edition back as a list such as ["ANN we", "BOB went"].
+// The person says their next few atoms. If they already had the floor, they begin a paragraph.
+data Turn { person: Person, size: TurnSize }
+type TurnSize = Int where 0 <= it <= 5
+
+data Conversation { ann: List<Part>, bob: List<Part>, cy: List<Part>, turns: List<Turn> }
+data Passage { person: Person, atoms: List<Atom> }
+
+// After the turns that were drawn, they go round until all has been said.
+fn Conversation.passages(self) -> List<Passage> {
+  var left = [script_of(@ann), script_of(@bob), script_of(@cy)], passages = List<Passage>()
+  while passages.size < @turns.size or left.any(atoms => not atoms.is_empty()) {
+    turn = @turns.get(passages.size) else Turn { person: Person.all[passages.size % 3], size: 4 }
+    edit script = left[Int(turn.person)]
+    passages.push(Passage { person: turn.person, atoms: script.first_items(turn.size) })
+    script.remove_range(0, min(turn.size, script.size))
+  }
+
+  passages
+}
+
+fn written(passages: [Passage]) -> Text {
+  var text = ""
+  for at, passage in passages {
+    is_same_turn = at > 0 and passages[at - 1].person == passage.person
+    text.add(if is_same_turn { "\n" } else { "{passage.person.label} " })
+    text.add("{passage.atoms.map(atom => copy atom.written).join("")}\n")
+  }
+
+  text
+}
+
+fn plain_words(text: Str) -> List<Text> {
+  unicode
+    .split_where(text, c => not unicode.is_letter(c) and not c.is_digit())
+    .filter(word => word != "")
+    .map(word => word.lower_ascii())
+}
+
+// Reads an edition back as a list such as ["ann we", "bob went"].
 fn words_in(text: Str) -> List<Text> {
   var found = List<Text>(), speaker = ""
-  for word in unicode.split_where(text, c => not unicode.is_letter(c) and not c.is_digit()) {
-    if word is "ANN" | "BOB" {
-      speaker = word
-    } else if word != "" {
-      found.push("{speaker} {word.lower_ascii()}")
+  for line in text.lines() {
+    person = Person.all.first_where(each => line.starts_with(each.label))
+    speaker = person?.name else speaker
+    for word in plain_words(line.trim_prefix(person?.label else "")) {
+      found.push("{speaker} {word}")
     }
   }
 
   found
 }
 
-fn words_of(words: [Heard]) -> List<Text> { words.map(word => "{word.speaker} {word.text}") }
+fn words_of(passages: [Passage], level: Level) -> List<Text> {
+  passages.flat_map(passage => {
+    passage.atoms
+      .filter(atom => atom.editions.has(level))
+      .filter_map(atom => atom.word.map(word => "{passage.person.name} {word.trim_suffix("-")}"))
+  })
+}
+
+fn expect_model_editions(passages: [Passage]) {
+  transcript = marks.read(written(passages))
+  for level in Level.all {
+    expect words_in(edition.make(transcript, level).text) == words_of(passages, level)
+  }
+}
+
+test "each edition has the model's words, under the right speakers" (talk: Conversation) {
+  expect_model_editions(talk.passages())
+}
+
+test "two speakers' repairs may cross in any way" {
+  set_time_limit(120s)
+  choices: List<Piece> = [:repair(:we, [], [:word(:went)]), :restart(:we, []), :repair(:we, [], [])]
+  (ann, bob) = (choices[each(0..3)], choices[each(0..3)])
+
+  // Each bit says who goes next, and each has five atoms at most.
+  for order in 0..1024 {
+    turns = List.filled_by(10, bit => Turn { person: Person.all[(order >> bit) & 1], size: 1 })
+    if turns.count(turn => turn.person == :ann) != 5 { continue }
+    expect_model_editions(
+      Conversation { ann: [:piece(ann)], bob: [:piece(bob)], cy: [], turns }.passages()
+    )
+  }
+}
+
+fn is_sensitive(word: Str) -> Bool { word is "never" | "no" | "1952" }
+
+fn sensitive_words(text: Str) -> List<Text> { plain_words(text).filter(is_sensitive) }
+
+test "the review quotes every negative and number that an edition lacks" (talk: Conversation) {
+  passages = talk.passages()
+  transcript = marks.read(written(passages))
+  review = report.full(transcript, Doublings()).lines().map(line => copy line.trim())
+  for level in Level.all {
+    lost = passages
+      .flat_map(passage => passage.atoms.filter(atom => not atom.editions.has(level)))
+      .filter_map(atom => copy atom.word)
+    listed = edition.make(transcript, level).risky_removals
+    quoted = listed.map(line => line.cut_text("<<").1?.cut_text(">>").0 else "")
+    expect sensitive_words(quoted.join(" ")) == lost.filter(word => is_sensitive(word))
+    expect quoted.all(removal => not sensitive_words(removal).is_empty())
+    expect review.filter(line => line.contains("the {level.name} edition drops")) == listed
+  }
+}
 
 fn is_within(part: [Text], whole: [Text]) -> Bool {
   var matched = 0
@@ -114,29 +248,6 @@ fn is_within(part: [Text], whole: [Text]) -> Bool {
   }
 
   matched == part.size
-}
-
-fn count_sensitive(text: Str) -> Int {
-  words_in(text).count(word => word.cut(' ').1 is some(said) and said is "never" | "no" | "1952")
-}
-
-test "each edition has the model's words, under the right speakers" (pieces: List<Piece>) {
-  transcript = marks.read("ANN: {written(pieces)}")
-  everything = heard(pieces)
-  [verbatim, light, fluent] = Level.all.map(level => words_in(edition.make(transcript, level).text))
-    else panic("there are three levels")
-  expect verbatim == words_of(everything)
-  expect fluent == words_of(everything.filter(word => word.is_fluent))
-  expect is_within(fluent, light) and is_within(light, verbatim)
-}
-
-test "the review quotes every negative and number that an edition lacks" (pieces: List<Piece>) {
-  transcript = marks.read("ANN: {written(pieces)}")
-  made = edition.make(transcript, each(Level.all))
-  quoted = made.risky_removals.map(line => line.cut_text("<<").1?.cut_text(">>").0 else "")
-  expect count_sensitive(made.text) + count_sensitive(quoted.join(" "))
-    == heard(pieces).count(word => word.is_sensitive)
-  expect quoted.all(removal => count_sensitive(removal) > 0)
 }
 
 const scraps = (
