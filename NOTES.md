@@ -42,6 +42,7 @@ Mending:
   word such as "We" loses one, since any other might be a name.
 - A turn with nothing left in it goes, and a sentence that it interrupted is rejoined under its first
   label. A label that's used once and has a lower-case word stays, since it might be speech.
+  No sentence is rejoined across it, and whoever speaks next gets their own label.
 
 Review:
 - A removal is a run of removed words in one paragraph. It's listed even if the replacement repeats

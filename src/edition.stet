@@ -24,7 +24,7 @@ fn remaining_words(transcript: Transcript, level: Level) -> List<Word> {
   }
 
   removed = removal.find_removed(transcript, level)
-  joined = interruptions.rejoin(transcript.words, removed)
+  joined = interruptions.rejoin(transcript.paragraphs, transcript.words, removed)
   styles = mending.mend(joined, transcript.repairs, removed)
   var words = List<Word>()
   for at, word in joined {

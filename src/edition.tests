@@ -63,3 +63,12 @@ test "speech that looks like a label is never dropped" {
   expect fluent("A: He said\nthis: \{um\}\nB: Yes?") == "A: He said\nthis:\nB: Yes?"
   expect fluent("a: Yes.\nb: \{Mm.\}\na: No.\nb: Oh.") == "a: Yes.\na: No.\nb: Oh."
 }
+
+test "a label that stays with nothing after it isn't given the next speaker's words" {
+  expect fluent("A: Yes.\nEva's son: \{Mm.\}\nA: \{Um.\}\n\nNo.") == "A: Yes.\nEva's son:\nA: No."
+}
+
+test "a sentence isn't rejoined across a label that stays" {
+  expect fluent("A: We left\nMother said: \{um\}\nA: in June.\n\nThen we hid.")
+    == "A: We left\nMother said:\nA: in June.\n\nThen we hid."
+}

@@ -1,10 +1,12 @@
 // Puts a sentence back together when all that interrupted it has been removed.
 import unicode
+import ./paragraphs { Paragraph }
 import ./tokens
 import ./transcript { Style, Word }
 
-// `previous` and `next` both stay, and `between` is all that was removed between them.
-fn is_one_sentence(previous: Word, between: [Word], next: Word) -> Bool {
+// `previous` and `next` both stay, and `between` is all that was removed between them. A label that
+// stays might be speech, so no word may be moved past it.
+fn is_one_sentence(previous: Word, between: [Word], next: Word, paragraphs: [Paragraph]) -> Bool {
   has_stop = ([previous] + between.filter(word => word.role == :filler)).any(word => {
     word.speaker == next.speaker and word.style.closing.chars.any(c => c is '.' | '?' | '!')
   })
@@ -12,6 +14,7 @@ fn is_one_sentence(previous: Word, between: [Word], next: Word) -> Bool {
   previous.speaker == next.speaker
     and not has_stop
     and between.any(word => word.speaker != next.speaker)
+    and not between.any(word => paragraphs[word.paragraph].has_doubtful_label)
 }
 
 // The dash that took the sentence up again isn't needed, and nor is a space after the first dash.
@@ -26,7 +29,7 @@ fn close_up(edit next: Style, previous: Style) {
 
 // Returns the words, with the rest of each such sentence's paragraph moved into the one where it
 // began.
-pub fn rejoin(words: [Word], removed: [Bool]) -> List<Word> {
+pub fn rejoin(paragraphs: [Paragraph], words: [Word], removed: [Bool]) -> List<Word> {
   claim result.size == words.size
   claim every at, word in words {
     result[at].text == word.text and result[at].speaker == word.speaker
@@ -36,7 +39,7 @@ pub fn rejoin(words: [Word], removed: [Bool]) -> List<Word> {
   for at, word in words {
     if removed[at] { continue }
     if latest_kept is some(previous)
-        and is_one_sentence(words[previous], words[previous + 1..at], word) {
+        and is_one_sentence(words[previous], words[previous + 1..at], word, paragraphs) {
       var later = previous + 1
       while later < words.size and words[later].paragraph <= word.paragraph {
         if words[later].speaker == word.speaker {

@@ -19,10 +19,11 @@ fn pass_over(edit output: Text, emptied: [Paragraph]) {
 }
 
 // `passed` ends with the word's paragraph, and also has the emptied ones just before it. If the
-// word begins a turn, one of those may hold its label.
+// word begins a turn, or another label stays in front of it, one of those may hold its label.
 fn add_heading(edit output: Text, passed: [Paragraph], first: Word, is_new_speaker: Bool) {
   labeled = passed.find_last_where(paragraph => paragraph.label is not none)
-  head = if is_new_speaker and labeled is some(at) { at } else { passed.size - 1 }
+  needs_label = is_new_speaker or passed.any(paragraph => paragraph.has_doubtful_label)
+  head = if needs_label and labeled is some(at) { at } else { passed.size - 1 }
   pass_over(edit output, passed[..head])
   begin_paragraph(edit output, passed[head])
 

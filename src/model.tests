@@ -7,11 +7,7 @@ import ./marks
 import ./removal { Level }
 import ./report
 
-table Person | label: Str {
-  ann        | "ANN:"
-  bob        | "BOB:"
-  cy         | "CY:"
-}
+type Person = ann | bob | cy
 
 table Said | text: Str {
   we       | "we"
@@ -136,19 +132,30 @@ fn script_of(parts: [Part]) -> List<Atom> {
 }
 
 // The person says their next few atoms. If they already had the floor, they begin a paragraph.
-data Turn { person: Person, size: TurnSize }
+// A guest who cuts in first only hesitates, under a label that stays since it might be speech.
+data Turn { person: Person, size: TurnSize, has_guest: Bool = false }
 type TurnSize = Int where 0 <= it <= 5
 
 data Conversation { ann: List<Part>, bob: List<Part>, cy: List<Part>, turns: List<Turn> }
-data Passage { person: Person, atoms: List<Atom> }
+data Passage { name: Text, atoms: List<Atom> }
 
 // After the turns that were drawn, they go round until all has been said.
 fn Conversation.passages(self) -> List<Passage> {
   var left = [script_of(@ann), script_of(@bob), script_of(@cy)], passages = List<Passage>()
-  while passages.size < @turns.size or left.any(atoms => not atoms.is_empty()) {
-    turn = @turns.get(passages.size) else Turn { person: Person.all[passages.size % 3], size: 4 }
+  var count = 0
+  while count < @turns.size or left.any(atoms => not atoms.is_empty()) {
+    turn = @turns.get(count) else Turn { person: Person.all[count % 3], size: 4 }
+    count += 1
+    if turn.has_guest {
+      passages.push(Passage { name: "Our guest {count}", atoms: atoms_of([:filler(:hesitation)]) })
+    }
+
     edit script = left[Int(turn.person)]
-    passages.push(Passage { person: turn.person, atoms: script.first_items(turn.size) })
+    passages.push(Passage {
+      name: turn.person.name.upper_ascii(),
+      atoms: script.first_items(turn.size),
+    })
+
     script.remove_range(0, min(turn.size, script.size))
   }
 
@@ -158,8 +165,8 @@ fn Conversation.passages(self) -> List<Passage> {
 fn written(passages: [Passage]) -> Text {
   var text = ""
   for at, passage in passages {
-    is_same_turn = at > 0 and passages[at - 1].person == passage.person
-    text.add(if is_same_turn { "\n" } else { "{passage.person.label} " })
+    is_same_turn = at > 0 and passages[at - 1].name == passage.name
+    text.add(if is_same_turn { "\n" } else { "{passage.name}: " })
     text.add("{passage.atoms.map(atom => copy atom.written).join("")}\n")
   }
 
@@ -173,15 +180,13 @@ fn plain_words(text: Str) -> List<Text> {
     .map(word => word.lower_ascii())
 }
 
-// Reads an edition back as a list such as ["ann we", "bob went"].
+// Reads an edition back as a list such as ["ANN we", "BOB went"].
 fn words_in(text: Str) -> List<Text> {
   var found = List<Text>(), speaker = ""
   for line in text.lines() {
-    person = Person.all.first_where(each => line.starts_with(each.label))
-    speaker = person?.name else speaker
-    for word in plain_words(line.trim_prefix(person?.label else "")) {
-      found.push("{speaker} {word}")
-    }
+    (label, speech) = line.cut(':')
+    if speech is not none { speaker = label }
+    for word in plain_words(speech else line) { found.push("{speaker} {word}") }
   }
 
   found
@@ -191,7 +196,7 @@ fn words_of(passages: [Passage], level: Level) -> List<Text> {
   passages.flat_map(passage => {
     passage.atoms
       .filter(atom => atom.editions.has(level))
-      .filter_map(atom => atom.word.map(word => "{passage.person.name} {word.trim_suffix("-")}"))
+      .filter_map(atom => atom.word.map(word => "{passage.name} {word.trim_suffix("-")}"))
   })
 }
 
