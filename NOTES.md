@@ -28,6 +28,7 @@ Reading:
   output. A repair that's never closed doesn't, and is listed for review.
 - A bracket with no marks inside is a note, so `[the the]` is printed as it is. A note that touches
   a word, as in `walk[ed]`, is part of that word.
+- A cut-off word may also end in a Unicode hyphen or a non-breaking one.
 - Line breaks are kept. Runs of spaces, and of blank lines, shrink to one.
 
 Mending:

@@ -9,6 +9,10 @@ pub spec fn abandons(repair: Repair, words: [Word], at: Int) -> Bool {
   repair.start <= at < repair.break_at and at < words.size and words[at].speaker == repair.speaker
 }
 
+spec fn was_cut_off(word: [u8]) -> Bool {
+  word.ends_with("-") or word.ends_with("\u{2010}") or word.ends_with("\u{2011}")
+}
+
 // Says whether the repair was closed, and its speaker replaced what they gave up on with a whole
 // word that isn't a filler, and that they didn't give up on too.
 pub spec fn was_completed(repair: Repair, words: [Word]) -> Bool {
@@ -16,7 +20,7 @@ pub spec fn was_completed(repair: Repair, words: [Word]) -> Bool {
     words[at].speaker == repair.speaker
       and words[at].role == :speech
       and words[at].depth == repair.depth
-      and not words[at].text.ends_with("-")
+      and not was_cut_off(words[at].text)
   }
 }
 

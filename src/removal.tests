@@ -46,6 +46,12 @@ test "abandoned words stay until their repair is complete" {
   expect kept("A: [a +\nB: a\nA: ]", level) == "a a "  // An empty note holds the last label.
 }
 
+test "a word is cut off whichever hyphen ends it" {
+  fragment = "wen" + each("-", "\u{2010}", "\u{2011}")
+  expect kept("[left + {fragment}]", :fluent) == "left {fragment}"
+  expect kept("[{fragment} + went]", :light) == "went"
+}
+
 test "a repair inside an unfinished one is still tidied" {
   expect kept(`[a [b + b] c`, each(Level.light, Level.fluent)) == "a b c"
 }

@@ -23,8 +23,11 @@ pub fn key(word: Str) -> Text {
   unicode.lower(unicode.nfc(plain.trim_chars("'")))
 }
 
-// A fragment is a word that was cut off, such as "wen-".
-pub fn is_fragment(word: Str) -> Bool { word.ends_with("-") }
+// A fragment is a word that was cut off, such as "wen-". A word processor may have changed the
+// hyphen to a Unicode one, which `key` also takes for a plain one.
+pub fn is_fragment(word: Str) -> Bool {
+  word.ends_with("-") or word.ends_with("\u{2010}") or word.ends_with("\u{2011}")
+}
 
 // A hesitation is a sound that means nothing, however long it's drawn out. "Uh-huh" is an answer.
 pub fn is_hesitation(word: Str) -> Bool {
