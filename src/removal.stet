@@ -1,4 +1,5 @@
 // Decides which words each edition leaves out.
+import ./repetitions { key_at, tries }
 import ./transcript { Repair, Transcript, Word }
 import ./vocabulary
 
@@ -9,10 +10,6 @@ pub spec fn abandons(repair: Repair, words: [Word], at: Int) -> Bool {
   repair.start <= at < repair.break_at and at < words.size and words[at].speaker == repair.speaker
 }
 
-spec fn was_cut_off(word: [u8]) -> Bool {
-  word.ends_with("-") or word.ends_with("\u{2010}") or word.ends_with("\u{2011}")
-}
-
 // Says whether the repair was closed, and its speaker replaced what they gave up on with a whole
 // word that isn't a filler, and that they didn't give up on too.
 pub spec fn was_completed(repair: Repair, words: [Word]) -> Bool {
@@ -20,13 +17,47 @@ pub spec fn was_completed(repair: Repair, words: [Word]) -> Bool {
     words[at].speaker == repair.speaker
       and words[at].role == :speech
       and words[at].depth == repair.depth
-      and not was_cut_off(words[at].text)
+      and not vocabulary.was_cut_off(words[at].text)
   }
 }
 
 pub spec fn was_replaced(transcript: Transcript, at: Int) -> Bool {
   any repair in transcript.repairs {
     abandons(repair, transcript.words, at) and was_completed(repair, transcript.words)
+  }
+}
+
+// The light edition loses the hesitations, and then, from the innermost repair out, the abandoned
+// speech of each complete repair whose replacement says again what's left of it.
+spec fn lightly_removed(words: [Word], repairs: [Repair]) -> [Bool] {
+  claim result.size == words.size
+
+  last = repairs.last()
+    else return words.map(word => word.role == :filler and vocabulary.is_hesitation(word.text))
+
+  before = lightly_removed(words, repairs[..repairs.size - 1])
+  if not (was_completed(last, words) and repetitions.repeats(last, words, before)) { return before }
+  range_list(0, words.size)
+    .map(at => before[at] or (abandons(last, words, at) and words[at].role == :speech))
+}
+
+// Says whether the word at `at` is a try at one that the same speaker says at `later`.
+spec fn says_again(words: [Word], at: Int, later: Int) -> Bool {
+  0 <= at < later < words.size
+    and words[later].speaker == words[at].speaker
+    and words[later].role == :speech
+    and tries(key_at(words, at), key_at(words, later))
+}
+
+spec fn is_said_later(words: [Word], at: Int) -> Bool {
+  any later in 0..words.size { says_again(words, at, later) }
+}
+
+// Says whether the word at `at` stays, or its speaker says the same word later, and that stays.
+spec fn stays_from(words: [Word], removed: [Bool], at: Int) -> Bool {
+  0 <= at and any kept in at..words.size {
+    repetitions.is_left(words, removed, words[at].speaker, kept)
+      and key_at(words, kept) == key_at(words, at)
   }
 }
 
@@ -44,42 +75,6 @@ pub fn is_complete(repair: Repair, words: [Word]) -> Bool {
   }
 
   false
-}
-
-// Says whether `abandoned` is only one or more tries at the beginning of `replacement`.
-fn is_said_again(abandoned: [Text], replacement: [Text]) -> Bool {
-  var matched: Size = 0
-  for word in abandoned {
-    if not is_try_at(word, replacement.get(matched) else "") { matched = 0 }
-    if not is_try_at(word, replacement.get(matched) else "") { return false }
-    if not vocabulary.is_fragment(word) { matched += 1 }
-  }
-
-  not abandoned.is_empty()
-}
-
-fn is_try_at(attempt: Str, word: Str) -> Bool {
-  if attempt.strip_suffix("-") is some(start) { word.starts_with(start) } else { attempt == word }
-}
-
-fn remaining_speech(words: [Word], removed: [Bool], speaker: Size) -> List<Text> {
-  var keys = List<Text>()
-  for at, word in words {
-    if word.speaker == speaker and word.role == :speech and not removed[at] {
-      keys.push(vocabulary.key(word.text))
-    }
-  }
-
-  keys
-}
-
-// `removed` has to reflect the repairs inside this one, so that [[I + I] was + I was] counts.
-fn is_repetition(repair: Repair, words: [Word], removed: [Bool]) -> Bool {
-  Repair { start, break_at, end, speaker, .. } = repair
-  is_said_again(
-    remaining_speech(words[start..break_at], removed[start..break_at], speaker),
-    remaining_speech(words[break_at..end], removed[break_at..end], speaker),
-  )
 }
 
 fn is_unwanted_filler(word: Word, level: Level) -> Bool {
@@ -114,13 +109,32 @@ pub fn find_removed(transcript: Transcript, level: Level) -> List<Bool> {
     }
   }
 
+  claim if level == :light {
+    result == lightly_removed(transcript.words, transcript.repairs)
+  }
+
+  // The light edition loses no filler but a hesitation, and no speech that isn't said again.
+  claim if level == :light {
+    every at, word in transcript.words {
+      if word.role == :filler {
+        result[at] == vocabulary.is_hesitation(word.text)
+      } else if result[at] {
+        is_said_later(transcript.words, at)
+      }
+    }
+  }
+
   words = transcript.words
   var removed = words.map(word => is_unwanted_filler(word, level))
   if level == :verbatim { return removed }
 
-  for repair in transcript.repairs {
+  for index, repair in transcript.repairs {
+    invariant if level == :light {
+      removed == lightly_removed(words, transcript.repairs[..index])
+    }
+
     if not is_complete(repair, words) { continue }
-    if level == :light and not is_repetition(repair, words, removed) { continue }
+    if level == :light and not repetitions.is_repetition(repair, words, removed) { continue }
     for at in repair.start..repair.break_at {
       if words[at].speaker == repair.speaker and words[at].role == :speech { removed[at] = true }
     }
@@ -139,4 +153,25 @@ pub proof fn last_word_stays(transcript: Transcript, level: Level, at: Size) {
   }
 
   claim not find_removed(transcript, level)[at]
+}
+
+// The light edition still has every whole word that each speaker said, there or later on.
+pub proof fn light_keeps_every_word(transcript: Transcript, at: Size) {
+  require at < transcript.words.size, transcript.words[at].role == :speech
+  require every word in transcript.words { vocabulary.key(word.text) returns _ }  // Memory lasts.
+  require not key_at(transcript.words, at).ends_with("-")
+  decreases transcript.words.size - at
+  claim stays_from(transcript.words, find_removed(transcript, :light), at)
+
+  words = transcript.words
+  removed = find_removed(transcript, :light)
+  if removed[at] {
+    prove is_said_later(words, at)
+    later = range_list(0, words.size).find_where(each => says_again(words, at, each)) else return
+    prove says_again(words, at, later)
+    prove key_at(words, later) == key_at(words, at)
+    light_keeps_every_word(transcript, later)
+  } else {
+    prove repetitions.is_left(words, removed, words[at].speaker, at)
+  }
 }

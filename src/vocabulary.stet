@@ -23,9 +23,15 @@ pub fn key(word: Str) -> Text {
   unicode.lower(unicode.nfc(plain.trim_chars("'")))
 }
 
+pub spec fn was_cut_off(word: [u8]) -> Bool {
+  word.ends_with("-") or word.ends_with("\u{2010}") or word.ends_with("\u{2011}")
+}
+
 // A fragment is a word that was cut off, such as "wen-". A word processor may have changed the
 // hyphen to a Unicode one, which `key` also takes for a plain one.
 pub fn is_fragment(word: Str) -> Bool {
+  claim result == was_cut_off(word)
+
   word.ends_with("-") or word.ends_with("\u{2010}") or word.ends_with("\u{2011}")
 }
 
