@@ -26,6 +26,22 @@ pub fn would_replace(folder: Path, stem: Str, input: Path) -> Bool {
 // The old editions go first and the new ones come last, so that wherever a run is stopped, each
 // edition in the folder is beside the review that lists its removals.
 pub fn save(folder: Path, stem: Str, transcript: Transcript, doublings: Doublings) {
+  // A file is either the whole review, or an edition that's saved once the review has been.
+  spec review_path = path_of(folder, stem, "review")
+  claim before io.save(path, text, _) {
+    (path == review_path and text == report.full(transcript, doublings))
+      or (io.save(review_path, report.full(transcript, doublings), _) returned _
+        and any level: Level {
+          path == path_of(folder, stem, level.name) and text == edition.make(transcript, level).text
+        })
+  }
+
+  claim if succeeds {
+    io.save(review_path, report.full(transcript, doublings), _) returned _
+  }
+
+  claim never uses files except [io.make_folders, io.lock, io.remove, io.save]
+
   review = report.full(transcript, doublings)
   editions = Level.all.map(level => (level, edition.make(transcript, level).text))
 

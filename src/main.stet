@@ -11,6 +11,10 @@ import ./removal { Level }
 import ./report
 import ./transcript { Transcript }
 
+// No edition gets out but by the two functions that list its risky removals first.
+claim never uses Stdout except [print_edition, print_review, cli.read, cli.report]
+claim never uses files except [files.read, folder.save]
+
 // Makes readable editions of a transcript that has marks for [repairs + repairs] and {fillers}.
 data Options { command: Command }
 
@@ -54,6 +58,12 @@ fn read_text(file: cli.File?) -> Text {
 }
 
 fn read_transcript(file: cli.File?) -> Transcript {
+  claim if succeeds {
+    any read_text(from) returned text {
+      from == file and marks.read(text) returns read and result == read
+    }
+  }
+
   marks.read(read_text(file)) catch marks.BadMark(e) {
     fail Failure { trouble: :bad_marks, message: "{name_of(file)}:{e.place}: {e.problem.message}" }
   }
@@ -68,6 +78,10 @@ fn read_doublings(file: cli.File?) -> Doublings {
 }
 
 fn list_for_review(lines: [Text]) {
+  claim if succeeds {
+    every line in lines { Stderr.write("review: {line}\n") returned :done }
+  }
+
   for line in lines {
     if Stderr.write("review: {line}\n") is :failed(_) {
       fail Failure { trouble: :lost_output, message: "the list for review couldn't be written" }
@@ -81,10 +95,18 @@ fn print_edition(transcript: Transcript, level: Level) {
     list_for_review(report.removals(transcript, level)) returned _
   }
 
+  claim if succeeds { io.printed() == edition.make(transcript, level).text }
+
   made = edition.make(transcript, level)
   list_for_review(made.risky_removals)
   list_for_review(report.unfinished_repairs(transcript))
   io.write_stdout(made.text)
+}
+
+fn print_review(transcript: Transcript, doublings: Doublings) {
+  claim if succeeds { io.printed() == report.full(transcript, doublings) }
+
+  io.write_stdout(report.full(transcript, doublings))
 }
 
 fn write_all(file: cli.File, options: Write) {
@@ -104,13 +126,25 @@ fn write_all(file: cli.File, options: Write) {
 }
 
 fn run(command: Command) {
+  // Each command does its own job, on the transcript that was read from its file.
+  claim if succeeds {
+    any read_transcript(from) returned transcript {
+      match command {
+        :verbatim(file) => from == file and print_edition(transcript, :verbatim) returned _
+        :light(file) => from == file and print_edition(transcript, :light) returned _
+        :fluent(file) => from == file and print_edition(transcript, :fluent) returned _
+        :review(file, _) => from == file and print_review(transcript, _) returned _
+        :write(file, _) => from == file and folder.save(_, _, transcript, _) returned _
+      }
+    }
+  }
+
   match command {
     :verbatim(file) => print_edition(read_transcript(file), :verbatim)
     :light(file) => print_edition(read_transcript(file), :light)
     :fluent(file) => print_edition(read_transcript(file), :fluent)
     :write(file, options) => write_all(file, options)
-    :review(file, review) =>
-      io.write_stdout(report.full(read_transcript(file), read_doublings(review.spare)))
+    :review(file, review) => print_review(read_transcript(file), read_doublings(review.spare))
   }
 }
 

@@ -10,26 +10,43 @@ import ./transcript { Transcript, Word }
 
 const context_words = 5
 
-// Quotes the words on one line that's safe to show on a terminal.
-fn quote(words: [Word]) -> Text {
-  var quoted = ""
+fn as_written(words: [Word]) -> Text {
+  claim every word in words { result.contains(word.text) }
+
+  var text = ""
   for word in words {
-    if not quoted.is_empty() and word.style.spacing != :joined { quoted.push(' ') }
-    quoted.add("{word.style.opening}{word.text}{word.style.closing}")
+    if word.style.spacing != :joined { text.push(' ') }
+    text.add("{word.style.opening}{word.text}{word.style.closing}")
   }
 
-  printf.replace_control_chars(unicode.words(quoted).join(" "))
+  text
+}
+
+// Makes the text one line that's safe to show on a terminal.
+fn one_line(text: Str) -> Text { printf.replace_control_chars(unicode.words(text).join(" ")) }
+
+fn quote(words: [Word]) -> Text { one_line(as_written(words)) }
+
+fn marked(words: [Word], span: Span) -> Text { "<<{quote(words[span.start..span.end])}>>" }
+
+fn side_by_side(left: Str, right: Str) -> Text {
+  if left.is_empty() or right.is_empty() { "{left}{right}" } else { "{left} {right}" }
 }
 
 // Shows the span between << and >>, with a few words of its paragraph on either side.
 fn in_context(words: [Word], span: Span) -> Text {
+  claim result.contains(marked(words, span))
+
   paragraph = words[span.start].paragraph
   before = words[..span.start].last_items(context_words).filter(word => word.paragraph == paragraph)
   after = words[span.end..].first_items(context_words).filter(word => word.paragraph == paragraph)
-  "{quote(before)} <<{quote(words[span.start..span.end])}>> {quote(after)}".trim()
+  side_by_side(side_by_side(quote(before), marked(words, span)), quote(after))
 }
 
 fn describe_removal(words: [Word], span: Span, level: Level) -> Text {
+  claim result.starts_with("{words[span.start].place}: the {level.name} edition drops ")
+  claim result.contains(marked(words, span))
+
   lost = words[span.start..span.end]
   var kinds = List<Text>()
   if lost.any(word => sensitive.is_negative(word.text)) { kinds.push("a negative") }
@@ -38,7 +55,16 @@ fn describe_removal(words: [Word], span: Span, level: Level) -> Text {
 }
 
 pub fn removals(transcript: Transcript, level: Level) -> List<Text> {
+  // Each risky removal has a line, which says where it is and in which edition, and quotes it all.
   claim result.size == review.risky_removals(transcript, level).size
+  claim every index, span in review.risky_removals(transcript, level) {
+    result[index].starts_with(
+      "{transcript.words[span.start].place}: the {level.name} edition drops "
+    )
+      and result[index].contains(
+        "<<{one_line(as_written(transcript.words[span.start..span.end]))}>>"
+      )
+  }
 
   review.risky_removals(transcript, level)
     .map(span => describe_removal(transcript.words, span, level))
@@ -59,12 +85,19 @@ pub fn suggestions(transcript: Transcript, doublings: Doublings) -> List<Text> {
 }
 
 fn section(title: Str, lines: [Text]) -> Text {
+  claim every line in lines { result.contains("  {line}\n") }
+
   var text = "{title} ({lines.size})\n"
   for line in lines { text.add("  {line}\n") }
   text
 }
 
 pub fn full(transcript: Transcript, doublings: Doublings) -> Text {
+  // The review has the line for each risky removal of both tidied editions.
+  claim every line in removals(transcript, :light) + removals(transcript, :fluent) {
+    result.contains("  {line}\n")
+  }
+
   risky = removals(transcript, :light) + removals(transcript, :fluent)
   [
     section("Removals with a negative or a number", risky),

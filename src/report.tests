@@ -30,6 +30,18 @@ test "an interrupted removal is listed wherever it has something to check" {
   ]
 }
 
+test "a quote is one line that's safe for a terminal, and has all of its words" {
+  expect listed("[no\u{1b}[J]\twalk[ed\n  on] + yes]", :fluent)
+    == ["1:2: the fluent edition drops a negative: <<no\u{fffd}[J] walk[ed on]>> yes"]
+}
+
+test "making one line changes only white space and what isn't safe to show" (text: Text) {
+  expect one_line(text).char_list().filter(c => c != ' ')
+    == text.char_list()
+      .filter(c => not c.is_space())
+      .map(c => if c.is_unsafe_to_print() { '\u{fffd}' } else { c })
+}
+
 test "unfinished repairs are listed in order" {
   expect unfinished_repairs(marks.read(`[a + [b + {um}] [c + d]`)) == [
     "1:1: this repair is never closed, so it removes nothing",

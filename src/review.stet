@@ -33,7 +33,7 @@ pub fn risky_removals(transcript: Transcript, level: Level) -> List<Span> {
 
   // Nothing that's listed as removed is still there.
   claim every span in result {
-    span.end <= transcript.words.size
+    span.start < span.end <= transcript.words.size
       and every at in span.start..span.end { removal.find_removed(transcript, level)[at] }
   }
 
