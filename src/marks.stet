@@ -1,4 +1,5 @@
 // Reads the marks in a transcript, and refuses those that make no sense.
+import ./letters
 import ./paragraphs { Paragraph, Place }
 import ./tokens { Mark, Spacing, Token }
 import ./transcript { Repair, Role, Style, Transcript, Word }
@@ -36,6 +37,10 @@ type Reader {
   words: List<Word> = [],
   repairs: List<Repair> = [],
   speakers: Map<Size, Speaker> = Map(),
+}
+
+spec fn said_in(words: [Word]) -> [(Int, Int)] {
+  words.flat_map(word => letters.said_by(word.speaker, letters.of(word.text)))
 }
 
 fn Reader.read_mark(edit self, edit cursor: Cursor, mark: Mark, place: Place) {
@@ -83,6 +88,9 @@ fn OpenRepair.finish(self, speaker: Size, closed_at: Size?) -> Repair {
 }
 
 fn Reader.add_word(edit self, edit cursor: Cursor, text: Str, role: Role, place: Place) {
+  claim said_in(@words) == said_in(old @words) + letters.said_by(cursor.speaker, letters.of(text))
+  claim cursor.speaker == old cursor.speaker
+
   // A mark parts two words even if it has no space around it, unless a dash already does, or
   // the second is an ending, as in "[Tom + John]'s".
   is_ending = cursor.latest_mark == :close_repair and text.chars.first() is some('\'' | '’' | '-')
@@ -110,6 +118,8 @@ fn Reader.add_word(edit self, edit cursor: Cursor, text: Str, role: Role, place:
 
 // A dash, an ellipsis or a straight quote may stand apart, and other punctuation hugs its word.
 fn Reader.add_closing(edit self, cursor: Cursor, punctuation: Str, spacing: Spacing) {
+  claim said_in(@words) == said_in(old @words)
+
   edit word = @words[@words.size - 1]
   hugs = punctuation is "," | "." | ";" | ":" | "?" | "!" | ")" | "”" | "’" | "»"
   spaced = "{if spacing == :joined or hugs { "" } else { " " }}{punctuation}"
@@ -118,6 +128,10 @@ fn Reader.add_closing(edit self, cursor: Cursor, punctuation: Str, spacing: Spac
 }
 
 fn Reader.read_token(edit self, edit cursor: Cursor, token: Token) {
+  claim said_in(@words)
+    == said_in(old @words) + letters.said_by(cursor.speaker, tokens.letters_of(token.kind))
+  claim cursor.speaker == old cursor.speaker
+
   if cursor.opening.is_empty() { cursor.spacing = cursor.spacing.widest(token.spacing) }
   match token.kind {
     :word(text) => {
@@ -138,8 +152,24 @@ fn Reader.read_token(edit self, edit cursor: Cursor, token: Token) {
 }
 
 fn Reader.read_paragraph(edit self, index: Size, paragraph: Paragraph) {
+  claim if succeeds {
+    said_in(@words)
+      == said_in(old @words) + letters.said_by(paragraph.speaker, letters.of(paragraph.body))
+  }
+
   var cursor = Cursor { paragraph: index, speaker: paragraph.speaker }
-  for token in tokens.scan(paragraph) { @read_token(edit cursor, token) }
+  found = tokens.scan(paragraph)
+  for at, token in found {
+    invariant cursor.speaker == paragraph.speaker
+    invariant said_in(@words)
+      == said_in(old @words) + letters.said_by(
+        paragraph.speaker,
+        found[..at].flat_map(each => tokens.letters_of(each.kind)),
+      )
+
+    @read_token(edit cursor, token)
+  }
+
   if cursor.open_filler is some(place) { fail BadMark { place, problem: :unclosed_filler } }
 
   // An empty note holds a label or punctuation that has no word to go with, as in "BOB: ...".
@@ -149,6 +179,15 @@ fn Reader.read_paragraph(edit self, index: Size, paragraph: Paragraph) {
 }
 
 pub fn read(text: Str) -> Transcript {
+  // The words have the letters of the paragraphs' bodies, each once, in order, and by the speaker
+  // of its paragraph.
+  claim if succeeds { result.paragraphs == paragraphs.split(text) }
+  claim if succeeds {
+    said_in(result.words) == result.paragraphs.flat_map(
+      paragraph => letters.said_by(paragraph.speaker, letters.of(paragraph.body))
+    )
+  }
+
   found = paragraphs.split(text)
   var reader = Reader {}
   for index, paragraph in found { reader.read_paragraph(index, paragraph) }

@@ -1,5 +1,6 @@
 // Splits a transcript into paragraphs, and works out who is speaking in each.
 import unicode
+import ./letters
 import ./timestamps
 
 // Lines and columns count from 1, and a column counts characters.
@@ -17,6 +18,14 @@ pub data Paragraph {
   has_doubtful_label: Bool = false,  // It might be speech, such as "Mother said:".
   start: Place,
   body: Text,
+}
+
+// Says whether each paragraph with no label has the speaker of the one before.
+pub spec fn follow_labels(paragraphs: [Paragraph]) -> Bool {
+  every at, paragraph in paragraphs {
+    paragraph.label is not none
+      or paragraph.speaker == if at == 0 { 0 } else { paragraphs[at - 1].speaker }
+  }
 }
 
 const max_words_in_name = 4
@@ -64,6 +73,10 @@ fn is_name(name: Str) -> Bool {
 
 // Returns the label that begins the line, without its colon.
 fn find_label(line: Str) -> Str? {
+  claim if result is some(label) {
+    label.size < line.size and label == line[..label.size] and line[label.size] == ':'
+  }
+
   for at, byte in line.bytes {
     if byte != ':' { continue }
     if line[at + 1..].chars.first() is some(next) and not next.is_space() { continue }
@@ -73,8 +86,21 @@ fn find_label(line: Str) -> Str? {
   none
 }
 
+// Returns the line's label as it's printed.
+fn label_of(line: Str) -> Text? { "{(try find_label(line)).trim()}:" }
+
+// Labels are the same speaker's if their keys are equal.
+fn key_of(label: Str) -> Text { unicode.name_key(name_in(label.trim_suffix(":"))) }
+
 // A label is doubtful if it's used only once, and has a word in lower case.
 fn find_doubtful_labels(edit paragraphs: [Paragraph]) {
+  claim paragraphs.size == old paragraphs.size
+  claim letters_in(paragraphs) == letters_in(old paragraphs)
+  claim every at, paragraph in paragraphs {
+    paragraph
+      == Paragraph { ..(old paragraphs)[at], has_doubtful_label: paragraph.has_doubtful_label }
+  }
+
   var turn_counts = Map<Size, Int>()
   for paragraph in paragraphs {
     if paragraph.label is not none { turn_counts.increment(paragraph.speaker) }
@@ -88,30 +114,98 @@ fn find_doubtful_labels(edit paragraphs: [Paragraph]) {
   }
 }
 
+fn is_blank(line: Str) -> Bool {
+  claim if result { letters.of(line) == [] and not line.has(':') }
+
+  prove if line.has(':') { utf8_chars(line).has(':') } by {
+    if line.find(':') is some(at) {
+      utf8_chars_cut(line, at)
+      prove utf8_chars(line[at..])[0] == ':'
+    }
+  }
+
+  spec chars = line.char_list()
+  prove chars == line.chars.remaining() and chars.map(c => Int(u32(c))) == utf8_chars(line)
+  line.chars.all(c => c.is_space())
+}
+
+spec fn letters_in(paragraphs: [Paragraph]) -> [Int] {
+  paragraphs.flat_map(paragraph => letters.of(paragraph.label else "") + letters.of(paragraph.body))
+}
+
+spec fn labels_in(paragraphs: [Paragraph]) -> [Text] {
+  paragraphs.filter_map(paragraph => paragraph.label)
+}
+
+// Says whether each label has the number that's kept under its key, and no two keys share one.
+spec fn are_numbered(paragraphs: [Paragraph], speakers: Map<Text, Size>) -> Bool {
+  (every paragraph in paragraphs {
+    if paragraph.label is some(label) { speakers.get(key_of(label)) == paragraph.speaker }
+  })
+    and every key, id in speakers {
+      0 < id <= speakers.size
+        and every other_key, other in speakers { key == other_key or id != other }
+    }
+}
+
 pub fn split(text: Str) -> List<Paragraph> {
+  // The labels and bodies have the text's letters, each once and in order.
+  claim letters_in(result) == letters.of(text)
+
+  // Each line that's recognized as having a label begins a paragraph with that label.
+  claim labels_in(result) == text.trim_prefix("\u{feff}").lines().filter_map(label_of)
+
+  // The speaker changes only at a label, and two labels have the same one just if their keys match.
+  claim follow_labels(result)
+  claim every one in result {
+    if one.label is some(label) {
+      one.speaker > 0 and every other in result {
+        if other.label is some(other_label) {
+          (one.speaker == other.speaker) == (key_of(label) == key_of(other_label))
+        }
+      }
+    }
+  }
+
   var paragraphs = List<Paragraph>(), speakers = Map<Text, Size>()
   var speaker: Size = 0, follows_blank_line = false
-  for index, line in text.trim_prefix("\u{feff}").lines() {
-    if unicode.trim(line).is_empty() {
+  lines = text.trim_prefix("\u{feff}").lines()
+  proof letters.of_lines(text)
+  for index, line in lines {
+    invariant letters_in(paragraphs) == lines[..index].flat_map(each => letters.of(each))
+    invariant labels_in(paragraphs) == lines[..index].filter_map(label_of)
+    invariant follow_labels(paragraphs) and speaker == (paragraphs.last()?.speaker else 0)
+    invariant are_numbered(paragraphs, speakers)
+
+    if is_blank(line) {
       follows_blank_line = true
       continue
     }
 
+    spec before = paragraphs
     if find_label(line) is some(label) {
+      printed = "{label.trim()}:"
+      proof letters.of_label(line, label.size)
       next_speaker = speakers.size + 1
-      speaker = speakers.get_or_insert(unicode.name_key(name_in(label)), next_speaker)
+      speaker = speakers.get_or_insert(key_of(printed), next_speaker)
       paragraphs.push(Paragraph {
-        label: "{label.trim()}:",
+        label: printed,
         speaker,
         follows_blank_line,
         start: Place { line: index + 1, column: label.char_count() + 2 },
         body: line[label.size + 1..],
       })
+
+      prove letters_in(paragraphs) == letters_in(before) + letters.of(line)
     } else if not follows_blank_line and edit paragraphs.last() is some(current) {
+      proof letters.of_next_line(current.body, line)
       current.body.add("\n{line}")
+      prove paragraphs[..paragraphs.size - 1] == before[..before.size - 1]
+      prove letters_in(paragraphs) == letters_in(before) + letters.of(line)
     } else {
       start = Place { line: index + 1, column: 1 }
       paragraphs.push(Paragraph { label: none, speaker, follows_blank_line, start, body: line })
+      prove letters_in(paragraphs) == letters_in(before) + letters.of(line)
     }
 
     follows_blank_line = false

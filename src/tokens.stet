@@ -1,4 +1,5 @@
 // Cuts a paragraph into words, notes, punctuation and marks.
+import ./letters
 import ./paragraphs { Paragraph, Place }
 
 pub type Mark = open_repair | break_off | close_repair | open_filler | close_filler
@@ -9,6 +10,14 @@ pub type Kind =
   | opening(Text)  // Punctuation that belongs to the next word.
   | closing(Text)  // Punctuation that belongs to the word before.
   | mark(Mark)
+
+// Punctuation and marks count for nothing here, so a letter that's taken for one is a letter lost.
+pub spec fn letters_of(kind: Kind) -> [Int] {
+  match kind {
+    :word(text) | :note(text) => letters.of(text)
+    else => []
+  }
+}
 
 // The white space before something.
 pub table Spacing | text: Str {
@@ -46,13 +55,28 @@ fn is_word_char(c: Char) -> Bool {
 
 type Scanner { chars: List<Char>, at: Size = 0, place: Place }
 
+spec fn Scanner.passed(self) -> [Int] { letters.among(@chars[..min(@at, @chars.size)]) }
+
 // A paragraph reads as if it had spaces all around it.
 fn Scanner.peek(self, offset: Int = 0) -> Char { @chars.get(@at + offset) else ' ' }
 
 fn Scanner.advance(edit self, count: Int = 1) -> Text {
+  claim @chars == old @chars and @at == old @at + max(count, 0)
+  claim @passed() == (old self).passed() + letters.of(result)
+  claim if count > 0 {
+    @at <= @chars.size and letters.of(result) == letters.among(@chars[old @at..@at])
+  }
+
   var text = ""
-  for _ in 0..count {
+  for done in 0..count {
+    invariant @chars == old @chars and @at == old @at + done
+    invariant done == 0
+      or (@at <= @chars.size
+        and utf8_chars(text) == @chars[old @at..@at].map(each => Int(u32(each))))
+    invariant if done == 0 { text == "" }
+
     c = @chars[@at]
+    proof utf8_push(text, Int(u32(c)))
     text.push_char(c)
     @at += 1
     @place = if c == '\n' {
@@ -60,6 +84,10 @@ fn Scanner.advance(edit self, count: Int = 1) -> Text {
     } else {
       Place { ..@place, column: @place.column + 1 }
     }
+  }
+
+  if count > 0 {
+    proof letters.among_split(@chars, 0, old @at, @at)
   }
 
   text
@@ -87,8 +115,12 @@ fn Scanner.is_at_word(self, is_inside: Bool) -> Bool {
 
 // Reads a word or a note. A note that touches a word is a part of it, as in "walk[ed]".
 fn Scanner.read_word(edit self) -> Kind {
+  claim @chars == old @chars and @passed() == (old self).passed() + letters_of(result)
+
   var text = "", is_spoken = false
   loop {
+    invariant @chars == old @chars and @passed() == (old self).passed() + letters.of(text)
+
     if @note_size() is some(size) {
       text.add(@advance(size))
     } else if @is_at_word(is_inside: not text.is_empty()) {
@@ -114,6 +146,9 @@ fn Scanner.is_at_opening(self) -> Bool {
 }
 
 fn Scanner.read_punctuation(edit self) -> Kind {
+  proved require is_punctuation(@peek())
+  claim @chars == old @chars and @passed() == (old self).passed() and letters_of(result) == []
+
   if @is_at_opening() { return :opening(@advance()) }
 
   // "--" and "..." each count as one piece of punctuation.
@@ -123,6 +158,9 @@ fn Scanner.read_punctuation(edit self) -> Kind {
 }
 
 fn Scanner.read(edit self) -> Kind {
+  proved require not @peek().is_space()
+  claim @chars == old @chars and @passed() == (old self).passed() + letters_of(result)
+
   if @note_size() is not none or @is_at_word(is_inside: false) { return @read_word() }
   mark = mark_of(@peek()) else return @read_punctuation()
   _ = @advance()
@@ -130,9 +168,15 @@ fn Scanner.read(edit self) -> Kind {
 }
 
 pub fn scan(paragraph: Paragraph) -> List<Token> {
+  // The words and notes have the paragraph's letters, each once and in order.
+  claim result.flat_map(token => letters_of(token.kind)) == letters.of(paragraph.body)
+
   var scanner = Scanner { chars: paragraph.body.char_list(), place: paragraph.start }
   var found = List<Token>(), spacing = Spacing.joined
   while scanner.at < scanner.chars.size {
+    invariant scanner.chars == paragraph.body.char_list()
+    invariant found.flat_map(token => letters_of(token.kind)) == scanner.passed()
+
     if scanner.peek().is_space() {
       spacing = spacing.widest(if scanner.advance() == "\n" { :new_line } else { :space })
     } else {
