@@ -53,14 +53,31 @@ pub fn initial_after(gap: Gap, next: Word, words: [Word], styles: [Style]) -> In
   if is_mid_sentence and has_restart_capital(next, removed) { :lower } else { :as_written }
 }
 
+spec fn replaced(word: [u8], at: Int, was: Char, now: Char) -> [u8] {
+  end = at + "{was}".size
+  if 0 <= at and end <= word.size { word[..at] + "{now}" + word[end..] } else { word }
+}
+
 // Changes the case of the word's first letter. A word such as "eBay", "WHO" or "1950s" is left
 // alone.
 pub fn apply(initial: Initial, word: Str) -> Text {
+  // It changes nothing but the case of one character.
+  claim result == word or any at in 0..word.size {
+    any c: Char {
+      appears_at(word, "{c}", at)
+        and (result == replaced(word, at, c, unicode.title_char(c))
+          or result == replaced(word, at, c, unicode.lower_char(c)))
+    }
+  }
+
   if initial == :as_written { return word }
   (apostrophe, letters) = unicode.split_prefix_where(word, c => c is '\'' | '’')
   first = letters.chars.first() else return word
   rest = letters[first.utf8_size()..]
   if rest.cut('-').0.chars.any(c => unicode.is_upper(c)) { return word }
   changed = if initial == :upper { unicode.title_char(first) } else { unicode.lower_char(first) }
+  prove word == "{apostrophe}{first}{rest}"
+  prove appears_at(word, "{first}", apostrophe.size)
+  prove "{apostrophe}{changed}{rest}" == replaced(word, apostrophe.size, first, changed)
   "{apostrophe}{changed}{rest}"
 }

@@ -4,7 +4,7 @@ import ./layout
 import ./mending
 import ./removal { Level }
 import ./report
-import ./transcript { Transcript, Word }
+import ./transcript { Transcript, Word, are_in_place }
 
 // An edition can't be had without the list of its risky removals.
 pub type Edition { pub readonly text: Text, pub readonly risky_removals: List<Text> }
@@ -23,11 +23,18 @@ fn remaining_words(transcript: Transcript, level: Level) -> List<Word> {
       and result[index].speaker == transcript.words[at].speaker
   }
 
+  claim are_in_place(result, transcript.paragraphs)
+
   removed = removal.find_removed(transcript, level)
   joined = interruptions.rejoin(transcript.paragraphs, transcript.words, removed)
   styles = mending.mend(joined, transcript.repairs, removed)
   var words = List<Word>()
   for at, word in joined {
+    invariant are_in_place(words, transcript.paragraphs)
+    invariant every each in words {
+      every later in at..joined.size { removed[later] or each.paragraph <= joined[later].paragraph }
+    }
+
     if not removed[at] { words.push(Word { ..word, style: styles[at] }) }
   }
 
@@ -35,6 +42,7 @@ fn remaining_words(transcript: Transcript, level: Level) -> List<Word> {
 }
 
 pub fn make(transcript: Transcript, level: Level) -> Edition {
+  claim result.text == layout.print(transcript.paragraphs, remaining_words(transcript, level))
   claim result.risky_removals == report.removals(transcript, level)
 
   Edition {

@@ -2,7 +2,7 @@
 import ./letters
 import ./paragraphs { Paragraph, Place }
 import ./tokens { Mark, Spacing, Token }
-import ./transcript { Repair, Role, Style, Transcript, Word }
+import ./transcript { Repair, Role, Style, Transcript, Word, are_in_place }
 
 pub table Problem   | message: Str {
   stray_plus        | `this + is in no repair of this speaker's (write \+ for a plus sign)`
@@ -41,6 +41,18 @@ type Reader {
 
 spec fn said_in(words: [Word]) -> [(Int, Int)] {
   words.flat_map(word => letters.said_by(word.speaker, letters.of(word.text)))
+}
+
+// Says whether `words` is `earlier` and then some more, which are all this speaker's in this
+// paragraph.
+spec fn go_on_from(words: [Word], earlier: [Word], paragraph: Int, speaker: Int) -> Bool {
+  earlier.size <= words.size and every at, word in words {
+    if at < earlier.size {
+      word.paragraph == earlier[at].paragraph and word.speaker == earlier[at].speaker
+    } else {
+      word.paragraph == paragraph and word.speaker == speaker
+    }
+  }
 }
 
 fn Reader.read_mark(edit self, edit cursor: Cursor, mark: Mark, place: Place) {
@@ -89,7 +101,8 @@ fn OpenRepair.finish(self, speaker: Size, closed_at: Size?) -> Repair {
 
 fn Reader.add_word(edit self, edit cursor: Cursor, text: Str, role: Role, place: Place) {
   claim said_in(@words) == said_in(old @words) + letters.said_by(cursor.speaker, letters.of(text))
-  claim cursor.speaker == old cursor.speaker
+  claim go_on_from(@words, old @words, cursor.paragraph, cursor.speaker)
+  claim cursor.speaker == old cursor.speaker and cursor.paragraph == old cursor.paragraph
 
   // A mark parts two words even if it has no space around it, unless a dash already does, or
   // the second is an ending, as in "[Tom + John]'s".
@@ -119,6 +132,7 @@ fn Reader.add_word(edit self, edit cursor: Cursor, text: Str, role: Role, place:
 // A dash, an ellipsis or a straight quote may stand apart, and other punctuation hugs its word.
 fn Reader.add_closing(edit self, cursor: Cursor, punctuation: Str, spacing: Spacing) {
   claim said_in(@words) == said_in(old @words)
+  claim go_on_from(@words, old @words, cursor.paragraph, cursor.speaker)
 
   edit word = @words[@words.size - 1]
   hugs = punctuation is "," | "." | ";" | ":" | "?" | "!" | ")" | "”" | "’" | "»"
@@ -130,7 +144,8 @@ fn Reader.add_closing(edit self, cursor: Cursor, punctuation: Str, spacing: Spac
 fn Reader.read_token(edit self, edit cursor: Cursor, token: Token) {
   claim said_in(@words)
     == said_in(old @words) + letters.said_by(cursor.speaker, tokens.letters_of(token.kind))
-  claim cursor.speaker == old cursor.speaker
+  claim go_on_from(@words, old @words, cursor.paragraph, cursor.speaker)
+  claim cursor.speaker == old cursor.speaker and cursor.paragraph == old cursor.paragraph
 
   if cursor.opening.is_empty() { cursor.spacing = cursor.spacing.widest(token.spacing) }
   match token.kind {
@@ -152,6 +167,7 @@ fn Reader.read_token(edit self, edit cursor: Cursor, token: Token) {
 }
 
 fn Reader.read_paragraph(edit self, index: Size, paragraph: Paragraph) {
+  claim if succeeds { go_on_from(@words, old @words, index, paragraph.speaker) }
   claim if succeeds {
     said_in(@words)
       == said_in(old @words) + letters.said_by(paragraph.speaker, letters.of(paragraph.body))
@@ -160,7 +176,8 @@ fn Reader.read_paragraph(edit self, index: Size, paragraph: Paragraph) {
   var cursor = Cursor { paragraph: index, speaker: paragraph.speaker }
   found = tokens.scan(paragraph)
   for at, token in found {
-    invariant cursor.speaker == paragraph.speaker
+    invariant cursor.speaker == paragraph.speaker and cursor.paragraph == index
+    invariant go_on_from(@words, old @words, index, paragraph.speaker)
     invariant said_in(@words)
       == said_in(old @words) + letters.said_by(
         paragraph.speaker,
@@ -190,7 +207,12 @@ pub fn read(text: Str) -> Transcript {
 
   found = paragraphs.split(text)
   var reader = Reader {}
-  for index, paragraph in found { reader.read_paragraph(index, paragraph) }
+  for index, paragraph in found {
+    invariant are_in_place(reader.words, found)
+      and every word in reader.words { word.paragraph < index }
+
+    reader.read_paragraph(index, paragraph)
+  }
 
   Reader { words, repairs: closed, speakers } = take reader
   var repairs = closed
@@ -198,5 +220,5 @@ pub fn read(text: Str) -> Transcript {
     for open in reverse speaker.open_repairs { repairs.push(open.finish(id, closed_at: none)) }
   }
 
-  Transcript { paragraphs: found, words, repairs }
+  Transcript(found, words, repairs)
 }

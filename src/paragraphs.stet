@@ -18,7 +18,7 @@ pub data Paragraph {
   has_doubtful_label: Bool = false,  // It might be speech, such as "Mother said:".
   start: Place,
   body: Text,
-}
+} where label is not none or not has_doubtful_label
 
 // Says whether each paragraph with no label has the speaker of the one before.
 pub spec fn follow_labels(paragraphs: [Paragraph]) -> Bool {

@@ -1,6 +1,7 @@
 // A transcript whose marks have been read. Its words lie in one list, in the order they were said,
 // and each repair points into that list, so that it can reach across another speaker's turn.
-import ./paragraphs { Paragraph, Place }
+import ./letters
+import ./paragraphs { Paragraph, Place, follow_labels }
 import ./tokens { Spacing }
 
 pub type Role = speech | filler | note
@@ -20,6 +21,18 @@ pub fn Style.ends_with_dash(self) -> Bool { @closing.chars.last() is some(c) and
 // Says whether the word is followed by anything more than closing quotes and parentheses.
 pub fn Style.has_pause(self) -> Bool {
   @closing.chars.any(c => c != ' ' and not tokens.is_closer(c))
+}
+
+fn is_letterless(text: Str) -> Bool {
+  claim if result { letters.of(text) == [] }
+
+  spec chars = text.char_list()
+  prove chars == text.chars.remaining() and chars.map(c => Int(u32(c))) == utf8_chars(text)
+  text.chars.all(c => c == ' ' or tokens.is_punctuation(c))
+}
+
+pub fn Style.is_only_punctuation(self) -> Bool {
+  is_letterless(@opening) and is_letterless(@closing)
 }
 
 pub data Word {
@@ -45,8 +58,31 @@ pub data Repair {
   is_closed: Bool,
 } where start <= break_at <= end
 
-pub data Transcript {
-  paragraphs: List<Paragraph>,
-  words: List<Word>,
-  repairs: List<Repair>,  // An inner repair comes before the one that holds it.
+pub spec fn is_in_own_paragraph(word: Word, paragraphs: [Paragraph]) -> Bool {
+  word.paragraph < paragraphs.size and paragraphs[word.paragraph].speaker == word.speaker
+}
+
+// Says whether each word is in a paragraph of its own speaker's, and those never go backward.
+pub spec fn are_in_place(words: [Word], paragraphs: [Paragraph]) -> Bool {
+  every at, word in words {
+    is_in_own_paragraph(word, paragraphs)
+      and every earlier in 0..at { words[earlier].paragraph <= word.paragraph }
+  }
+}
+
+pub type Transcript {
+  pub readonly paragraphs: List<Paragraph>,
+  pub readonly words: List<Word>,
+  pub readonly repairs: List<Repair>,  // An inner repair comes before the one that holds it.
 } where repairs.all(repair => repair.end <= words.size)
+  claim follow_labels(@paragraphs) and are_in_place(@words, @paragraphs)
+
+pub fn Transcript.new(
+  take paragraphs: List<Paragraph>,
+  take words: List<Word>,
+  take repairs: List<Repair>,
+) -> Transcript {
+  proved require follow_labels(paragraphs) and are_in_place(words, paragraphs)
+
+  Transcript { paragraphs, words, repairs }
+}
