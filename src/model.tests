@@ -162,12 +162,23 @@ fn Conversation.passages(self) -> List<Passage> {
   passages
 }
 
-fn written(passages: [Passage]) -> Text {
+// Takes out the spaces beside marks and after dashes. A note needs its own.
+fn tightened(speech: Str) -> Text {
+  var text = speech.replace("[laughs]", "NOTE").replace("— ", "—")
+  for mark in ["[", "+", "]", "\{", "\}"] {
+    text = text.replace(" {mark}", mark).replace("{mark} ", mark)
+  }
+
+  text.replace("NOTE", " [laughs] ")
+}
+
+fn written(passages: [Passage], is_tight: Bool = false) -> Text {
   var text = ""
   for at, passage in passages {
     is_same_turn = at > 0 and passages[at - 1].name == passage.name
     text.add(if is_same_turn { "\n" } else { "{passage.name}: " })
-    text.add("{passage.atoms.map(atom => copy atom.written).join("")}\n")
+    speech = passage.atoms.map(atom => copy atom.written).join("")
+    text.add("{if is_tight { tightened(speech) } else { speech }}\n")
   }
 
   text
@@ -200,8 +211,8 @@ fn words_of(passages: [Passage], level: Level) -> List<Text> {
   })
 }
 
-fn expect_model_editions(passages: [Passage]) {
-  transcript = marks.read(written(passages))
+fn expect_model_editions(passages: [Passage], is_tight: Bool = false) {
+  transcript = marks.read(written(passages, is_tight))
   for level in Level.all {
     expect words_in(edition.make(transcript, level).text) == words_of(passages, level)
   }
@@ -209,6 +220,11 @@ fn expect_model_editions(passages: [Passage]) {
 
 test "each edition has the model's words, under the right speakers" (talk: Conversation) {
   expect_model_editions(talk.passages())
+}
+
+// The proofs follow letters, so they wouldn't notice this.
+test "no words run together where only a mark parted them" (talk: Conversation) {
+  expect_model_editions(talk.passages(), is_tight: true)
 }
 
 test "two speakers' repairs may cross in any way" {
@@ -243,6 +259,16 @@ test "the review quotes every negative and number that an edition lacks" (talk: 
     expect sensitive_words(quoted.join(" ")) == lost.filter(word => is_sensitive(word))
     expect quoted.all(removal => not sensitive_words(removal).is_empty())
     expect review.filter(line => line.contains("the {level.name} edition drops")) == listed
+  }
+}
+
+test "a listed removal's line and column lead to its first word" (talk: Conversation) {
+  text = written(talk.passages())
+  for line in report.removals(marks.read(text), each(Level.all)) {
+    [row, column] = line.split(':').list().first_items(2).filter_map(part => part.to_int())
+      else panic("it begins with its place")
+    there = text.lines()[row - 1].char_list()[column - 1..].map(c => "{c}").join("")
+    expect there.lower_ascii().starts_with(plain_words(line.cut_text("<<").1 else "")[0])
   }
 }
 
