@@ -4,6 +4,7 @@ import ./layout
 import ./mending
 import ./removal { Level }
 import ./report
+import ./stumbles
 import ./transcript { Transcript, Word, are_in_place }
 
 // An edition can't be had without the list of its risky removals.
@@ -42,6 +43,7 @@ fn remaining_words(transcript: Transcript, level: Level) -> List<Word> {
 }
 
 pub fn make(transcript: Transcript, level: Level) -> Edition {
+  claim never uses stumbles.find  // So a suggestion can't change an edition.
   claim result.text == layout.print(transcript.paragraphs, remaining_words(transcript, level))
   claim result.risky_removals == report.removals(transcript, level)
 

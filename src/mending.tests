@@ -10,6 +10,7 @@ test "a stop after a filler moves to the word before it" {
   expect fluent(`It was cold {you know.} We left.`) == "It was cold. We left."
   expect fluent(`Was it cold—{um}?`) == "Was it cold?"
   expect fluent(`It was cold, {um,} {like}; we left.`) == "It was cold; we left."
+  expect fluent(`It was cold {you know;} we left.`) == "It was cold; we left."
   expect fluent(`It was "cold," {you know}.`) == `It was "cold."`
   expect fluent(`It was cold [laughs], {um}.`) == "It was cold [laughs]."
 }

@@ -78,3 +78,15 @@ test "a listed doubling is spared" {
   expect suggested("in Wagga Wagga").size == 1
   expect suggested("in Wagga Wagga", extra: "wagga wagga").is_empty()
 }
+
+type Chatter = had | wagga | new | york | the | filler
+
+test "a doubling is suggested unless it's listed, wherever it stands" (chatter: List<Chatter>) {
+  text = chatter.map(word => if word == :filler { copy `{um}` } else { copy word.name }).join(" ")
+  quoted = suggested(
+    "{text} {each("had had", "Wagga Wagga", "New York New York")} so and and",
+    extra: "wagga wagga\nNew York, New York",
+  ).map(line => (line.cut_text("<<").1?.cut_text(">>").0 else "").lower_ascii().replace(" um", ""))
+  expect not quoted.any(words => words[..] is "had had" | "wagga wagga" | "new york new york")
+  expect quoted.last() == "and and"
+}

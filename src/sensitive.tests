@@ -24,3 +24,43 @@ test "numbers in words" {
 test "words that aren't numbers" {
   expect not is_number(one_of("I I'd often someone did tent th- to"))
 }
+
+// The proofs take these two functions on trust, so here the words come from grammar, and not from
+// their lists.
+fn in_any_capitals(word: Str) -> Text {
+  each(word.lower_ascii(), word.upper_ascii(), word[..1].upper_ascii() + word[1..])
+}
+
+test "every auxiliary with its n't is a negative, with any apostrophe or none" {
+  stem = one_of(
+    "ai are ca could did does do had has have is might must need sha should was were wo would"
+  )
+  expect is_negative(in_any_capitals("{stem}n{each("'", "’", "ʼ", "´", "`", "")}t"))
+}
+
+test "the other negatives of standard English" {
+  expect is_negative(
+    in_any_capitals(
+      one_of(
+        "no not never none nothing nobody nowhere neither nor cannot without hardly scarcely barely seldom rarely"
+      )
+    )
+  )
+}
+
+test "every word that's used in counting is a number" {
+  word = one_of("""
+    zero one two three four five six seven eight nine ten eleven twelve thirteen fourteen fifteen
+    sixteen seventeen eighteen nineteen twenty thirty forty fifty sixty seventy eighty ninety
+    hundred thousand million billion first second third fourth fifth sixth seventh eighth ninth
+    tenth eleventh twelfth thirteenth fourteenth fifteenth sixteenth seventeenth eighteenth
+    nineteenth twentieth thirtieth fortieth fiftieth sixtieth seventieth eightieth ninetieth
+    hundredth thousandth millionth twenties thirties forties sixties seventies eighties nineties
+    hundreds thousands millions dozens
+    """)
+  expect is_number(in_any_capitals(word) + each("", "-", "-odd", "\u{2011}odd", "'s"))
+}
+
+test "a word with a figure anywhere in it is a number" (before: Text, figure: u8, after: Text) {
+  expect is_number("{before}{figure}{after}")
+}
