@@ -76,8 +76,6 @@ pub fn apply(initial: Initial, word: Str) -> Text {
   rest = letters[first.utf8_size()..]
   if rest.cut('-').0.chars.any(c => unicode.is_upper(c)) { return word }
   changed = if initial == :upper { unicode.title_char(first) } else { unicode.lower_char(first) }
-  prove word == "{apostrophe}{first}{rest}"
-  prove appears_at(word, "{first}", apostrophe.size)
   prove "{apostrophe}{changed}{rest}" == replaced(word, apostrophe.size, first, changed)
   "{apostrophe}{changed}{rest}"
 }

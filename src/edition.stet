@@ -31,7 +31,6 @@ fn remaining_words(transcript: Transcript, level: Level) -> List<Word> {
   styles = mending.mend(joined, transcript.repairs, removed)
   var words = List<Word>()
   for at, word in joined {
-    invariant are_in_place(words, transcript.paragraphs)
     invariant every each in words {
       every later in at..joined.size { removed[later] or each.paragraph <= joined[later].paragraph }
     }

@@ -77,13 +77,6 @@ pub fn rejoin(paragraphs: [Paragraph], words: [Word], removed: [Bool]) -> List<W
 
   var joined = copy words, latest_kept: Size? = none
   for at, word in words {
-    invariant joined.size == words.size and stay_in_order(joined, removed)
-    invariant every i, each in joined {
-      each.text == words[i].text
-        and each.speaker == words[i].speaker
-        and is_in_own_paragraph(each, paragraphs)
-    }
-
     invariant if latest_kept is some(previous) {
       previous < at and not removed[previous] and every i in previous + 1..at { removed[i] }
     }

@@ -78,8 +78,8 @@ fn find_heading(paragraphs: [Paragraph], from: Size, own: Size, is_new_speaker: 
   }
 
   for at in reverse from..own + 1 {
+    // Until a label is met, the paragraph before has the same speaker.
     invariant paragraphs[own].speaker == if at == 0 { 0 } else { paragraphs[at - 1].speaker }
-    invariant every each in at..own + 1 { paragraphs[each].label is none }
 
     if paragraphs[at].label is not none { return at }
   }

@@ -40,15 +40,11 @@ pub proof fn of_joined(first: [u8], second: [u8]) {
   require is_utf8(first)
 
   claim of(first + second) == of(first) + of(second)
-
-  utf8_chars_join(first, second)
 }
 
 pub proof fn among_split(chars: [Char], from: Int, middle: Int, to: Int) {
   require 0 <= from <= middle <= to <= chars.size
   claim among(chars[from..to]) == among(chars[from..middle]) + among(chars[middle..to])
-
-  prove chars[from..to] == chars[from..middle] + chars[middle..to]
 }
 
 pub proof fn of_lines(text: Str) {
@@ -73,7 +69,4 @@ pub proof fn of_label(line: Str, colon: Size) {
 
 pub proof fn of_next_line(body: Str, line: Str) {
   claim of(body + "\n{line}") == of(body) + of(line)
-
-  of_joined(body, "\n{line}")
-  of_joined("\n", line)
 }

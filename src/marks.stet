@@ -177,7 +177,6 @@ fn Reader.read_paragraph(edit self, index: Size, paragraph: Paragraph) {
   found = tokens.scan(paragraph)
   for at, token in found {
     invariant cursor.speaker == paragraph.speaker and cursor.paragraph == index
-    invariant go_on_from(@words, old @words, index, paragraph.speaker)
     invariant said_in(@words)
       == said_in(old @words) + letters.said_by(
         paragraph.speaker,
@@ -207,12 +206,7 @@ pub fn read(text: Str) -> Transcript {
 
   found = paragraphs.split(text)
   var reader = Reader {}
-  for index, paragraph in found {
-    invariant are_in_place(reader.words, found)
-      and every word in reader.words { word.paragraph < index }
-
-    reader.read_paragraph(index, paragraph)
-  }
+  for index, paragraph in found { reader.read_paragraph(index, paragraph) }
 
   Reader { words, repairs: closed, speakers } = take reader
   var repairs = closed

@@ -117,13 +117,6 @@ fn find_doubtful_labels(edit paragraphs: [Paragraph]) {
 fn is_blank(line: Str) -> Bool {
   claim if result { letters.of(line) == [] and not line.has(':') }
 
-  prove if line.has(':') { utf8_chars(line).has(':') } by {
-    if line.find(':') is some(at) {
-      utf8_chars_cut(line, at)
-      prove utf8_chars(line[at..])[0] == ':'
-    }
-  }
-
   spec chars = line.char_list()
   prove chars == line.chars.remaining() and chars.map(c => Int(u32(c))) == utf8_chars(line)
   line.chars.all(c => c.is_space())

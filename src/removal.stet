@@ -168,10 +168,6 @@ pub proof fn light_keeps_every_word(transcript: Transcript, at: Size) {
   if removed[at] {
     prove is_said_later(words, at)
     later = range_list(0, words.size).find_where(each => says_again(words, at, each)) else return
-    prove says_again(words, at, later)
-    prove key_at(words, later) == key_at(words, at)
     light_keeps_every_word(transcript, later)
-  } else {
-    prove repetitions.is_left(words, removed, words[at].speaker, at)
   }
 }

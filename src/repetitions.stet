@@ -65,15 +65,9 @@ fn is_said_again(abandoned: [Text], replacement: [Text]) -> Bool {
   var matched: Size = 0
   for at, word in abandoned {
     invariant matched == progress(abandoned[..at], replacement)
-    invariant every i in 0..at {
-      any each in replacement { tries(abandoned[i], each) }
-    }
 
     if not is_try_at(word, replacement, matched) { matched = 0 }
-    if not is_try_at(word, replacement, matched) {
-      prove every n in at + 1..abandoned.size + 1 { progress(abandoned[..n], replacement) < 0 }
-      return false
-    }
+    if not is_try_at(word, replacement, matched) { return false }
 
     if not vocabulary.is_fragment(word) { matched += 1 }
   }

@@ -76,7 +76,6 @@ fn Scanner.advance(edit self, count: Int = 1) -> Text {
     invariant if done == 0 { text == "" }
 
     c = @chars[@at]
-    proof utf8_push(text, Int(u32(c)))
     text.push_char(c)
     @at += 1
     @place = if c == '\n' {
