@@ -6,6 +6,9 @@
   have a false start removed, put the fresh start inside the brackets.
 - **What does the light edition remove?** The spec doesn't say. It removes what tells the reader
   nothing: hesitation sounds, and abandoned words that the replacement says again.
+- **Should an edition show that a line which looks like a label is speech?** It doesn't. A wrapped line
+  such as `{um} Bob: hi` or `Bob\: hi` is speech, but may be printed as `Bob: hi`, which a reader
+  could take for Bob's turn.
 - **Is "unhappy" a negative?** Not here. Negatives are English words such as "not", "never" and
   "didn't", and not words with a negative prefix, apart from "non-".
 - **Is `(laughing) BOB:` the same speaker as `BOB:`?** Not here. Round brackets before a name are set
@@ -30,6 +33,12 @@ Reading:
   a word, as in `walk[ed]`, is part of that word.
 - A cut-off word may also end in a Unicode hyphen or a non-breaking one.
 - Line breaks are kept. Runs of spaces, and of blank lines, shrink to one.
+
+The light edition:
+- A repair only repeats itself if its abandoned speech is one or more tries at the beginning of its
+  replacement, as in `[I, I was, I + I was]`. Each try goes on for as long as it can, and a cut-off
+  word is a try at any word that begins so. Inner repairs are tidied first.
+- Fillers are left out of that comparison. One that isn't a hesitation stays, even before the `+`.
 
 Mending:
 - The dash at a break has a space after it, so that "1952— 1953" isn't read as a range. There's no

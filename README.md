@@ -109,23 +109,47 @@ the option `--spare FILE`, with one doubling on each line, such as `Wagga Wagga`
 
 ## What's proved, and what's tested
 
-The proofs start from the words and repairs that were read. Reading the marks and the speakers'
-labels is only tested.
+The proofs follow a transcript from its text to what's printed or saved. In reading and printing they
+follow its *letters*, which here are all characters but white space, punctuation and marks. They hold
+for runs that finish, and don't rule out a crash.
 
-Proved:
-- The words chosen for an edition are exactly those that weren't removed, in their original order,
-  each with its own speaker. Printing them, with their labels, capitals and punctuation, is only
-  tested.
+**Reading.** Proved: the labels and words that are read have the transcript's letters, each once and
+in order. Each word belongs to the speaker of the label above it, and two labels are one speaker just
+if their names match. Only tested: which lines count as labels, what a label's name is and when two
+match, where one word ends and the next begins, and which words the marks make into fillers, notes
+and repairs. The proofs of removing start from those.
+
+**Removing.** Proved:
 - A word is removed only if it's a filler, or its own speaker abandoned it in a repair that's
   complete. The last thing that each speaker says, apart from fillers, always stays.
-- The verbatim edition removes nothing, and the fluent one removes all that those rules allow. Which
-  of those words the light edition removes is only tested.
-- Every removed word that's recognized as a negative or a number is inside a listed removal, and an
-  edition is printed only after the step that writes that list has succeeded. Recognizing those
-  words, which goes by English word lists, is only tested, and so is what that step writes.
+- The verbatim edition removes nothing, and the fluent one removes all that those rules allow.
+- The light edition removes exactly the hesitations, and the abandoned speech of complete repairs
+  that only repeat themselves, as NOTES.md defines that. Of each whole word that's not a filler or a
+  note, it keeps that one or a later copy by the same speaker. Recognizing a hesitation, and
+  comparing words without their capitals, are only tested.
 
-Also only tested: the suggestions, the `review` and `write` commands, and that a crash during
-`write` never leaves an edition beside another run's review. Generated transcripts are compared with
-a model. Others, with timestamps in every form, are checked to give each turn to its own speaker, and
-to have the same editions and review as with none, apart from the labels and the columns. A script
-runs a million words, which take about 2 seconds and 550 MB.
+**Printing.** Proved: an edition has the letters of exactly the words that weren't removed, each once
+and in order, and otherwise only those of the transcript's labels. The nearest label above each word
+is its own speaker's. At most one character of a word changes, and only in its case. That no letter
+slips in among the mended punctuation is checked on every word as it's printed, and would stop the
+run. Only tested: the punctuation, which words get capitals, the spaces and line breaks, and so that
+no two words run together and that a label begins its line.
+
+**The review.** Proved:
+- Every removed word that's recognized as a negative or a number is inside a listed removal, whose
+  line gives its place and its edition, and quotes its words. Recognizing those words, which goes by
+  English word lists, is only tested. So are counting lines and columns, and the last step of quoting,
+  which closes up white space and replaces control characters.
+- An edition is printed only after each of its lines has been written to standard error. If `review`
+  succeeds, it has printed the lines of both tidied editions, and `write` saves those before it saves
+  any edition. There's no other way to print or save an edition.
+- The suggestions play no part in making an edition.
+
+**Also only tested:** the suggestions and the sparing of doublings, the list of unfinished repairs,
+that `write` saves all three editions, and that a crash during it never leaves an edition beside
+another run's review.
+
+Generated conversations, in which three speakers cut in on each other's repairs, are compared with a
+model, word for word in all three editions. Others, with timestamps in every form, are checked to give
+each turn to its own speaker, and to have the same editions and review as with none, apart from the
+labels and the columns. A script runs a million words, which take about 2 seconds and 550 MB.

@@ -89,6 +89,8 @@ fn find_heading(paragraphs: [Paragraph], from: Size, own: Size, is_new_speaker: 
 
 pub fn arrange(paragraphs: [Paragraph], words: [Word]) -> List<Block> {
   proved require follow_labels(paragraphs) and are_in_place(words, paragraphs)
+
+  // Each word is printed once, in order, and under a label of its own speaker's.
   claim cover(result, words.size)
   claim have_rising_headings(result, paragraphs.size)
   claim credit_speakers(result, paragraphs, words)

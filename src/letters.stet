@@ -9,6 +9,7 @@ pub spec fn is_letter(code: Int) -> Bool {
   not (is_space or is_mark or is_punctuation(code))
 }
 
+// The numbers are those of … — – “ ” ‘ ’ „ « » ¿ ¡
 spec fn is_punctuation(code: Int) -> Bool {
   code == '.'
     or code == ','
