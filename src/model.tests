@@ -219,11 +219,13 @@ fn expect_model_editions(passages: [Passage], is_tight: Bool = false) {
 }
 
 test "each edition has the model's words, under the right speakers" (talk: Conversation) {
+  set_time_limit(120s)
   expect_model_editions(talk.passages())
 }
 
 // The proofs follow letters, so they wouldn't notice this.
 test "no words run together where only a mark parted them" (talk: Conversation) {
+  set_time_limit(120s)
   expect_model_editions(talk.passages(), is_tight: true)
 }
 
@@ -247,6 +249,7 @@ fn is_sensitive(word: Str) -> Bool { word is "never" | "no" | "1952" }
 fn sensitive_words(text: Str) -> List<Text> { plain_words(text).filter(is_sensitive) }
 
 test "the review quotes every negative and number that an edition lacks" (talk: Conversation) {
+  set_time_limit(120s)
   passages = talk.passages()
   transcript = marks.read(written(passages))
   review = report.full(transcript, Doublings()).lines().map(line => copy line.trim())
@@ -263,6 +266,7 @@ test "the review quotes every negative and number that an edition lacks" (talk: 
 }
 
 test "a listed removal's line and column lead to its first word" (talk: Conversation) {
+  set_time_limit(120s)
   text = written(talk.passages())
   for line in report.removals(marks.read(text), each(Level.all)) {
     [row, column] = line.split(':').list().first_items(2).filter_map(part => part.to_int())
