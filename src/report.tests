@@ -15,6 +15,11 @@ test "a removal is listed even if its replacement says the same" {
     == ["1:2: the light edition drops a negative: <<I didn't>> I didn't go"]
 }
 
+test "a negative or a number is listed however it's written down" {
+  word = each("not[laughs]", "two[sic]", "nooo", "didn'-", "didn‘t")
+  expect listed("[{word} + yes]", :fluent).size == 1
+}
+
 test "each edition lists only its own removals" {
   text = `{um} [we + we] had [two + three]`
   expect listed(text, each(Level.verbatim, Level.light)).is_empty()
