@@ -1,3 +1,6 @@
+import ./marks
+import ./report
+
 fn one_of(words: Str) -> Str {
   choices = words.words().list()
   choices[each(0..choices.size)]
@@ -63,4 +66,35 @@ test "every word that's used in counting is a number" {
 
 test "a word with a figure anywhere in it is a number" (before: Text, figure: u8, after: Text) {
   expect is_number("{before}{figure}{after}")
+}
+
+// These are ways to write down how a word was said, and none of them changes which word it is.
+type Delivery = whole | drawn_out | cut_off | clipped
+
+table Note    | before: Str | after: Str {
+  absent      | ""          | ""
+  leading     | "[sighs]"   | ""
+  trailing    | ""          | "[laughs]"
+  surrounding | "[?]"       | "[sic][clears throat]"
+}
+
+// `at` picks the letter that's drawn out, or where the word stops, after three letters at least.
+fn delivered(word: Str, delivery: Delivery, at: u8) -> Text {
+  letter = Int(at) % word.size
+  start = word.first_bytes(max(letter + 1, 3))
+  match delivery {
+    :drawn_out if word[letter] != '\'' => {
+      word[..letter] + word[letter..letter + 1].repeat(3) + word[letter..]
+    }
+    :cut_off => "{start}-"
+    :clipped => "{start.trim_suffix("'")}'"
+    else => word
+  }
+}
+
+test "a removed word is listed in any delivery, and with any note on it" (at: u8, note: Note) {
+  word = one_of("no not never nothing didn't can't wasn't two three fifteen hundred")
+  said = delivered(word, each(Delivery.all), at).replace("'", each("'", "’", "‘"))
+  transcript = marks.read("[we {note.before}{said}{note.after} + yes]")
+  expect report.removals(transcript, :fluent).size == 1
 }
