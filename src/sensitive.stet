@@ -23,6 +23,30 @@ const numbers = vocabulary.word_set("""
 
 const number_endings = vocabulary.word_set("s es th ths eth eths ish fold something")
 
+// Cuts each run of three or more of a character down to `size`.
+fn shortened(word: Str, size: Size) -> Text {
+  var text = ""
+  for run in word.char_list().chunks_by(c => c) {
+    for c in run.first_items(if run.size < 3 { run.size } else { size }) { text.push_char(c) }
+  }
+
+  text
+}
+
+// Returns the keys of all that the word might stand for. A bracket in it may hold more of the word,
+// as in "did[n't]", or a remark, as in "not[laughs]". It may be drawn out, as "nooo" is, or have an
+// apostrophe for the rest of it, as "didn'" does.
+fn readings(word: Str) -> Set<Text> {
+  var keys = Set<Text>()
+  for piece in Set.of([word] + unicode.split_where(word, c => c is '[' | ']')) {
+    key = vocabulary.key(piece)
+    keys.extend([key, shortened(key, 1), shortened(key, 2)])
+    if piece.chars.last() is some(c) and vocabulary.is_apostrophe(c) { keys.add("{key}-") }
+  }
+
+  keys
+}
+
 // Says whether the word, or a part such as the "five" of "forty-five's", passes the test.
 fn has_part(key: Str, is_match: fn(Str) -> Bool) -> Bool {
   is_match(key)
@@ -32,13 +56,14 @@ fn has_part(key: Str, is_match: fn(Str) -> Bool) -> Bool {
 // Says whether the word is a fragment that got far enough to suggest one of `words`, as "nev-"
 // does.
 fn is_start_of(key: Str, words: Set<Text>) -> Bool {
-  start = key.strip_suffix("-") else return false
+  start = key.strip_suffix("-")?.trim_suffix("'") else return false
   start.size >= 3 and words.any(word => word.starts_with(start))
 }
 
 pub fn is_negative(word: Str) -> Bool {
-  key = vocabulary.key(word)
-  key.contains("n't") or has_part(key, part => negatives.has(part)) or is_start_of(key, negatives)
+  readings(word).any(key => {
+    key.contains("n't") or has_part(key, part => negatives.has(part)) or is_start_of(key, negatives)
+  })
 }
 
 // A final y turns into an i before an ending, as in "fifties" and "thirtieth".
@@ -55,9 +80,7 @@ fn is_roman_numeral(part: Str) -> Bool {
 }
 
 pub fn is_number(word: Str) -> Bool {
-  key = vocabulary.key(word)
   word.chars.any(c => unicode.category(c).label.starts_with("N"))
-    or has_part(key, is_number_word)
     or has_part(word, is_roman_numeral)
-    or is_start_of(key, numbers)
+    or readings(word).any(key => has_part(key, is_number_word) or is_start_of(key, numbers))
 }

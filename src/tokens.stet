@@ -105,6 +105,7 @@ fn Scanner.is_at_word(self, is_inside: Bool) -> Bool {
   next = @peek(1)
   match @peek() {
     '\'' | '’' => is_inside or is_word_char(next)
+    '‘' => is_inside  // It's an apostrophe that was typed the wrong way round.
     '-' => next != '-' and (is_inside or is_word_char(next))
     '.' => if is_inside { is_word_char(next) } else { next.is_digit() and @peek(-1).is_space() }
     ',' | ':' => is_inside and @peek(-1).is_digit() and next.is_digit()

@@ -7,6 +7,8 @@ pub fn word_set(words: Str) -> Set<Text> {
   set
 }
 
+pub fn is_apostrophe(c: Char) -> Bool { c is '\'' | '’' | '‘' | 'ʼ' | '´' | '`' }
+
 // Returns the form by which words are compared: in lower case, with plain apostrophes, and without
 // the brackets of an editor's insertion or the apostrophes at either end.
 pub fn key(word: Str) -> Text {
@@ -14,7 +16,7 @@ pub fn key(word: Str) -> Text {
   for c in word.chars {
     match c {
       '[' | ']' => {}
-      '’' | 'ʼ' | '´' | '`' => plain.push('\'')
+      _ if is_apostrophe(c) => plain.push('\'')
       '‐' | '‑' => plain.push('-')
       else => if not unicode.is_default_ignorable(c) { plain.push_char(c) }
     }
