@@ -18,6 +18,11 @@ test "words that aren't negatives" {
   expect not is_negative(one_of("know note north now uh-huh um I n-"))
 }
 
+test "a dialect's negatives, and old money" {
+  expect is_negative(one_of("hasnae dinna"))
+  expect is_number(one_of("fourpence threescore"))
+}
+
 test "numbers in figures" { expect is_number(one_of("1952 '52 $5 3rd ½ ٣ VIII VI's")) }
 
 test "numbers in words" {
