@@ -46,6 +46,11 @@ test "every auxiliary with its n't is a negative, with any apostrophe or none" {
   expect is_negative(in_any_capitals("{stem}n{each("'", "’", "ʼ", "´", "`", "")}t"))
 }
 
+test "every auxiliary with a Scots ending is a negative" {
+  stem = one_of("can could did din dis does had has have is should was were wi will wis would")
+  expect is_negative(in_any_capitals(stem + one_of("nae na")))
+}
+
 test "the other negatives of standard English" {
   expect is_negative(
     in_any_capitals(
@@ -67,6 +72,11 @@ test "every word that's used in counting is a number" {
     hundreds thousands millions dozens
     """)
   expect is_number(in_any_capitals(word) + each("", "-", "-odd", "\u{2011}odd", "'s"))
+}
+
+test "a sum or a count that's written as one word is a number" {
+  count = one_of("two three four five six seven eight nine ten eleven half")
+  expect is_number(in_any_capitals(count + one_of("pence penny score fold")))
 }
 
 test "a word with a figure anywhere in it is a number" (before: Text, figure: u8, after: Text) {
