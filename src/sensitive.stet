@@ -9,7 +9,10 @@ const negatives = vocabulary.word_set("""
   uh-uh nuh-uh huh-uh mm-mm unh-unh
   aint arent cant couldnt didnt doesnt dont hadnt hasnt havent isnt mightnt mustnt neednt shant
   shouldnt wasnt werent wont wouldnt
-  cannae couldnae didnae dinnae disnae hadnae havenae isnae shouldnae wasnae willnae wouldnae
+  cannae couldnae didnae dinnae disnae doesnae hadnae hasnae havenae isnae shouldnae wasnae werenae
+  willnae winnae wisnae wouldnae
+  canna couldna didna dinna disna doesna hadna hasna havena isna shouldna wasna werena willna winna
+  wisna wouldna
   """)
 
 const numbers = vocabulary.word_set("""
@@ -18,10 +21,11 @@ const numbers = vocabulary.word_set("""
   eighty ninety hundred thousand million billion trillion lakh crore
   first second third fifth eighth ninth twelfth
   once twice thrice half halves quarter dozen couple pair score both single double triple
-  fortnight tuppence twopence threepence thruppence sixpence
+  fortnight tuppence thruppence
   """)
 
-const number_endings = vocabulary.word_set("s es th ths eth eths ish fold something")
+const number_endings =
+  vocabulary.word_set("s es th ths eth eths ish fold something pence penny score")
 
 // Cuts each run of three or more of a character down to `size`.
 fn shortened(word: Str, size: Size) -> Text {

@@ -47,7 +47,7 @@ test "every auxiliary with its n't is a negative, with any apostrophe or none" {
 }
 
 test "every auxiliary with a Scots ending is a negative" {
-  stem = one_of("can could did din dis does had has have is should was were wi will wis would")
+  stem = one_of("can could did din dis does had has have is should was were will win wis would")
   expect is_negative(in_any_capitals(stem + one_of("nae na")))
 }
 
