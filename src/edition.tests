@@ -72,3 +72,8 @@ test "a sentence isn't rejoined across a label that stays" {
   expect fluent("A: We left\nMother said: \{um\}\nA: in June.\n\nThen we hid.")
     == "A: We left\nMother said:\nA: in June.\n\nThen we hid."
 }
+
+test "an interruption is spared in a file whose lines end in CR" {
+  expect fluent("ANN: We left in [May\rBOB: Before the raid?\rANN: + June].\r")
+    == "ANN: We left in—\nBOB: Before the raid?\nANN: June."
+}
