@@ -229,6 +229,20 @@ test "no words run together where only a mark parted them" (talk: Conversation) 
   expect_model_editions(talk.passages(), is_tight: true)
 }
 
+// These are all that Unicode requires a line to end at, besides LF.
+test "the editions and the review are the same however lines end" (talk: Conversation, pick: u8) {
+  set_time_limit(120s)
+  endings = ["\r\n", "\r", "\u{b}", "\u{c}", "\u{85}", "\u{2028}", "\u{2029}"]
+  ending = endings[Int(pick) % endings.size]
+  text = written(talk.passages())
+  (usual, other) = (marks.read(text), marks.read(text.replace("\n", ending)))
+  for level in Level.all {
+    expect edition.make(other, level).text == edition.make(usual, level).text
+  }
+
+  expect report.full(other, Doublings()) == report.full(usual, Doublings())
+}
+
 test "two speakers' repairs may cross in any way" {
   set_time_limit(120s)
   choices: List<Piece> = [:repair(:we, [], [:word(:went)]), :restart(:we, []), :repair(:we, [], [])]
