@@ -32,6 +32,8 @@ Reading:
 - A bracket with no marks inside is a note, so `[the the]` is printed as it is. A note that touches
   a word, as in `walk[ed]`, is part of that word.
 - A cut-off word may also end in a Unicode hyphen or a non-breaking one.
+- A line ends at LF, CR LF, CR, a vertical tab, a page break that's not beside another ending, or one
+  of Unicode's own line endings. Each counts as a line in the review, and is printed as LF.
 - Line breaks are kept. Runs of spaces, and of blank lines, shrink to one.
 
 The light edition:

@@ -1,5 +1,6 @@
 // The doublings that people say on purpose, which are never suggested as stumbles.
 import unicode
+import ./line_endings
 import ./tokens
 import ./vocabulary
 
@@ -34,7 +35,7 @@ pub data NotADoubling { line: Int }
 pub fn Doublings.new(extra: Str = "") -> Doublings {
   var halves = Set<List<Text>>()
   for list in [usual, extra.trim_prefix("\u{feff}")] {
-    for index, line in list.lines() {
+    for index, line in line_endings.unify(list).lines() {
       keys = unicode.words(line.cut('#').0)
         .map(word => vocabulary.key(unicode.trim_where(word, tokens.is_punctuation)))
       if keys.is_empty() { continue }
@@ -54,6 +55,8 @@ test "a list adds to the usual doublings" {
   expect doublings.spares(["had"]) and doublings.spares(["wagga"])
   expect doublings.spares(["new", "york"]) and not doublings.spares(["new"])
 }
+
+expect Doublings("# Places\rWagga Wagga\r").spares(["wagga"])
 
 test "a line that isn't a doubling is refused" {
   expect Doublings("so so\n" + each("had", "had not", "no no no")) fails NotADoubling { line: 2 }

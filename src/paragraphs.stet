@@ -1,6 +1,7 @@
 // Splits a transcript into paragraphs, and works out who is speaking in each.
 import unicode
 import ./letters
+import ./line_endings
 import ./timestamps
 
 // Lines and columns count from 1, and a column counts characters.
@@ -146,7 +147,8 @@ pub fn split(text: Str) -> List<Paragraph> {
   claim letters_in(result) == letters.of(text)
 
   // Each line that's recognized as having a label begins a paragraph with that label.
-  claim labels_in(result) == text.trim_prefix("\u{feff}").lines().filter_map(label_of)
+  claim labels_in(result)
+    == line_endings.unify(text).trim_prefix("\u{feff}").lines().filter_map(label_of)
 
   // The speaker changes only at a label, and two labels have the same one just if their keys match.
   claim follow_labels(result)
@@ -162,8 +164,9 @@ pub fn split(text: Str) -> List<Paragraph> {
 
   var paragraphs = List<Paragraph>(), speakers = Map<Text, Size>()
   var speaker: Size = 0, follows_blank_line = false
-  lines = text.trim_prefix("\u{feff}").lines()
-  proof letters.of_lines(text)
+  unified = line_endings.unify(text)
+  lines = unified.trim_prefix("\u{feff}").lines()
+  proof letters.of_lines(unified)
   for index, line in lines {
     invariant letters_in(paragraphs) == lines[..index].flat_map(each => letters.of(each))
     invariant labels_in(paragraphs) == lines[..index].filter_map(label_of)
