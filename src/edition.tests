@@ -77,3 +77,8 @@ test "an interruption is spared in a file whose lines end in CR" {
   expect fluent("ANN: We left in [May\rBOB: Before the raid?\rANN: + June].\r")
     == "ANN: We left in—\nBOB: Before the raid?\nANN: June."
 }
+
+test "an interruption is spared where two files were joined, byte-order mark and all" {
+  expect fluent("0:01 ANN: We left in [May\n\u{feff}0:04 BOB: When?\n0:06 ANN: + June].")
+    == "0:01 ANN: We left in—\n\u{feff}0:04 BOB: When?\n0:06 ANN: June."
+}
