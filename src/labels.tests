@@ -97,6 +97,22 @@ test "every turn is read as its own speaker's, with its label as written" (turns
   }
 }
 
+test "an invisible character in a label changes nobody's turn" (
+  turns: List<Turn>,
+  spots: List<u8>,
+) {
+  invisible = each("\u{feff}", "\u{200b}", "\u{200e}", "\u{2060}", "\u{ad}")
+  var text = ""
+  for at, turn in turns {
+    var label = turn.label().char_list().map(c => "{c}")
+    if spots.get(at) is some(spot) { label.insert(Int(spot) % (label.size + 1), invisible) }
+    text.add("{label.join("")}{turn.speech.text}\n")
+  }
+
+  expect paragraphs.split(text).map(paragraph => paragraph.speaker)
+    == paragraphs.split(written(turns)).map(paragraph => paragraph.speaker)
+}
+
 // Takes the timestamps out of an edition's labels, which have to be the turns' own, in their order.
 fn untimed_edition(text: Str, turns: [Turn]) -> Text {
   var untimed = "", next = 0
