@@ -31,6 +31,7 @@ Reading:
   output. A repair that's never closed doesn't, and is listed for review.
 - A bracket with no marks inside is a note, so `[the the]` is printed as it is. A note that touches
   a word, as in `walk[ed]`, is part of that word.
+- An invisible character in a label, such as the byte-order mark of a second file, counts for nothing.
 - A cut-off word may also end in a Unicode hyphen or a non-breaking one.
 - A line ends at LF, CR LF, CR, a vertical tab, a page break that's not beside another ending, or one
   of Unicode's own line endings. Each counts as a line in the review, and is printed as LF.

@@ -3,6 +3,7 @@ import unicode
 import ./letters
 import ./line_endings
 import ./timestamps
+import ./vocabulary
 
 // Lines and columns count from 1, and a column counts characters.
 pub data Place { line: Int, column: Int }
@@ -51,7 +52,8 @@ fn without_remarks(label: Str) -> Str {
 
 // Returns what's left of a label without its timestamps and remarks. A time can't be cut out of the
 // middle of a name, or "At 10:30 he said" would pass for one.
-fn name_in(label: Str) -> Text {
+fn name_in(written: Str) -> Text {
+  label = vocabulary.visible(written)
   untimed = timestamps.strip(label)
   name = without_remarks(untimed)
   if label.contains(name) { name } else { without_remarks(label) }
@@ -80,7 +82,8 @@ fn find_label(line: Str) -> Str? {
 
   for at, byte in line.bytes {
     if byte != ':' { continue }
-    if line[at + 1..].chars.first() is some(next) and not next.is_space() { continue }
+    next = line[at + 1..].chars.first_where(c => not unicode.is_default_ignorable(c)) else ' '
+    if not next.is_space() { continue }
     return if is_name(name_in(line[..at])) { line[..at] } else { none }
   }
 

@@ -9,16 +9,21 @@ pub fn word_set(words: Str) -> Set<Text> {
 
 pub fn is_apostrophe(c: Char) -> Bool { c is '\'' | '’' | '‘' | 'ʼ' | '´' | '`' }
 
+// Leaves out what nobody can see, such as a byte-order mark or a zero-width space.
+pub fn visible(text: Str) -> Text {
+  unicode.split_where(text, unicode.is_default_ignorable).join("")
+}
+
 // Returns the form by which words are compared: in lower case, with plain apostrophes, and without
 // the brackets of an editor's insertion or the apostrophes at either end.
 pub fn key(word: Str) -> Text {
   var plain = ""
-  for c in word.chars {
+  for c in visible(word).chars {
     match c {
       '[' | ']' => {}
       _ if is_apostrophe(c) => plain.push('\'')
       '‐' | '‑' => plain.push('-')
-      else => if not unicode.is_default_ignorable(c) { plain.push_char(c) }
+      else => plain.push_char(c)
     }
   }
 
