@@ -52,6 +52,11 @@ test "a word is cut off whichever hyphen ends it" {
   expect kept("[{fragment} + went]", :light) == "went"
 }
 
+test "neither a cut-off word with something on its end nor a symbol completes a repair" {
+  replacement = each("dro-[coughs]", "dro-'", "*", "\u{200b}")
+  expect kept("[we went + {replacement}]", :fluent) == "we went {replacement}"
+}
+
 test "a repair inside an unfinished one is still tidied" {
   expect kept(`[a [b + b] c`, each(Level.light, Level.fluent)) == "a b c"
 }
