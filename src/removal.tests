@@ -57,6 +57,31 @@ test "neither a cut-off word with something on its end nor a symbol completes a 
   expect kept("[we went + {replacement}]", :fluent) == "we went {replacement}"
 }
 
+// These are read as a part of the word that they touch, but nobody says them.
+table Trimming | text: Str {
+  note         | "[coughs]"
+  query        | "[?]"
+  quote        | "'"
+  curly_quote  | "’"
+  star         | "*"
+  bar          | "―"
+  invisible    | "\u{200b}"
+}
+
+fn written(trimmings: [Trimming]) -> Text { trimmings.map(trimming => trimming.text).join("") }
+
+test "only a whole word completes a repair" (before: List<Trimming>, after: List<Trimming>) {
+  is_whole = each(true, false)
+  said = if is_whole {
+    each("drove", "é", "李", "5", "½", "well-off", "dr-drove", "dro-[coughs]ve")
+  } else {
+    each("", "dro-", "5-", "dr-dro\u{2011}")
+  }
+
+  transcript = marks.read("[went + {written(before)}{said}{written(after)}]")
+  expect find_removed(transcript, :fluent)[0] == is_whole
+}
+
 test "a repair inside an unfinished one is still tidied" {
   expect kept(`[a [b + b] c`, each(Level.light, Level.fluent)) == "a b c"
 }
