@@ -33,6 +33,8 @@ Reading:
   a word, as in `walk[ed]`, is part of that word.
 - An invisible character in a label, such as the byte-order mark of a second file, counts for nothing.
 - A cut-off word may also end in a Unicode hyphen or a non-breaking one.
+- A whole word, which a repair needs, has a letter or a figure outside its notes, and no hyphen after
+  the last of them. So `dro-[coughs]` and `*` complete nothing.
 - A line ends at LF, CR LF, CR, a vertical tab, a page break that's not beside another ending, or one
   of Unicode's own line endings. Each counts as a line in the review, and is printed as LF.
 - Line breaks are kept. Runs of spaces, and of blank lines, shrink to one.

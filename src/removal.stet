@@ -18,6 +18,7 @@ pub spec fn was_completed(repair: Repair, words: [Word]) -> Bool {
       and words[at].role == :speech
       and words[at].depth == repair.depth
       and not vocabulary.was_cut_off(words[at].text)
+      and vocabulary.is_whole(words[at].text)
   }
 }
 
@@ -69,7 +70,7 @@ pub fn is_complete(repair: Repair, words: [Word]) -> Bool {
   for at in repair.break_at..repair.end {
     word = words[at]
     is_own_speech = word.speaker == repair.speaker and word.role == :speech
-    if is_own_speech and word.depth == repair.depth and not vocabulary.is_fragment(word.text) {
+    if is_own_speech and word.depth == repair.depth and vocabulary.is_whole(word.text) {
       return true
     }
   }

@@ -84,7 +84,7 @@ fn is_roman_numeral(part: Str) -> Bool {
 }
 
 pub fn is_number(word: Str) -> Bool {
-  word.chars.any(c => unicode.category(c).label.starts_with("N"))
+  word.chars.any(vocabulary.is_figure)
     or has_part(word, is_roman_numeral)
     or readings(word).any(key => has_part(key, is_number_word) or is_start_of(key, numbers))
 }

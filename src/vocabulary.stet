@@ -42,6 +42,23 @@ pub fn is_fragment(word: Str) -> Bool {
   word.ends_with("-") or word.ends_with("\u{2010}") or word.ends_with("\u{2011}")
 }
 
+pub fn is_figure(c: Char) -> Bool { unicode.category(c).label.starts_with("N") }
+
+fn without_notes(word: Str) -> Text {
+  "]{word}".split('[').filter_map(piece => piece.cut(']').1).join("")
+}
+
+// Apart from its notes, a whole word has a letter or a figure, and no hyphen after the last of
+// them. So neither "dro-[coughs]" nor "*" is one.
+pub fn is_whole(word: Str) -> Bool {
+  claim if result { not was_cut_off(word) }
+
+  if is_fragment(word) { return false }
+  spoken = key(without_notes(word))
+  (said, rest) = unicode.split_suffix_where(spoken, c => not (unicode.is_letter(c) or is_figure(c)))
+  not said.is_empty() and not rest.has('-')
+}
+
 // A hesitation is a sound that means nothing, however long it's drawn out. "Uh-huh" is an answer.
 pub fn is_hesitation(word: Str) -> Bool {
   var letters = key(word).char_list()
