@@ -117,6 +117,13 @@ test "an ending stays on the word that was repaired" {
   expect fluent(`[Tom + John]'s [two + three]-room house`) == "John's three-room house"
 }
 
+test "a number keeps its own point and sign" {
+  expect fluent(`It was a [.22 + .303] rifle.`) == "It was a .303 rifle."
+  expect fluent(`It was [.4+.5] inches.`) == "It was .5 inches."
+  expect fluent(`It was [–5 + 5] degrees.`) == "It was 5 degrees."
+  expect fluent(`It was [5 + –5] degrees.`) == "It was –5 degrees."
+}
+
 test "no comma is left dangling" {
   expect fluent(`The end, {you know}`) == "The end"
   expect fluent(`Yes. [laughs] {Um}, we left.`) == "Yes. [laughs] We left."
