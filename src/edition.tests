@@ -1,3 +1,4 @@
+import unicode
 import ./marks
 
 fn printed(text: Str, level: Level) -> Text { make(marks.read(text), level).text.trim_suffix("\n") }
@@ -81,4 +82,40 @@ test "an interruption is spared in a file whose lines end in CR" {
 test "an interruption is spared where two files were joined, byte-order mark and all" {
   expect fluent("0:01 ANN: We left in [May\n\u{feff}0:04 BOB: When?\n0:06 ANN: + June].")
     == "0:01 ANN: We left in—\n\u{feff}0:04 BOB: When?\n0:06 ANN: June."
+}
+
+table Sign | text: Str {
+  unsigned | ""
+  hyphen   | "-"
+  dash     | "–"
+  minus    | "−"
+}
+
+type Shape = whole | fraction | mixed | thousands
+data Number { sign: Sign, shape: Shape, digits: u8 }
+
+fn Number.written(self) -> Text {
+  @sign.text + match @shape {
+    :whole => "{@digits}"
+    :fraction => ".{@digits}"
+    :mixed => "1.{@digits}"
+    :thousands => "{@digits},000"
+  }
+}
+
+// Leaves out the quotes and parentheses, and the dash at a break.
+fn bare_words(text: Str) -> List<Text> {
+  unicode
+    .split_where(text, c => c.is_space() or c is '—' | '"' | '“' | '”' | '(' | ')')
+    .filter(word => word != "")
+    .map(word => copy word)
+}
+
+test "a number is printed as written, whatever is beside it" (wrong: Number, right: Number) {
+  (open, close) = each(("", ""), ("\"", "\""), ("“", "”"), ("(", ")"), ("—", ""), ("\n", ""))
+  plus = each("+", " + ")
+  (first, second) = (wrong.written(), right.written())
+  text = "At [{open}{first}{close}{plus}{open}{second}{close}] \{{open}{first}{close}\} or so"
+  expect bare_words(verbatim_of(text)) == ["At", first, second, first, "or", "so"]
+  expect bare_words(fluent(text)) == ["At", second, "or", "so"]
 }
