@@ -32,6 +32,8 @@ Reading:
 - A bracket with no marks inside is a note, so `[the the]` is printed as it is. A note that touches
   a word, as in `walk[ed]`, is part of that word.
 - An invisible character in a label, such as the byte-order mark of a second file, counts for nothing.
+- A point, a hyphen or an en dash is part of the figure after it, as in `.22` and `–5`, unless it
+  directly follows a word, a `]` or a `}`.
 - A cut-off word may also end in a Unicode hyphen or a non-breaking one.
 - A whole word, which a repair needs, has a letter or a figure outside its notes, and no hyphen after
   the last of them. So `dro-[coughs]` and `*` complete nothing.

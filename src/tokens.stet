@@ -99,15 +99,29 @@ fn Scanner.note_size(self) -> Int? {
   if @peek(size + 1) == ']' { size + 2 } else { none }
 }
 
+// Says whether the character at `offset` has nothing on its left that it could belong to.
+fn Scanner.follows_gap(self, offset: Int = 0) -> Bool {
+  before = @peek(offset - 1)
+  before.is_space() or is_dash(before) or always_opens(before) or before is '[' | '{' | '+'
+}
+
+// Says whether a number begins here, perhaps with a sign or a point, as "–5" and ".22" do.
+fn Scanner.is_at_number(self) -> Bool {
+  var offset = if @peek() is '-' | '–' { 1 } else { 0 }
+  if @peek(offset) == '.' { offset += 1 }
+  @peek(offset).is_digit() and (@follows_gap() or (@peek(-1) is '"' | '\'' and @follows_gap(-1)))
+}
+
 // Says whether the next character is part of a word, as the punctuation is in "don't", "'em",
 // "well-off", "wen-", "U.S", "1,000" and "10:30".
 fn Scanner.is_at_word(self, is_inside: Bool) -> Bool {
+  if not is_inside and @is_at_number() { return true }
   next = @peek(1)
   match @peek() {
     '\'' | '’' => is_inside or is_word_char(next)
     '‘' => is_inside  // It's an apostrophe that was typed the wrong way round.
     '-' => next != '-' and (is_inside or is_word_char(next))
-    '.' => if is_inside { is_word_char(next) } else { next.is_digit() and @peek(-1).is_space() }
+    '.' => is_inside and is_word_char(next)
     ',' | ':' => is_inside and @peek(-1).is_digit() and next.is_digit()
     else => is_word_char(@peek())
   }
@@ -139,10 +153,10 @@ fn Scanner.read_word(edit self) -> Kind {
 // A straight quote opens if it has a gap on its left, and something to quote on its right.
 fn Scanner.is_at_opening(self) -> Bool {
   if @peek() is not '"' | '\'' { return always_opens(@peek()) }
-  (before, after) = (@peek(-1), @peek(1))
-  (before.is_space() or is_dash(before) or always_opens(before) or before is '[' | '{' | '+')
+  after = @peek(1)
+  @follows_gap()
     and not (after.is_space() or after is ']' | '}' | '+' | ',' | ';' | '?' | '!' | ')')
-    and (after != '.' or @peek(2) == '.')
+    and (after != '.' or @peek(2) is '.' | '0'..='9')
 }
 
 fn Scanner.read_punctuation(edit self) -> Kind {
