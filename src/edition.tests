@@ -17,6 +17,11 @@ test "a transcript with no marks is printed as it was written" {
   expect printed(text, each(Level.all)) == text
 }
 
+test "a quote that faces the other way keeps the space beside it" {
+  text = each("“But—“ he said.", "„Guten Tag“ sagte er.", "He said ”go” to me.")
+  expect verbatim_of(text) == text
+}
+
 test "the verbatim edition shows each break with a dash" {
   expect verbatim_of(`[[I + I] was + {um,} we were] late.`) == "I— I was— um, we were late."
   expect verbatim_of(`in [1952+1953]`) == "in 1952— 1953"
