@@ -22,6 +22,15 @@ test "a quote that faces the other way keeps the space beside it" {
   expect verbatim_of(text) == text
 }
 
+test "a quotation is printed as it was written, whichever marks it has" {
+  quotes = "\"'“”„‘’«»".char_list()
+  (open, close) = (quotes[each(0..quotes.size)], quotes[each(0..quotes.size)])
+  ending = "{each("", ",", "—")}{close}{each("", ",")}"
+  plain = "He said {open}go home{ending} and left."
+  expect verbatim_of(plain) == plain
+  expect fluent("He said {open}[run + go] [away + home]{ending} and left.") == plain
+}
+
 test "the verbatim edition shows each break with a dash" {
   expect verbatim_of(`[[I + I] was + {um,} we were] late.`) == "I— I was— um, we were late."
   expect verbatim_of(`in [1952+1953]`) == "in 1952— 1953"
