@@ -22,6 +22,8 @@ test "a quote that faces the other way keeps the space beside it" {
   expect verbatim_of(text) == text
 }
 
+expect verbatim_of("un « oui »: rien") == "un «oui»: rien"
+
 test "a quotation is printed as it was written, whichever marks it has" {
   quotes = "\"'“”„‘’«»".char_list()
   (open, close) = (quotes[each(0..quotes.size)], quotes[each(0..quotes.size)])

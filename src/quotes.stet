@@ -6,7 +6,7 @@ import ./transcript { Style, Word }
 
 type Opener { mark: Char, is_needed: Bool }
 
-fn is_opener(c: Char) -> Bool { c is '"' | '\'' | '“' | '‘' | '„' | '«' | '(' }
+fn is_opener(c: Char) -> Bool { tokens.is_quote(c) or c == '(' }
 
 // Adds a closer to a word's punctuation, on the side of its pause where the filler had it.
 fn with_closer(closing: Str, closer: Char, filler: Word) -> Text {

@@ -42,11 +42,15 @@ table mark_of(c: Char) -> Mark? {
 }
 
 pub fn is_dash(c: Char) -> Bool { c is '—' | '–' | '-' }
-fn always_opens(c: Char) -> Bool { c is '“' | '‘' | '„' | '«' | '(' | '¿' | '¡' }
-pub fn is_closer(c: Char) -> Bool { c is '"' | '”' | '\'' | '’' | '»' | ')' }
+fn is_shaped_to_open(c: Char) -> Bool { c is '“' | '‘' | '„' | '«' | '(' | '¿' | '¡' }
+
+// Any of these may open or close, since languages and word processors differ on which way they
+// face.
+pub fn is_quote(c: Char) -> Bool { c is '"' | '\'' | '“' | '”' | '„' | '‘' | '’' | '«' | '»' }
+pub fn is_closer(c: Char) -> Bool { is_quote(c) or c == ')' }
 
 pub fn is_punctuation(c: Char) -> Bool {
-  c is '.' | ',' | ';' | ':' | '?' | '!' | '…' or is_dash(c) or always_opens(c) or is_closer(c)
+  c is '.' | ',' | ';' | ':' | '?' | '!' | '…' or is_dash(c) or is_shaped_to_open(c) or is_closer(c)
 }
 
 fn is_word_char(c: Char) -> Bool {
@@ -102,7 +106,7 @@ fn Scanner.note_size(self) -> Int? {
 // Says whether the character at `offset` has nothing on its left that it could belong to.
 fn Scanner.follows_gap(self, offset: Int = 0) -> Bool {
   before = @peek(offset - 1)
-  before.is_space() or is_dash(before) or always_opens(before) or before is '[' | '{' | '+'
+  before.is_space() or is_dash(before) or is_shaped_to_open(before) or before is '[' | '{' | '+'
 }
 
 // Says whether a number begins here, perhaps with a sign or a point, as "–5" and ".22" do.
@@ -150,13 +154,19 @@ fn Scanner.read_word(edit self) -> Kind {
   }
 }
 
-// A straight quote opens if it has a gap on its left, and something to quote on its right.
+// A straight quote opens if it has a gap on its left, and something to quote on its right. Any
+// other goes by its shape, unless both of its sides say otherwise.
 fn Scanner.is_at_opening(self) -> Bool {
-  if @peek() is not '"' | '\'' { return always_opens(@peek()) }
-  after = @peek(1)
-  @follows_gap()
-    and not (after.is_space() or after is ']' | '}' | '+' | ',' | ';' | '?' | '!' | ')')
+  (c, after) = (@peek(), @peek(1))
+  if not is_quote(c) { return is_shaped_to_open(c) }
+  has_speech = not (after.is_space() or after is ']' | '}' | '+' | ',' | ';' | '?' | '!' | ')')
     and (after != '.' or @peek(2) is '.' | '0'..='9')
+  if c is '"' | '\'' { return @follows_gap() and has_speech }
+
+  // A dash tells nothing here, since a word processor takes any quote after one to be opening.
+  has_gap = @follows_gap() and not is_dash(@peek(-1))
+  if is_shaped_to_open(c) { return has_gap or has_speech }
+  has_gap and has_speech and not is_punctuation(after)
 }
 
 fn Scanner.read_punctuation(edit self) -> Kind {
