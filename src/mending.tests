@@ -80,6 +80,12 @@ test "a quote is never doubled or left alone" {
   expect fluent(`It was ({you know}) cold.`) == "It was cold."
 }
 
+test "a quote or a parenthesis that ends among abandoned words is still closed" {
+  expect fluent(`He said "go [home" and he + and she] left.`) == `He said "go" and she left.`
+  expect fluent(`It rained (a lot [then) we + we] left.`) == "It rained (a lot) we left."
+  expect fluent(`[He said "go + go] home."`) == `"Go home."`
+}
+
 test "a word that now begins a sentence gets a capital" {
   expect fluent(`{Um,} we left. [It + it] rained? {uh} élan.`) == "We left. It rained? Élan."
   expect fluent(`It was cold, {you know}. {So,} 'cause of that`) == "It was cold. 'Cause of that"
