@@ -1,3 +1,4 @@
+import unicode
 import ./edition
 import ./marks
 
@@ -136,3 +137,58 @@ test "no comma is left dangling" {
 }
 
 expect fluent(`"Yes." {um} that was it.`) == `"Yes." That was it.`
+
+table Pair | open: Str | close: Str {
+  straight | "\""      | "\""
+  curly    | "“"       | "”"
+  round    | "("       | ")"
+}
+
+table Fate          | before: Str | after: Str {
+  kept              | ""          | ""
+  filler            | "\{"        | "\}"
+  abandoned         | "["         | " + so]"
+  abandoned_later   | "[then "    | " + so]"
+  abandoned_earlier | "["         | " then + so]"
+}
+
+// One word, which may open a pair, and then may close the innermost one. No pair is inside its own
+// kind, since that can't be told from a mark that a repair says again, as in [(a + (b]).
+data Step { fate: Fate, opens: Pair?, closes: Bool }
+
+fn in_pairs(steps: [Step]) -> Text {
+  var text = "So", open_pairs = List<Pair>()
+  for step in steps {
+    text.add(" {step.fate.before}")
+    if step.opens is some(pair) and not open_pairs.has(pair) {
+      text.add(pair.open)
+      open_pairs.push(pair)
+    }
+
+    text.add("word")
+    if step.closes and open_pairs.pop() is some(pair) { text.add(pair.close) }
+    text.add(step.fate.after)
+  }
+
+  "{text} end{open_pairs.reversed().map(pair => pair.close).join("")}"
+}
+
+test "quotes and parentheses that were in pairs stay so, whatever is removed" (steps: List<Step>) {
+  var awaited = List<Char>()
+  for word in fluent(in_pairs(steps)).words() {
+    (opening, rest) = unicode.split_prefix_where(word, c => not unicode.is_letter(c))
+    for mark in opening.chars {
+      awaited.push(match mark {
+        '“' => '”'
+        '(' => ')'
+        else => mark
+      })
+    }
+
+    for mark in unicode.split_prefix_where(rest, unicode.is_letter).1.chars {
+      expect awaited.pop() == mark
+    }
+  }
+
+  expect awaited.is_empty()
+}
