@@ -50,7 +50,9 @@ The light edition:
 Mending:
 - The dash at a break has a space after it, so that "1952— 1953" isn't read as a range. There's no
   dash if the transcriber's punctuation or a cut-off word already shows the break.
-- Abandoned words take their punctuation with them. Quotes and parentheses stay in pairs.
+- Abandoned words take their punctuation with them. Double quotes and parentheses stay in pairs, unless
+  a pair is inside its own kind, which looks like the mark that `["Go + "Stay]."` says again. A single
+  quote that touches a removed word may go with it, since it might be an apostrophe.
 - Punctuation after a filler's `}` is the sentence's, and moves to the word before. From inside the
   braces only a stop, a colon or a semicolon moves, and `?` or `!` becomes a full stop.
 - A pair of commas around a filler goes, unless the words beside it suggest a new clause, a list, an

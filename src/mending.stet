@@ -4,6 +4,7 @@ import ./breaks
 import ./capitals
 import ./commas
 import ./gaps { Gap }
+import ./pairs
 import ./quotes
 import ./sentences
 import ./transcript { Repair, Style, Word }
@@ -64,9 +65,10 @@ fn mend_capitals(words: [Word], removed: [Bool], edit styles: [Style]) {
 
 pub fn mend(words: [Word], repairs: [Repair], removed: [Bool]) -> List<Style> {
   var styles = words.map(word => copy word.style)
+  paired = pairs.find(words, removed)
   for gap in gaps.find(words, removed, _ => false) {
     mend_closing(gap, words, edit styles)
-    quotes.mend(gap, words, edit styles)
+    quotes.mend(gap, words, paired, edit styles)
     mend_spacing(gap, words, edit styles)
   }
 

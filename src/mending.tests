@@ -78,6 +78,8 @@ test "a quote is never doubled or left alone" {
   expect fluent(`He said, ["Go + "Stay]."`) == `He said, "Stay."`
   expect fluent(`[He said, "Go + She said, "Stay]."`) == `She said, "Stay."`
   expect fluent(`"Go [home" + away"]`) == `"Go away"`
+  expect fluent(`"Go [on," he said, "now + on," she said, "now]."`) == `"Go on," she said, "now."`
+  expect fluent(`"Go." It was [6" + seven inches].`) == `"Go." It was seven inches.`
   expect fluent(`It was ({you know}) cold.`) == "It was cold."
 }
 
