@@ -65,6 +65,11 @@ test "a pause outside a filler's braces is the sentence's own" {
   expect fluent(`It ended—{um}—at last.`) == "It ended—at last."
 }
 
+test "a dash after a filler stays at the end of a turn, and after a comma" {
+  expect fluent("A: I was \{um\}—\nB: Cold?") == "A: I was—\nB: Cold?"
+  expect fluent(`It was, {um}—I think—cold.`) == "It was—I think—cold."
+}
+
 test "a quote or a parenthesis moves off a removed word" {
   expect fluent(`He said, "[I + I] won't."`) == `He said, "I won't."`
   expect fluent(`He said, “{um,} go, {you know}.” I went.`) == `He said, “go.” I went.`
