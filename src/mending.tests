@@ -70,6 +70,15 @@ test "a dash after a filler stays at the end of a turn, and after a comma" {
   expect fluent(`It was, {um}—I think—cold.`) == "It was—I think—cold."
 }
 
+test "whatever follows a filler's brace moves to the word before, wherever they stand" {
+  punctuation = each(".", "?", "!", ";", ":", ",", "—", " –", "--", "...", "…")
+  said = each("A: It ended", "A: It ended,")
+  fillers = each(`{um}`, `{uh,} {um}`) + punctuation + each("", ` {er}`)
+  rest = each("", "\nB: When?", "\n\nI left.", " I left.", " [we + I] left.")
+  expect fluent("{said} {fillers}{rest}")
+    == "A: It ended{punctuation}{rest.replace("[we + I]", "I")}"
+}
+
 test "a quote or a parenthesis moves off a removed word" {
   expect fluent(`He said, "[I + I] won't."`) == `He said, "I won't."`
   expect fluent(`He said, “{um,} go, {you know}.” I went.`) == `He said, “go.” I went.`
