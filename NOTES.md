@@ -53,8 +53,8 @@ Mending:
 - Abandoned words take their punctuation with them. Double quotes and parentheses stay in pairs, unless
   a pair is inside its own kind, which looks like the mark that `["Go + "Stay]."` says again. A single
   quote that touches a removed word may go with it, since it might be an apostrophe.
-- Punctuation after a filler's `}` is the sentence's, and moves to the word before. From inside the
-  braces only a stop, a colon or a semicolon moves, and `?` or `!` becomes a full stop.
+- Punctuation after a filler's `}` is the sentence's, and moves to the word before, where a dash or
+  an ellipsis replaces a comma. From inside the braces only a stop, a colon or a semicolon moves, and `?` or `!` becomes a full stop.
 - A pair of commas around a filler goes, unless the words beside it suggest a new clause, a list, an
   aside, a name or a number. This is a guess from word lists.
 - A word that now begins a sentence gets a capital. After a restart in mid-sentence, only a common

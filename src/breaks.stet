@@ -21,6 +21,19 @@ fn shows_break(word: Str, style: Style) -> Bool {
   style.has_pause() or vocabulary.is_fragment(word)
 }
 
+// Returns the closing punctuation for `previous`, if there's a dash or an ellipsis after one of the
+// fillers' braces, and nothing shows that break yet. It takes the place of a comma.
+pub fn moved_break(previous: Word, fillers: [Word]) -> Text? {
+  filler = try fillers.first_where(each => {
+    each.after_brace.contains("..")
+      or each.after_brace.chars.any(c => c == '…' or tokens.is_dash(c))
+  })
+
+  style = Style { ..previous.style, closing: previous.style.closing.trim_suffix(",") }
+  if shows_break(previous.text, style) { return none }
+  style.closing + unicode.split_where(filler.after_brace, tokens.is_closer).join("")
+}
+
 fn closers_in(closing: Str) -> Text {
   unicode.split_where(closing, c => not tokens.is_closer(c)).join("")
 }

@@ -2,7 +2,6 @@
 // words on either side.
 import unicode
 import ./sensitive
-import ./tokens
 import ./transcript { Word }
 import ./vocabulary
 
@@ -53,6 +52,13 @@ fn needs_comma(previous: Word, next: Word) -> Bool {
     or vocabulary.key(previous.text) == vocabulary.key(next.text)
 }
 
+// A comma outside the braces is the sentence's own.
+fn has_own_comma(fillers: [Word]) -> Bool { fillers.any(filler => filler.after_brace.has(',')) }
+
+fn gains_comma(previous: Word, fillers: [Word]) -> Bool {
+  has_own_comma(fillers) and not previous.style.has_pause() and previous.role != :note
+}
+
 // Returns the closing punctuation for `previous`, once the fillers between it and `next` are gone.
 pub fn mended_closing(previous: Word, fillers: [Word], next: Word) -> Text {
   closing = previous.style.closing
@@ -63,8 +69,17 @@ pub fn mended_closing(previous: Word, fillers: [Word], next: Word) -> Text {
     return if is_spare { closing.trim_suffix(",") } else { closing }
   }
 
-  // A comma or a dash outside the braces is the sentence's own.
-  if previous.style.has_pause() or previous.role == :note { return closing }
-  pause = unicode.trim_where(last.after_brace, tokens.is_closer)
-  if pause == "," and leads_on(previous, next) { closing } else { closing + pause }
+  if gains_comma(previous, fillers) and not leads_on(previous, next) {
+    "{closing},"
+  } else {
+    closing
+  }
+}
+
+// The same, where the fillers ended the paragraph.
+pub fn final_closing(previous: Word, fillers: [Word]) -> Text {
+  closing = previous.style.closing
+  if gains_comma(previous, fillers) { return "{closing}," }
+  is_wanted = has_own_comma(fillers) or fillers[fillers.size - 1].style.has_pause()
+  if is_wanted { closing } else { closing.trim_suffix(",") }
 }

@@ -26,12 +26,15 @@ fn mend_closing(gap: Gap, words: [Word], edit styles: [Style]) {
   fillers = removed[..removed.find_where(word => word.role != :filler) else removed.size]
   if sentences.moved_stop(previous, fillers, removed.get(fillers.size) else next) is some(closing) {
     styles[at].closing = closing
+  } else if (previous.role != :note or next is none)
+      and breaks.moved_break(previous, fillers) is some(closing) {
+    styles[at].closing = closing
   } else if next is some(word) {
     styles[at].closing = commas.mended_closing(previous, fillers, word)
   } else if fillers.size < removed.size {
     styles[at].closing = sentences.interrupted(previous)
-  } else if not fillers[fillers.size - 1].style.has_pause() {
-    styles[at].closing = previous.style.closing.trim_suffix(",")
+  } else {
+    styles[at].closing = commas.final_closing(previous, fillers)
   }
 }
 
