@@ -33,6 +33,11 @@ test "a quotation is printed as it was written, whichever marks it has" {
   expect fluent("He said {open}[run + go] [away + home]{ending} and left.") == plain
 }
 
+test "a note can hold an escaped mark" {
+  expect verbatim_of(`I got a [B\+ on the card] for it.`) == "I got a [B+ on the card] for it."
+  expect verbatim_of("I left [tape\nends\\: noise].") == "I left [tape\nends: noise]."
+}
+
 test "the verbatim edition shows each break with a dash" {
   expect verbatim_of(`[[I + I] was + {um,} we were] late.`) == "I— I was— um, we were late."
   expect verbatim_of(`in [1952+1953]`) == "in 1952— 1953"
