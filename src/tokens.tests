@@ -45,6 +45,15 @@ test "a backslash makes a mark plain text" {
   expect shown(`B\+ \[a\] \{ \\ said\: a\b \`) == `B+ [a] { \ said: a\b \`
 }
 
+test "an escape is its own character, in a word or in a note" (picks: List<u8>) {
+  special = `[]{}+:\`.char_list()
+  chosen = picks.map(pick => special[Int(pick) % special.size])
+  (written, meant) = (chosen.map(c => "\\{c}").join(""), chosen.map(c => "{c}").join(""))
+  expect shown("a{written}") == "a{meant}"
+  expect shown("[a {written}] b") == "note[a {meant}] b"
+  expect shown("a[{written}] b") == "a[{meant}] b"
+}
+
 test "a token knows its place, and the space before it" {
   expect tokens_of("A: é, b\n  c")
       .map(token => (token.place.line, token.place.column, token.spacing))
