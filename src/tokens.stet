@@ -96,11 +96,20 @@ fn Scanner.advance(edit self, count: Int = 1) -> Text {
   text
 }
 
+fn Scanner.is_at_escape(self, offset: Int = 0) -> Bool {
+  next = @peek(offset + 1)
+  @peek(offset) == '\\' and (mark_of(next) is not none or next is '\\' | ':')
+}
+
 // Returns the size of the note that starts here. A note is a bracket with no marks inside it.
 fn Scanner.note_size(self) -> Int? {
   if @peek() != '[' { return none }
-  size = try @chars[@at + 1..].find_where(c => mark_of(c) is not none)
-  if @peek(size + 1) == ']' { size + 2 } else { none }
+  var size = 1
+  while @at + size < @chars.size and mark_of(@peek(size)) is none {
+    size += if @is_at_escape(size) { 2 } else { 1 }
+  }
+
+  if @peek(size) == ']' { size + 1 } else { none }
 }
 
 // Says whether the character at `offset` has nothing on its left that it could belong to.
@@ -135,22 +144,19 @@ fn Scanner.is_at_word(self, is_inside: Bool) -> Bool {
 fn Scanner.read_word(edit self) -> Kind {
   claim @chars == old @chars and @passed() == (old self).passed() + letters_of(result)
 
-  var text = "", is_spoken = false
+  var text = "", is_spoken = false, note_end = 0
   loop {
     invariant @chars == old @chars and @passed() == (old self).passed() + letters.of(text)
 
-    if @note_size() is some(size) {
-      text.add(@advance(size))
-    } else if @is_at_word(is_inside: not text.is_empty()) {
-      if @peek() == '\\' and (mark_of(@peek(1)) is not none or @peek(1) is '\\' | ':') {
-        _ = @advance()
-      }
-
-      is_spoken = is_spoken or is_word_char(@peek()) or not text.ends_with("]")
-      text.add(@advance())
-    } else {
+    if @at >= note_end and @note_size() is some(size) { note_end = @at + size }
+    is_in_note = @at < note_end
+    if not is_in_note and not @is_at_word(is_inside: not text.is_empty()) {
       return if is_spoken { :word(text) } else { :note(text) }
     }
+
+    if not is_in_note and (is_word_char(@peek()) or not text.ends_with("]")) { is_spoken = true }
+    if @is_at_escape() { _ = @advance() }
+    text.add(@advance())
   }
 }
 
