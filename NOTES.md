@@ -1,16 +1,34 @@
 # Notes
 
 ## Open questions
+- **Should a line that only looks like a label be listed when a repair removes it?** It isn't. By
+  README.md's rule, `van Dyke: When?`, `William "Bill" Jones: When?` and `0:04,500 BOB: When?` are
+  speech of the speaker before. Inside that speaker's repair the whole turn is removed, and it's
+  listed only if it has a negative or a number. The review could list every such line, or the rule
+  could take in more labels.
+- **Should a label's remark outlast its turn?** It doesn't. `BOB (shakes his head): {Mm.}` goes whole,
+  and so does a wrapped line such as `Never: {um}`. Nothing in a label is listed for review.
 - **Is `[we went +]` a complete repair?** The spec brackets abandoned words "with their
   replacement", so a repair with no replacement is taken to be unfinished, and its words stay. To
   have a false start removed, put the fresh start inside the brackets.
+- **Does `(inaudible)`, `dro—` or an unmarked `um` complete a repair?** Each does, so the abandoned
+  words go. Only square brackets make a note, only a hyphen cuts a word off, and only braces make a
+  filler.
+- **Should a note that touches a removed word stay?** It goes with the word, since `went[laughs]`
+  can't be told from `walk[ed]`. With a space before it, it stays.
+- **Can a repair be of part of a word?** Only if the rest begins with a hyphen or an apostrophe, as in
+  `[Tom + John]'s`. Otherwise a mark parts two words, so `twenty-[two + three]`, `$[5 + 6]` and
+  `[10 + 11]:30` give "twenty- three", "$ 6" and "11: 30".
+- **Should the review list the guesses about commas and capitals?** It doesn't, and some are wrong.
+  `bread, {um,} butter and jam` loses both commas, and `read [it + The Times]` gives "the Times".
 - **What does the light edition remove?** The spec doesn't say. It removes what tells the reader
   nothing: hesitation sounds, and abandoned words that the replacement says again.
-- **Should an edition show that a line which looks like a label is speech?** It doesn't. A wrapped line
-  such as `{um} Bob: hi` or `Bob\: hi` is speech, but may be printed as `Bob: hi`, which a reader
-  could take for Bob's turn.
+- **Should an edition show that a line which looks like a label is speech?** It doesn't. A wrapped
+  line such as `{um} Bob: hi` or `Bob\: hi` is speech, but may be printed as `Bob: hi`, which a
+  reader could take for Bob's turn. Such a line could instead be joined to the one before.
 - **Is "unhappy" a negative?** Not here. Negatives are English words such as "not", "never" and
-  "didn't", and not words with a negative prefix, apart from "non-".
+  "didn't", and not words with a negative prefix, apart from "non-". The lists also lack slang and
+  run-together spellings, such as "tenner" and "twentyfive".
 - **Is `(laughing) BOB:` the same speaker as `BOB:`?** Not here. Round brackets before a name are set
   aside only if they hold just a timestamp, and otherwise they're part of the name.
 
@@ -50,11 +68,12 @@ The light edition:
 Mending:
 - The dash at a break has a space after it, so that "1952— 1953" isn't read as a range. There's no
   dash if the transcriber's punctuation or a cut-off word already shows the break.
-- Abandoned words take their punctuation with them. Double quotes and parentheses stay in pairs, unless
-  a pair is inside its own kind, which looks like the mark that `["Go + "Stay]."` says again. A single
-  quote that touches a removed word may go with it, since it might be an apostrophe.
+- Abandoned words take their punctuation with them. Double quotes and parentheses stay in pairs,
+  unless a pair is inside its own kind, which looks like the mark that `["Go + "Stay]."` says again.
+  A single quote that touches a removed word may go with it, since it might be an apostrophe.
 - Punctuation after a filler's `}` is the sentence's, and moves to the word before, where a dash or
-  an ellipsis replaces a comma. From inside the braces only a stop, a colon or a semicolon moves, and `?` or `!` becomes a full stop.
+  an ellipsis replaces a comma. From inside the braces only a stop, a colon or a semicolon moves,
+  and `?` or `!` becomes a full stop.
 - A pair of commas around a filler goes, unless the words beside it suggest a new clause, a list, an
   aside, a name or a number. This is a guess from word lists.
 - A word that now begins a sentence gets a capital. After a restart in mid-sentence, only a common

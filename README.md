@@ -23,7 +23,7 @@ read, and 3 if output couldn't be written.
 | `ANN:` or `00:12:01 ANN:` at the start of a line | a speaker's turn (see Labels) |
 | `[we went + we drove]` | a repair: the abandoned words, a plus, and their replacement |
 | `{um}`, `{you know}` | a filler |
-| `[laughs]` | a note, which every edition keeps |
+| `[laughs]` | a note, which every edition keeps unless it touches a removed word |
 | `wen-` | a word that was cut off |
 | `\[ \] \{ \} \+ \: \\` | that character itself |
 
@@ -110,14 +110,15 @@ the option `--spare FILE`, with one doubling on each line, such as `Wagga Wagga`
 ## What's proved, and what's tested
 
 The proofs follow a transcript from its text to what's printed or saved. In reading and printing they
-follow its *letters*, which here are all characters but white space, punctuation and marks. They hold
-for runs that finish, and don't rule out a crash.
+follow its *letters*, which here are all characters but white space, punctuation and marks. It's only
+tested that a number keeps its point and its sign. The proofs hold for runs that finish, and don't rule
+out a crash.
 
 **Reading.** Proved: the labels and words that are read have the transcript's letters, each once and
 in order. Each word belongs to the speaker of the label above it, and two labels are one speaker just
-if their names match. Only tested: which lines count as labels, what a label's name is and when two
-match, where one word ends and the next begins, and which words the marks make into fillers, notes
-and repairs. The proofs of removing start from those.
+if their names match. Only tested: where lines end, which of them count as labels, what a label's name
+is and when two match, where one word ends and the next begins, which words are whole, and which the
+marks make into fillers, notes and repairs. The proofs of removing start from those.
 
 **Removing.** Proved:
 - A word is removed only if it's a filler, or its own speaker abandoned it in a repair that's
@@ -139,10 +140,11 @@ no two words run together and that a label begins its line.
 - Every removed word that's recognized as a negative or a number is inside a listed removal, whose
   line gives its place and its edition, and quotes its words. Recognizing those words, which goes by
   English word lists, is only tested. So are counting lines and columns, and the last step of quoting,
-  which closes up white space and replaces control characters.
-- An edition is printed only after each of its lines has been written to standard error. If `review`
-  succeeds, it has printed the lines of both tidied editions, and `write` saves those before it saves
-  any edition. There's no other way to print or save an edition.
+  which closes up white space and replaces control characters. A label isn't made of words in this
+  sense, so nothing is listed when one goes with its turn.
+- An edition is printed only after its listed removals have been written to standard error. If
+  `review` succeeds, it has printed those of both tidied editions, and `write` saves them before it
+  saves any edition. There's no other way to print or save an edition.
 - The suggestions play no part in making an edition.
 
 **Also only tested:** the suggestions and the sparing of doublings, the list of unfinished repairs,
