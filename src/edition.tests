@@ -105,6 +105,15 @@ test "an interruption is spared where two files were joined, byte-order mark and
     == "0:01 ANN: We left in—\n\u{feff}0:04 BOB: When?\n0:06 ANN: June."
 }
 
+test "a colon is speech if it's escaped, in a note, after a mark or in no closed repair" {
+  expect fluent(
+    "ANN: [And he\nsaid to me\\: go\n[Tape 1: side 2]\n+ She told me this: go]. And\n"
+      + "then I said: why? [We went\nand she said: stay.\n"
+  )
+    == "ANN: [Tape 1: side 2]\nShe told me this: go. And\n"
+      + "then I said: why? We went\nand she said: stay."
+}
+
 table Sign | text: Str {
   unsigned | ""
   hyphen   | "-"
