@@ -1,11 +1,6 @@
 # Notes
 
 ## Open questions
-- **Should a line that only looks like a label be listed when a repair removes it?** It isn't. By
-  README.md's rule, `van Dyke: When?`, `William "Bill" Jones: When?` and `0:04,500 BOB: When?` are
-  speech of the speaker before. Inside that speaker's repair the whole turn is removed, and it's
-  listed only if it has a negative or a number. The review could list every such line, or the rule
-  could take in more labels.
 - **Should a label's remark outlast its turn?** It doesn't. `BOB (shakes his head): {Mm.}` goes whole,
   and so does a wrapped line such as `Never: {um}`. Nothing in a label is listed for review.
 - **Is `[we went +]` a complete repair?** The spec brackets abandoned words "with their
@@ -41,12 +36,14 @@
 6. A suggestion never changes an edition, and a listed doubling is never suggested.
 7. Apart from the labels as printed and the columns in the review, a transcript gives the same
    editions and review however its timestamps are written, and with none.
+8. No edition is made from a transcript with an unclear line, as README.md defines that.
 
 ## Other rules
 Reading:
 - A filler holds only words and notes, and has to close in its own paragraph.
 - A stray `+`, `]` or `}`, a second `+`, or a `+` with nothing before it stops the run, with no
   output. A repair that's never closed doesn't, and is listed for review.
+- Of several unclear lines, the first is reported, and only once the marks all make sense.
 - A bracket with no marks inside is a note, so `[the the]` is printed as it is. A note that touches
   a word, as in `walk[ed]`, is part of that word.
 - An invisible character in a label, such as the byte-order mark of a second file, counts for nothing.

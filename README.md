@@ -13,8 +13,8 @@ The first two read standard input if there's no file. An edition goes to standar
 risky removals and unfinished repairs have gone to standard error. `write` saves mill.verbatim.txt,
 mill.light.txt, mill.fluent.txt and mill.review.txt, and replaces earlier ones.
 
-The exit code is 1 for a mark that makes no sense, 2 for a wrong command line or input that can't be
-read, and 3 if output couldn't be written.
+The exit code is 1 for a mark that makes no sense or an unclear line, 2 for a wrong command line or
+input that can't be read, and 3 if output couldn't be written.
 
 ## The marks
 
@@ -61,6 +61,12 @@ it was written, and goes only when its label goes. It's never listed as a remove
 These are speech: `10:30 or so`, `10:30: we left`, `At 10:30 he said: go`, `van Dyke: Yes` and
 `BOB:Yes`. So is a bare time after a label's colon. These are labels, even on a line that was only
 wrapped: `Mother said:`, `10:30 sharp:` and `It was 10:30:`. To keep one as speech, end it with `\:`.
+
+A line is **unclear** if it has no label, begins inside a repair of the speaker before that's later
+closed, and has a colon before its first mark of a repair or a filler. A colon doesn't count if it's
+escaped, in a note, or between two digits. An unclear line stops every command, with no output, and
+the message gives the colon's line and column. Write a label there, or `\:` if it's speech. **A missed
+label with no such colon still goes unnoticed,** as `BOB - When?` does.
 
 ## The editions
 
@@ -117,8 +123,9 @@ out a crash.
 **Reading.** Proved: the labels and words that are read have the transcript's letters, each once and
 in order. Each word belongs to the speaker of the label above it, and two labels are one speaker just
 if their names match. Only tested: where lines end, which of them count as labels, what a label's name
-is and when two match, where one word ends and the next begins, which words are whole, and which the
-marks make into fillers, notes and repairs. The proofs of removing start from those.
+is and when two match, that an unclear line is refused, where one word ends and the next begins, which
+words are whole, and which the marks make into fillers, notes and repairs. The proofs of removing
+start from those.
 
 **Removing.** Proved:
 - A word is removed only if it's a filler, or its own speaker abandoned it in a repair that's

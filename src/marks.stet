@@ -13,11 +13,18 @@ pub table Problem   | message: Str {
   stray_brace       | `this } closes no filler`
   mark_in_filler    | `a filler can't hold other marks (is a } missing?)`
   unclosed_filler   | "this filler isn't closed by the end of its paragraph"
+  unclear_line      | `this line is inside a repair, and may be someone else's (write a label, or \: for speech)`
 }
 
 pub data BadMark { place: Place, problem: Problem }
 
-type OpenRepair { place: Place, depth: Size, start: Size, break_at: Size? = none }
+type OpenRepair {
+  place: Place,
+  depth: Size,
+  start: Size,
+  break_at: Size? = none,
+  suspect_colon: Place? = none,  // The first one in it that might end a label that was missed.
+}
 
 // Each speaker has their own open repairs, which wait while someone else talks.
 type Speaker { open_repairs: List<OpenRepair> = [], depth: Size = 0, latest_word: Size? = none }
@@ -31,12 +38,14 @@ type Cursor {
   spacing: Spacing = :joined,
   opening: Text = "",
   latest_mark: Mark? = none,
+  marked_line: Int?,  // The latest line that has a label or a mark.
 }
 
 type Reader {
   words: List<Word> = [],
   repairs: List<Repair> = [],
   speakers: Map<Size, Speaker> = Map(),
+  unclear_colons: List<Place> = [],  // The suspect colons of the repairs that were closed.
 }
 
 spec fn said_in(words: [Word]) -> [(Int, Int)] {
@@ -81,6 +90,7 @@ fn Reader.read_mark(edit self, edit cursor: Cursor, mark: Mark, place: Place) {
     :close_repair => {
       open = speaker.open_repairs.pop() else fail BadMark { place, problem: :stray_bracket }
       if open.break_at is none { fail BadMark { place, problem: :missing_plus } }
+      if open.suspect_colon is some(colon) { @unclear_colons.push(colon) }
       @repairs.push(open.finish(cursor.speaker, closed_at: @words.size))
     }
   }
@@ -141,6 +151,15 @@ fn Reader.add_closing(edit self, cursor: Cursor, punctuation: Str, spacing: Spac
   if word.role == :filler and cursor.open_filler is none { word.after_brace.add(spaced) }
 }
 
+// A colon that's escaped, in a note or between digits is part of a word, and so never comes here.
+// The innermost repair stands for them all, since no other can close before it does.
+fn Reader.read_colon(edit self, cursor: Cursor, place: Place) {
+  if cursor.marked_line == place.line { return }
+  edit speaker = @speakers.get(cursor.speaker) else return
+  edit open = speaker.open_repairs.last() else return
+  if open.suspect_colon is none { open.suspect_colon = place }
+}
+
 fn Reader.read_token(edit self, edit cursor: Cursor, token: Token) {
   claim said_in(@words)
     == said_in(old @words) + letters.said_by(cursor.speaker, tokens.letters_of(token.kind))
@@ -148,6 +167,7 @@ fn Reader.read_token(edit self, edit cursor: Cursor, token: Token) {
   claim cursor.speaker == old cursor.speaker and cursor.paragraph == old cursor.paragraph
 
   if cursor.opening.is_empty() { cursor.spacing = cursor.spacing.widest(token.spacing) }
+  if token.kind is :closing(":") { @read_colon(cursor, token.place) }
   match token.kind {
     :word(text) => {
       role: Role = if cursor.open_filler is none { :speech } else { :filler }
@@ -162,6 +182,7 @@ fn Reader.read_token(edit self, edit cursor: Cursor, token: Token) {
     :mark(mark) => {
       @read_mark(edit cursor, mark, token.place)
       cursor.latest_mark = mark
+      cursor.marked_line = token.place.line
     }
   }
 }
@@ -173,7 +194,8 @@ fn Reader.read_paragraph(edit self, index: Size, paragraph: Paragraph) {
       == said_in(old @words) + letters.said_by(paragraph.speaker, letters.of(paragraph.body))
   }
 
-  var cursor = Cursor { paragraph: index, speaker: paragraph.speaker }
+  marked_line = paragraph.label.map(_ => paragraph.start.line)
+  var cursor = Cursor { paragraph: index, speaker: paragraph.speaker, marked_line }
   found = tokens.scan(paragraph)
   for at, token in found {
     invariant cursor.speaker == paragraph.speaker and cursor.paragraph == index
@@ -208,7 +230,9 @@ pub fn read(text: Str) -> Transcript {
   var reader = Reader {}
   for index, paragraph in found { reader.read_paragraph(index, paragraph) }
 
-  Reader { words, repairs: closed, speakers } = take reader
+  Reader { words, repairs: closed, speakers, unclear_colons } = take reader
+  if unclear_colons.min() is some(place) { fail BadMark { place, problem: :unclear_line } }
+
   var repairs = closed
   for id, speaker in speakers {
     for open in reverse speaker.open_repairs { repairs.push(open.finish(id, closed_at: none)) }

@@ -8,6 +8,8 @@ import ./vocabulary
 // Lines and columns count from 1, and a column counts characters.
 pub data Place { line: Int, column: Int }
 
+pub Place is Ordered
+
 pub Place is Shown {
   fn text(self) -> Text { "{@line}:{@column}" }
 }

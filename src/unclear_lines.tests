@@ -46,7 +46,7 @@ fn Script.begin_line(edit self, label: Person?) {
   @counts_colons = label is none
   if label is some(person) {
     @speaker = person
-    @text.add("{person.name}:")
+    @text.add("{person.name}: ")
   }
 
   line = @end().line
