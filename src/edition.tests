@@ -114,6 +114,22 @@ test "a colon is speech if it's escaped, in a note, after a mark or in no closed
       + "then I said: why? We went\nand she said: stay."
 }
 
+test "what's no replacement leaves a repair unfinished, and listed" {
+  text = "ANN: We went to [Leeds + (inaudible)]. We [went + dro--] home. We [went + dro—] back. "
+    + "We [went + um] out."
+  expect fluent(text)
+    == "ANN: We went to Leeds— (inaudible). We went— dro-- home. We went— dro— back. We went— um out."
+  expect report.unfinished_repairs(marks.read(text))
+    == [17, 43, 67, 90].map(at => "1:{at}: this repair has no replacement, so it removes nothing")
+}
+
+test "a real word completes a repair, whatever brackets and dashes are near it" {
+  text = "ANN: We left in [May + June]—or so. (It was [wet + cold].) "
+    + "It was [Leeds + (I think) York]. We [went + dro-- drove] home."
+  expect fluent(text)
+    == "ANN: We left in June—or so. (It was cold.) It was (I think) York. We dro-- drove home."
+}
+
 table Sign | text: Str {
   unsigned | ""
   hyphen   | "-"
