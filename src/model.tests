@@ -17,6 +17,7 @@ table Said | text: Str {
   fragment | "wen-"
   negative | "never"
   number   | "1952"
+  unmarked | "um"
 }
 
 table Filler | text: Str {
@@ -29,6 +30,9 @@ table Pause  | text: Str {
   comma      | ","
   stop       | "."
   dash       | "—"
+  lone_dash  | " —"
+  open_round | " ("
+  end_round  | ")"
   quote      | "\""
   line_break | "\n"
 }
@@ -50,11 +54,13 @@ data Atom {
   written: Text,
   word: Text? = none,
   is_speech: Bool = false,
+  is_real: Bool = false,  // It's a word that was said to its end, and not given up on.
   editions: List<Level> = [:verbatim, :light, :fluent],
 }
 
 fn spoken(said: Said) -> Atom {
-  Atom { written: " {said.text}", word: said.text.lower_ascii(), is_speech: true }
+  is_real = said is not :fragment | :unmarked
+  Atom { written: " {said.text}", word: said.text.lower_ascii(), is_speech: true, is_real }
 }
 
 fn speech_in(atoms: [Atom], level: Level) -> List<Text> {
@@ -63,12 +69,19 @@ fn speech_in(atoms: [Atom], level: Level) -> List<Text> {
     .filter_map(atom => copy atom.word)
 }
 
-fn is_replacement(pieces: [Piece]) -> Bool {
-  pieces.any(piece => match piece {
-    :word(said) | :restart(said, _) if said != :fragment => true
-    :repair(_, _, replacement) | :restart(_, replacement) => is_replacement(replacement)
-    else => false
-  })
+// Says whether a real word is left once each pair of round brackets has gone, with all that it
+// holds.
+fn is_replacement(atoms: [Atom]) -> Bool {
+  var left = List<Atom>()
+  for atom in atoms {
+    if atom.written == ")" and left.find_last_where(each => each.written == " (") is some(open) {
+      left.truncate(open)
+    } else {
+      left.push(atom)
+    }
+  }
+
+  left.any(atom => atom.is_real)
 }
 
 // Says whether these are the replacement's first words, with any number of cut-off tries at each.
@@ -98,7 +111,8 @@ fn repaired(first: Said, rest: [Piece], replacement: [Piece]) -> List<Atom> {
   after = atoms_of(replacement)
   is_repeated = is_only_tries(speech_in(before, :light), speech_in(after, :light))
   for edit atom in before {
-    if atom.is_speech and is_replacement(replacement) {
+    atom.is_real = false
+    if atom.is_speech and is_replacement(after) {
       atom.editions.retain(level => level == :verbatim or (level == :light and not is_repeated))
     }
   }
@@ -106,8 +120,23 @@ fn repaired(first: Said, rest: [Piece], replacement: [Piece]) -> List<Atom> {
   [Atom { written: " [" }] + before + [Atom { written: " +" }] + after + [Atom { written: "]" }]
 }
 
+// A dash that directly follows a word is joined to it, so that no turn can come between them.
+fn with_dashes_joined(atoms: [Atom]) -> List<Atom> {
+  var joined = List<Atom>()
+  for atom in atoms {
+    if atom.written == "—" and edit joined.last() is some(last) and last.is_speech {
+      last.written.add("—")
+      last.is_real = false
+    } else {
+      joined.push(atom)
+    }
+  }
+
+  joined
+}
+
 fn atoms_of(pieces: [Piece]) -> List<Atom> {
-  pieces.flat_map(piece => match piece {
+  atoms = pieces.flat_map(piece => match piece {
     :word(said) => [spoken(said)]
     :filler(filler) => {
       editions: List<Level> = if filler == :hesitation { [:verbatim] } else { [:verbatim, :light] }
@@ -118,6 +147,8 @@ fn atoms_of(pieces: [Piece]) -> List<Atom> {
     :repair(first, abandoned, replacement) => repaired(first, abandoned, replacement)
     :restart(first, rest) => repaired(first, rest.first_items(2), [Piece.word(first)] + rest)
   })
+
+  with_dashes_joined(atoms)
 }
 
 fn script_of(parts: [Part]) -> List<Atom> {

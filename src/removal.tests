@@ -73,13 +73,39 @@ fn written(trimmings: [Trimming]) -> Text { trimmings.map(trimming => trimming.t
 test "only a whole word completes a repair" (before: List<Trimming>, after: List<Trimming>) {
   is_whole = each(true, false)
   said = if is_whole {
-    each("drove", "é", "李", "5", "½", "well-off", "dr-drove", "dro-[coughs]ve")
+    each("drove", "é", "李", "5", "½", "well-off", "dr-drove", "dro-[coughs]ve", "uh-huh", "M")
   } else {
-    each("", "dro-", "5-", "dr-dro\u{2011}")
+    each("", "dro-", "5-", "dr-dro\u{2011}", "um", "Errr", "mm")
   }
 
   transcript = marks.read("[went + {written(before)}{said}{written(after)}]")
   expect find_removed(transcript, :fluent)[0] == is_whole
+}
+
+test "a dash leaves a repair unfinished just if it directly follows the word" {
+  dash = each("--", "---", "–", "—")
+  word = each("drove", "5", "drove[coughs]")
+  direct = each("{word}{dash}]", "{word}{dash} ]", "{word}{dash}{word}{dash}]", "\"{word}{dash}\"]")
+  expect kept("[went + {direct}", :fluent).starts_with("went")
+
+  other = each("{word}]{dash}", "{word} {dash}]", "{dash}{word}]", "[a + {word}]{dash}]")
+  expect kept("[went + {other}", :fluent) == word
+}
+
+test "round brackets leave a repair unfinished just if both are in its replacement" {
+  pieces = `so [ went + [ ran + drove {um} ] {um} ] home`.words().list()
+  (outer_plus, inner_plus, word, inner_end, outer_end) = (3, 6, 7, 9, 11)
+  gap = each(" ", "\nB: (or) so) (\nA: ")
+  for open in 0..pieces.size {
+    for close in open..pieces.size {
+      var written = pieces.map(piece => copy piece)
+      written[open].insert(0, "( ")
+      written[close].add(" )")
+      left = kept("A: {written.join(gap)}", :fluent)
+      expect left.contains("went") == (outer_plus < open <= word <= close < outer_end)
+      expect left.contains("ran") == (inner_plus < open <= word <= close < inner_end)
+    }
+  }
 }
 
 test "a repair inside an unfinished one is still tidied" {
