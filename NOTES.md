@@ -6,9 +6,6 @@
 - **Is `[we went +]` a complete repair?** The spec brackets abandoned words "with their
   replacement", so a repair with no replacement is taken to be unfinished, and its words stay. To
   have a false start removed, put the fresh start inside the brackets.
-- **Does `(inaudible)`, `dro—` or an unmarked `um` complete a repair?** Each does, so the abandoned
-  words go. Only square brackets make a note, only a hyphen cuts a word off, and only braces make a
-  filler.
 - **Should a note that touches a removed word stay?** It goes with the word, since `went[laughs]`
   can't be told from `walk[ed]`. With a space before it, it stays.
 - **Can a repair be of part of a word?** Only if the rest begins with a hyphen or an apostrophe, as in
@@ -29,7 +26,8 @@
 
 ## Rules that must always hold
 1. A tidied edition keeps the speaker's remaining words in their original order, and adds none.
-2. Abandoned words are removed only when their repair is complete.
+2. Abandoned words are removed only when their repair is complete, so only when their speaker has
+   said a real word in their place.
 3. A removal that contains a negative or a number is always listed for review.
 4. One speaker's repair never removes another's words, and is never completed by them.
 5. The verbatim edition has every word.
@@ -51,7 +49,11 @@ Reading:
   directly follows a word, a `]` or a `}`.
 - A cut-off word may also end in a Unicode hyphen or a non-breaking one.
 - A whole word, which a repair needs, has a letter or a figure outside its notes, and no hyphen after
-  the last of them. So `dro-[coughs]` and `*` complete nothing.
+  the last of them. So `dro-[coughs]` and `*` complete nothing, and nor does `um[sighs]`.
+- A dash isn't directly after a word if a space, a mark or other punctuation comes between, so
+  `[a + b —]` and both repairs of `[a + [b + c]—]` are complete.
+- Each speaker's `)` closes their own latest open `(`, even in an earlier turn. In `[a + ([b + c])]`,
+  the inner repair is complete and the outer one isn't.
 - A line ends at LF, CR LF, CR, a vertical tab, a page break that's not beside another ending, or one
   of Unicode's own line endings. Each counts as a line in the review, and is printed as LF.
 - Line breaks are kept. Runs of spaces, and of blank lines, shrink to one.

@@ -95,7 +95,11 @@ label with no such colon still goes unnoticed,** as `BOB - When?` does.
     ANN: She spun cotton there for years.
 
 A repair is complete once it's closed and its replacement has a whole word, by the same speaker,
-that isn't a filler or abandoned in its turn. Until then it removes nothing.
+that isn't a filler or abandoned in its turn. Until then it removes nothing, and is listed for review.
+None of these is a whole word:
+- a cut-off word, or one that's directly followed, inside the repair, by `--`, `–` or `—`
+- a word in round brackets that open and close within the replacement, as in `[Leeds + (inaudible)]`
+- a hesitation such as "um", even with no braces
 
 ## The review
 
@@ -124,8 +128,8 @@ out a crash.
 in order. Each word belongs to the speaker of the label above it, and two labels are one speaker just
 if their names match. Only tested: where lines end, which of them count as labels, what a label's name
 is and when two match, that an unclear line is refused, where one word ends and the next begins, which
-words are whole, and which the marks make into fillers, notes and repairs. The proofs of removing
-start from those.
+words are whole, which have a dash after them or round brackets around them, and which the marks make
+into fillers, notes and repairs. The proofs of removing start from those.
 
 **Removing.** Proved:
 - A word is removed only if it's a filler, or its own speaker abandoned it in a repair that's

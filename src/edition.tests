@@ -163,5 +163,8 @@ test "a number is printed as written, whatever is beside it" (wrong: Number, rig
   (first, second) = (wrong.written(), right.written())
   text = "At [{open}{first}{close}{plus}{open}{second}{close}] \{{open}{first}{close}\} or so"
   expect bare_words(verbatim_of(text)) == ["At", first, second, first, "or", "so"]
-  expect bare_words(fluent(text)) == ["At", second, "or", "so"]
+
+  // A number in round brackets is no replacement.
+  unreplaced: List<Text> = if open == "(" { [first] } else { [] }
+  expect bare_words(fluent(text)) == ["At"] + unreplaced + [second, "or", "so"]
 }

@@ -2,7 +2,7 @@
 import ./letters
 import ./paragraphs { Paragraph, Place }
 import ./tokens { Mark, Spacing, Token }
-import ./transcript { Repair, Role, Style, Transcript, Word, are_in_place }
+import ./transcript { Extent, Repair, Role, Style, Transcript, Word, are_in_place }
 
 pub table Problem   | message: Str {
   stray_plus        | `this + is in no repair of this speaker's (write \+ for a plus sign)`
@@ -18,16 +18,26 @@ pub table Problem   | message: Str {
 
 pub data BadMark { place: Place, problem: Problem }
 
+type Plus { place: Place, break_at: Size }
+
 type OpenRepair {
   place: Place,
   depth: Size,
   start: Size,
-  break_at: Size? = none,
+  plus: Plus? = none,
   suspect_colon: Place? = none,  // The first one in it that might end a label that was missed.
 }
 
-// Each speaker has their own open repairs, which wait while someone else talks.
-type Speaker { open_repairs: List<OpenRepair> = [], depth: Size = 0, latest_word: Size? = none }
+// A round bracket, and the words after it that aren't in an inner one.
+type OpenBracket { place: Place, words: List<Size> = [] }
+
+// Each speaker has their own open repairs and brackets, which wait while someone else talks.
+type Speaker {
+  open_repairs: List<OpenRepair> = [],
+  open_brackets: List<OpenBracket> = [],
+  depth: Size = 0,
+  latest_word: Size? = none,
+}
 
 // What has been read in this paragraph that concerns its next word.
 type Cursor {
@@ -81,31 +91,33 @@ fn Reader.read_mark(edit self, edit cursor: Cursor, mark: Mark, place: Place) {
     }
     :break_off => {
       edit open = speaker.open_repairs.last() else fail BadMark { place, problem: :stray_plus }
-      if open.break_at is not none { fail BadMark { place, problem: :second_plus } }
+      if open.plus is not none { fail BadMark { place, problem: :second_plus } }
       has_words = speaker.latest_word is some(latest) and latest >= open.start
       if not has_words { fail BadMark { place, problem: :nothing_abandoned } }
-      open.break_at = @words.size
+      open.plus = Plus { place, break_at: @words.size }
       speaker.depth = open.depth
     }
     :close_repair => {
       open = speaker.open_repairs.pop() else fail BadMark { place, problem: :stray_bracket }
-      if open.break_at is none { fail BadMark { place, problem: :missing_plus } }
+      plus = open.plus else fail BadMark { place, problem: :missing_plus }
       if open.suspect_colon is some(colon) { @unclear_colons.push(colon) }
-      @repairs.push(open.finish(cursor.speaker, closed_at: @words.size))
+      replacement = Extent { from: plus.place, to: place }
+      @repairs.push(Repair { ..open.unclosed(cursor.speaker), end: @words.size, replacement })
     }
   }
 }
 
-fn OpenRepair.finish(self, speaker: Size, closed_at: Size?) -> Repair {
-  break_at = @break_at else @start
+// Returns the repair as it stands before its ].
+fn OpenRepair.unclosed(self, speaker: Size) -> Repair {
+  break_at = @plus?.break_at else @start
   Repair {
     speaker,
     place: @place,
     depth: @depth,
     start: @start,
     break_at,
-    end: closed_at else break_at,
-    is_closed: closed_at is not none,
+    end: break_at,
+    replacement: none,
   }
 }
 
@@ -126,6 +138,7 @@ fn Reader.add_word(edit self, edit cursor: Cursor, text: Str, role: Role, place:
 
   edit speaker = @speakers.get_or_insert(cursor.speaker, Speaker {})
   speaker.latest_word = @words.size
+  if edit speaker.open_brackets.last() is some(open) { open.words.push(@words.size) }
   @words.push(Word {
     text,
     role,
@@ -145,6 +158,11 @@ fn Reader.add_closing(edit self, cursor: Cursor, punctuation: Str, spacing: Spac
   claim go_on_from(@words, old @words, cursor.paragraph, cursor.speaker)
 
   edit word = @words[@words.size - 1]
+  is_direct = spacing == :joined and cursor.latest_mark is none and word.style.closing.is_empty()
+  if is_direct and (punctuation is "–" | "—" or punctuation.starts_with("--")) {
+    word.has_dash = true
+  }
+
   hugs = punctuation is "," | "." | ";" | ":" | "?" | "!" | ")" | "”" | "’" | "»"
   spaced = "{if spacing == :joined or hugs { "" } else { " " }}{punctuation}"
   word.style.closing.add(spaced)
@@ -160,6 +178,20 @@ fn Reader.read_colon(edit self, cursor: Cursor, place: Place) {
   if open.suspect_colon is none { open.suspect_colon = place }
 }
 
+fn Reader.open_bracket(edit self, cursor: Cursor, place: Place) {
+  @speakers.get_or_insert(cursor.speaker, Speaker {}).open_brackets.push(OpenBracket { place })
+}
+
+fn Reader.close_bracket(edit self, cursor: Cursor, place: Place) {
+  claim said_in(@words) == said_in(old @words)
+  claim go_on_from(@words, old @words, cursor.paragraph, cursor.speaker)
+
+  edit speaker = @speakers.get(cursor.speaker) else return
+  open = speaker.open_brackets.pop() else return
+  brackets = Frozen.of(Extent { from: open.place, to: place })
+  for at in open.words { @words[at].brackets = brackets }
+}
+
 fn Reader.read_token(edit self, edit cursor: Cursor, token: Token) {
   claim said_in(@words)
     == said_in(old @words) + letters.said_by(cursor.speaker, tokens.letters_of(token.kind))
@@ -167,7 +199,13 @@ fn Reader.read_token(edit self, edit cursor: Cursor, token: Token) {
   claim cursor.speaker == old cursor.speaker and cursor.paragraph == old cursor.paragraph
 
   if cursor.opening.is_empty() { cursor.spacing = cursor.spacing.widest(token.spacing) }
-  if token.kind is :closing(":") { @read_colon(cursor, token.place) }
+  match token.kind {
+    :closing(":") => @read_colon(cursor, token.place)
+    :opening("(") => @open_bracket(cursor, token.place)
+    :closing(")") => @close_bracket(cursor, token.place)
+    else => {}
+  }
+
   match token.kind {
     :word(text) => {
       role: Role = if cursor.open_filler is none { :speech } else { :filler }
@@ -235,7 +273,7 @@ pub fn read(text: Str) -> Transcript {
 
   var repairs = closed
   for id, speaker in speakers {
-    for open in reverse speaker.open_repairs { repairs.push(open.finish(id, closed_at: none)) }
+    for open in reverse speaker.open_repairs { repairs.push(open.unclosed(id)) }
   }
 
   Transcript(found, words, repairs)

@@ -18,7 +18,7 @@ test "a repair waits while someone else talks, and makes repairs of their own" {
 
 test "a repair that's never closed is kept as such" {
   expect extents("[a + b [c") == [(2, 2, 2), (0, 1, 1)]
-  expect read("[a + b [c").repairs.all(repair => not repair.is_closed)
+  expect read("[a + b [c").repairs.all(repair => not repair.is_closed())
 }
 
 test "punctuation finds its word across marks" {

@@ -11,14 +11,18 @@ pub spec fn abandons(repair: Repair, words: [Word], at: Int) -> Bool {
 }
 
 // Says whether the repair was closed, and its speaker replaced what they gave up on with a whole
-// word that isn't a filler, and that they didn't give up on too.
+// word that isn't a filler, and that they didn't give up on too. Nor is it broken off by a dash, or
+// in round brackets that are within the replacement, as "(inaudible)" is.
 pub spec fn was_completed(repair: Repair, words: [Word]) -> Bool {
-  repair.is_closed and repair.end <= words.size and any at in repair.break_at..repair.end {
+  replacement = repair.replacement else return false
+  repair.end <= words.size and any at in repair.break_at..repair.end {
     words[at].speaker == repair.speaker
       and words[at].role == :speech
       and words[at].depth == repair.depth
       and not vocabulary.was_cut_off(words[at].text)
       and vocabulary.is_whole(words[at].text)
+      and not words[at].has_dash
+      and not (words[at].brackets is some(pair) and replacement.holds(pair))
   }
 }
 
@@ -66,13 +70,13 @@ pub fn is_complete(repair: Repair, words: [Word]) -> Bool {
   require repair.end <= words.size
   claim result == was_completed(repair, words)
 
-  if not repair.is_closed { return false }
+  replacement = repair.replacement else return false
   for at in repair.break_at..repair.end {
     word = words[at]
     is_own_speech = word.speaker == repair.speaker and word.role == :speech
-    if is_own_speech and word.depth == repair.depth and vocabulary.is_whole(word.text) {
-      return true
-    }
+    if not is_own_speech or word.depth != repair.depth or word.has_dash { continue }
+    if word.brackets is some(pair) and replacement.holds(pair) { continue }
+    if vocabulary.is_whole(word.text) { return true }
   }
 
   false

@@ -88,7 +88,7 @@ test "a dash leaves a repair unfinished just if it directly follows the word" {
   direct = each("{word}{dash}]", "{word}{dash} ]", "{word}{dash}{word}{dash}]", "\"{word}{dash}\"]")
   expect kept("[went + {direct}", :fluent).starts_with("went")
 
-  other = each("{word}]{dash}", "{word} {dash}]", "{dash}{word}]", "[a + {word}]{dash}]")
+  other = each("{word}]{dash}", "{word} {dash}]", "{dash} {word}]", "[a + {word}]{dash}]")
   expect kept("[went + {other}", :fluent) == word
 }
 

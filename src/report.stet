@@ -72,7 +72,7 @@ pub fn removals(transcript: Transcript, level: Level) -> List<Text> {
 
 pub fn unfinished_repairs(transcript: Transcript) -> List<Text> {
   review.unfinished_repairs(transcript).map(repair => {
-    reason = if repair.is_closed { "has no replacement" } else { "is never closed" }
+    reason = if repair.is_closed() { "has no replacement" } else { "is never closed" }
     "{repair.place}: this repair {reason}, so it removes nothing"
   })
 }

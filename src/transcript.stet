@@ -35,11 +35,19 @@ pub fn Style.is_only_punctuation(self) -> Bool {
   is_letterless(@opening) and is_letterless(@closing)
 }
 
+// Where a pair of marks or of round brackets was written.
+pub data Extent { from: Place, to: Place }
+
+pub fn Extent.holds(self, inner: Extent) -> Bool { @from < inner.from and inner.to < @to }
+
 pub data Word {
   text: Text,
   role: Role,
   style: Style,
   after_brace: Text = "",  // The part of a filler's closing punctuation that's outside its braces.
+  has_dash: Bool = false,  // A dash follows it directly, with no space or mark between them.
+  // The innermost pair of its speaker's round brackets around it.
+  brackets: Frozen<Extent>? = none,
   speaker: Size,
   paragraph: Size,
   place: Place,
@@ -55,8 +63,10 @@ pub data Repair {
   start: Size,
   break_at: Size,
   end: Size,
-  is_closed: Bool,
+  replacement: Extent?,  // From its + to its ], if it was closed.
 } where start <= break_at <= end
+
+pub fn Repair.is_closed(self) -> Bool { @replacement is not none }
 
 pub spec fn is_in_own_paragraph(word: Word, paragraphs: [Paragraph]) -> Bool {
   word.paragraph < paragraphs.size and paragraphs[word.paragraph].speaker == word.speaker

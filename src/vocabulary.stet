@@ -44,19 +44,23 @@ pub fn is_fragment(word: Str) -> Bool {
 
 pub fn is_figure(c: Char) -> Bool { unicode.category(c).label.starts_with("N") }
 
+fn is_unspoken(c: Char) -> Bool { not (unicode.is_letter(c) or is_figure(c)) }
+
 fn without_notes(word: Str) -> Text {
   "]{word}".split('[').filter_map(piece => piece.cut(']').1).join("")
 }
 
 // Apart from its notes, a whole word has a letter or a figure, and no hyphen after the last of
-// them. So neither "dro-[coughs]" nor "*" is one.
+// them, and isn't a hesitation. So none of "dro-[coughs]", "*" and "um[sighs]" is one.
 pub fn is_whole(word: Str) -> Bool {
   claim if result { not was_cut_off(word) }
 
   if is_fragment(word) { return false }
   spoken = key(without_notes(word))
-  (said, rest) = unicode.split_suffix_where(spoken, c => not (unicode.is_letter(c) or is_figure(c)))
-  not said.is_empty() and not rest.has('-')
+  (said, rest) = unicode.split_suffix_where(spoken, is_unspoken)
+  not said.is_empty()
+    and not rest.has('-')
+    and not is_hesitation(unicode.trim_where(said, is_unspoken))
 }
 
 // A hesitation is a sound that means nothing, however long it's drawn out. "Uh-huh" is an answer.
