@@ -95,6 +95,17 @@ test "a sentence isn't rejoined across a label that stays" {
     == "A: We left\nMother said:\nA: in June.\n\nThen we hid."
 }
 
+test "a label with a remark stays, and its turn isn't joined to an earlier one" {
+  expect light(
+    "ANN: Did you go?\nBOB (shakes his head): \{Mm.\}\nANN: We went\n[00:12] BOB: \{Mm.\}\nANN (crying): to Leeds.\n"
+  ) == "ANN: Did you go?\nBOB (shakes his head):\nANN: We went\nANN (crying): to Leeds."
+}
+
+test "a later turn can be joined to one whose label has a remark" {
+  expect fluent("A (crying): We went \{um\}\nB (0:12): \{Mm.\}\nA: to Leeds.")
+    == "A (crying): We went to Leeds."
+}
+
 test "an interruption is spared in a file whose lines end in CR" {
   expect fluent("ANN: We left in [May\rBOB: Before the raid?\rANN: + June].\r")
     == "ANN: We left in—\nBOB: Before the raid?\nANN: June."
