@@ -35,6 +35,8 @@ table Speaker | person: Int | parts: Str {
   bob         | 2           | "BOB"
   ann_aside   | 1           | "Ann|(laughing)"
   bob_aside   | 2           | "[Tape 2]|Bob|[off]|(softly)"
+  ann_before  | 1           | "[sighs]|ANN"
+  ann_after   | 1           | "ANN|[0:12 - 0:15]"
   four_words  | 3           | "Dr. Mary Ann Smith"
   second      | 4           | "Speaker 2"
   third       | 5           | "Speaker 3"
@@ -148,6 +150,16 @@ test "the editions and the review are the same as with no timestamps" (drawn: Li
 
   expect without_columns(report.full(timed, Doublings()))
     == without_columns(report.full(untimed, Doublings()))
+}
+
+test "every remark is in every edition, once and in order" (drawn: List<Turn>) {
+  turns = well_marked(drawn)
+  labels = turns.filter(turn => turn.speaker.parts.has('|')).map(turn => turn.label())
+  for level in Level.all {
+    lines = edition.make(marks.read(written(turns)), level).text.lines().map(line => copy line)
+    expect lines.filter_map(line => copy labels.first_where(label => line.starts_with(label)))
+      == labels
+  }
 }
 
 fn fluent(text: Str) -> Text { edition.make(marks.read(text), :fluent).text }

@@ -162,13 +162,14 @@ fn script_of(parts: [Part]) -> List<Atom> {
   })
 }
 
-// The person says their next few atoms. If they already had the floor, they begin a paragraph.
+// The person says their next few atoms. If they already had the floor, they begin a paragraph,
+// unless there's a remark, which needs a label.
 // A guest who cuts in first only hesitates, under a label that stays since it might be speech.
-data Turn { person: Person, size: TurnSize, has_guest: Bool = false }
+data Turn { person: Person, size: TurnSize, has_guest: Bool = false, has_remark: Bool = false }
 type TurnSize = Int where 0 <= it <= 5
 
 data Conversation { ann: List<Part>, bob: List<Part>, cy: List<Part>, turns: List<Turn> }
-data Passage { name: Text, atoms: List<Atom> }
+data Passage { name: Text, remark: Text? = none, atoms: List<Atom> }
 
 // After the turns that were drawn, they go round until all has been said.
 fn Conversation.passages(self) -> List<Passage> {
@@ -184,6 +185,7 @@ fn Conversation.passages(self) -> List<Passage> {
     edit script = left[Int(turn.person)]
     passages.push(Passage {
       name: turn.person.name.upper_ascii(),
+      remark: if turn.has_remark { " (nod {count})" } else { none },
       atoms: script.first_items(turn.size),
     })
 
@@ -206,8 +208,8 @@ fn tightened(speech: Str) -> Text {
 fn written(passages: [Passage], is_tight: Bool = false) -> Text {
   var text = ""
   for at, passage in passages {
-    is_same_turn = at > 0 and passages[at - 1].name == passage.name
-    text.add(if is_same_turn { "\n" } else { "{passage.name}: " })
+    is_same_turn = at > 0 and passages[at - 1].name == passage.name and passage.remark is none
+    text.add(if is_same_turn { "\n" } else { "{passage.name}{passage.remark else ""}: " })
     speech = passage.atoms.map(atom => copy atom.written).join("")
     text.add("{if is_tight { tightened(speech) } else { speech }}\n")
   }
@@ -222,12 +224,16 @@ fn plain_words(text: Str) -> List<Text> {
     .map(word => word.lower_ascii())
 }
 
-// Reads an edition back as a list such as ["ANN we", "BOB went"].
+// Reads an edition back as a list such as ["ANN we", "BOB (nod 2)", "BOB went"].
 fn words_in(text: Str) -> List<Text> {
   var found = List<Text>(), speaker = ""
   for line in text.lines() {
     (label, speech) = line.cut(':')
-    if speech is not none { speaker = label }
+    if speech is not none {
+      speaker = label.cut_text(" (").0
+      if speaker != label { found.push(label) }
+    }
+
     for word in plain_words(speech else line) { found.push("{speaker} {word}") }
   }
 
@@ -236,9 +242,10 @@ fn words_in(text: Str) -> List<Text> {
 
 fn words_of(passages: [Passage], level: Level) -> List<Text> {
   passages.flat_map(passage => {
-    passage.atoms
+    words = passage.atoms
       .filter(atom => atom.editions.has(level))
       .filter_map(atom => atom.word.map(word => "{passage.name} {word.trim_suffix("-")}"))
+    if passage.remark is some(remark) { ["{passage.name}{remark}"] + words } else { words }
   })
 }
 
@@ -249,7 +256,9 @@ fn expect_model_editions(passages: [Passage], is_tight: Bool = false) {
   }
 }
 
-test "each edition has the model's words, under the right speakers" (talk: Conversation) {
+test "each edition has the model's words and remarks, under the right speakers" (
+  talk: Conversation,
+) {
   set_time_limit(120s)
   expect_model_editions(talk.passages())
 }
