@@ -1,8 +1,6 @@
 # Notes
 
 ## Open questions
-- **Should a label's remark outlast its turn?** It doesn't. `BOB (shakes his head): {Mm.}` goes whole,
-  and so does a wrapped line such as `Never: {um}`. Nothing in a label is listed for review.
 - **Is `[we went +]` a complete repair?** The spec brackets abandoned words "with their
   replacement", so a repair with no replacement is taken to be unfinished, and its words stay. To
   have a false start removed, put the fresh start inside the brackets.
@@ -35,6 +33,7 @@
 7. Apart from the labels as printed and the columns in the review, a transcript gives the same
    editions and review however its timestamps are written, and with none.
 8. No edition is made from a transcript with an unclear line, as README.md defines that.
+9. Every remark in a label is in every edition, once and in order.
 
 ## Other rules
 Reading:
@@ -78,7 +77,7 @@ Mending:
 - A word that now begins a sentence gets a capital. After a restart in mid-sentence, only a common
   word such as "We" loses one, since any other might be a name.
 - A turn with nothing left in it goes, and a sentence that it interrupted is rejoined under its first
-  label. A label that's used once and has a lower-case word stays, since it might be speech.
+  label, even one with a remark. A label that's used once and has a lower-case word stays, since it might be speech.
   No sentence is rejoined across it, and whoever speaks next gets their own label.
 
 Review:

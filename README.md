@@ -58,6 +58,10 @@ Labels are the same speaker if their names differ only in capitals. So `BOB:`, `
 `(12:04) Bob:`, `BOB [0:12:04]:` and `12:04 BOB (laughing):` are all Bob. A timestamp is printed as
 it was written, and goes only when its label goes. It's never listed as a removed number.
 
+A label with a remark is printed in every edition, alone on its line if nothing is left of its turn.
+No sentence is rejoined across it, and its own turn is never joined to an earlier one. A timestamp
+isn't a remark.
+
 These are speech: `10:30 or so`, `10:30: we left`, `At 10:30 he said: go`, `van Dyke: Yes` and
 `BOB:Yes`. So is a bare time after a label's colon. These are labels, even on a line that was only
 wrapped: `Mother said:`, `10:30 sharp:` and `It was 10:30:`. To keep one as speech, end it with `\:`.

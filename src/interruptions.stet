@@ -4,8 +4,8 @@ import ./paragraphs { Paragraph }
 import ./tokens
 import ./transcript { Style, Word, are_in_place, is_in_own_paragraph }
 
-// `previous` and `next` both stay, and `between` is all that was removed between them. A label that
-// stays might be speech, so no word may be moved past it.
+// `previous` and `next` both stay, and `between` is all that was removed between them. No word may
+// be moved past a label that stays, even its own.
 fn is_one_sentence(previous: Word, between: [Word], next: Word, paragraphs: [Paragraph]) -> Bool {
   has_stop = ([previous] + between.filter(word => word.role == :filler)).any(word => {
     word.speaker == next.speaker and word.style.closing.chars.any(c => c is '.' | '?' | '!')
@@ -14,7 +14,7 @@ fn is_one_sentence(previous: Word, between: [Word], next: Word, paragraphs: [Par
   previous.speaker == next.speaker
     and not has_stop
     and between.any(word => word.speaker != next.speaker)
-    and not between.any(word => paragraphs[word.paragraph].has_doubtful_label)
+    and not paragraphs[previous.paragraph + 1..next.paragraph + 1].any(each => each.keeps_label)
 }
 
 // The dash that took the sentence up again isn't needed, and nor is a space after the first dash.

@@ -45,19 +45,19 @@ spec fn credit_speakers(blocks: [Block], paragraphs: [Paragraph], words: [Word])
   }
 }
 
-// A paragraph with nothing left in it loses its label too, unless that might really be speech.
+// A paragraph with nothing left in it loses its label too, unless that's one to keep.
 fn pass_over(edit blocks: List<Block>, paragraphs: [Paragraph], from: Size, to: Size, at: Size) {
   claim blocks.size >= old blocks.size and blocks[..old blocks.size] == old blocks
   claim every index in old blocks.size..blocks.size {
     blocks[index].start == at
       and blocks[index].end == at
       and from <= blocks[index].heading < min(to, paragraphs.size)
-      and paragraphs[blocks[index].heading].has_doubtful_label
+      and paragraphs[blocks[index].heading].keeps_label
       and (index == old blocks.size or blocks[index - 1].heading < blocks[index].heading)
   }
 
   for heading in from..to {
-    if paragraphs[heading].has_doubtful_label { blocks.push(Block { heading, start: at, end: at }) }
+    if paragraphs[heading].keeps_label { blocks.push(Block { heading, start: at, end: at }) }
   }
 }
 
@@ -68,14 +68,12 @@ fn find_heading(paragraphs: [Paragraph], from: Size, own: Size, is_new_speaker: 
   proved require follow_labels(paragraphs)
   claim from <= result <= own and paragraphs[result].speaker == paragraphs[own].speaker
   claim if paragraphs[result].label is none {
-    (every at in from..own { not paragraphs[at].has_doubtful_label })
+    (every at in from..own { not paragraphs[at].keeps_label })
       and (not is_new_speaker
         or paragraphs[own].speaker == if from == 0 { 0 } else { paragraphs[from - 1].speaker })
   }
 
-  if not is_new_speaker and not paragraphs[from..own].any(each => each.has_doubtful_label) {
-    return own
-  }
+  if not is_new_speaker and not paragraphs[from..own].any(each => each.keeps_label) { return own }
 
   for at in reverse from..own + 1 {
     // Until a label is met, the paragraph before has the same speaker.

@@ -19,10 +19,10 @@ pub data Paragraph {
   label: Text?,   // As it was written, with its colon.
   speaker: Size,  // Speaker 0 has whatever comes before the first label.
   follows_blank_line: Bool,
-  has_doubtful_label: Bool = false,  // It might be speech, such as "Mother said:".
+  keeps_label: Bool = false,  // Every edition prints it, whatever becomes of its turn.
   start: Place,
   body: Text,
-} where label is not none or not has_doubtful_label
+} where label is not none or not keeps_label
 
 // Says whether each paragraph with no label has the speaker of the one before.
 pub spec fn follow_labels(paragraphs: [Paragraph]) -> Bool {
@@ -98,13 +98,19 @@ fn label_of(line: Str) -> Text? { "{(try find_label(line)).trim()}:" }
 // Labels are the same speaker's if their keys are equal.
 fn key_of(label: Str) -> Text { unicode.name_key(name_in(label.trim_suffix(":"))) }
 
-// A label is doubtful if it's used only once, and has a word in lower case.
-fn find_doubtful_labels(edit paragraphs: [Paragraph]) {
+// Says whether the label has anything but its name and timestamps.
+fn has_remark(label: Str) -> Bool {
+  written = label.trim_suffix(":")
+  name_in(written) != timestamps.strip(vocabulary.visible(written)).trim()
+}
+
+// A label is kept if it has a remark, or if it might be speech, such as "Mother said:". That's one
+// that's used only once, and has a word in lower case.
+fn find_labels_to_keep(edit paragraphs: [Paragraph]) {
   claim paragraphs.size == old paragraphs.size
   claim letters_in(paragraphs) == letters_in(old paragraphs)
   claim every at, paragraph in paragraphs {
-    paragraph
-      == Paragraph { ..(old paragraphs)[at], has_doubtful_label: paragraph.has_doubtful_label }
+    paragraph == Paragraph { ..(old paragraphs)[at], keeps_label: paragraph.keeps_label }
   }
 
   var turn_counts = Map<Size, Int>()
@@ -114,9 +120,10 @@ fn find_doubtful_labels(edit paragraphs: [Paragraph]) {
 
   for edit paragraph in paragraphs {
     label = paragraph.label else continue
-    name = name_in(label.trim_suffix(":"))
-    paragraph.has_doubtful_label = turn_counts.get(paragraph.speaker) == 1
-      and unicode.words(name).any(word => word.chars.first() is some(c) and unicode.is_lower(c))
+    is_doubtful = turn_counts.get(paragraph.speaker) == 1
+      and unicode.words(name_in(label.trim_suffix(":")))
+        .any(word => word.chars.first() is some(c) and unicode.is_lower(c))
+    paragraph.keeps_label = is_doubtful or has_remark(label)
   }
 }
 
@@ -212,6 +219,6 @@ pub fn split(text: Str) -> List<Paragraph> {
     follows_blank_line = false
   }
 
-  find_doubtful_labels(edit paragraphs)
+  find_labels_to_keep(edit paragraphs)
   paragraphs
 }
