@@ -106,6 +106,11 @@ test "a later turn can be joined to one whose label has a remark" {
     == "A (crying): We went to Leeds."
 }
 
+test "a speaker is the same after a remark in round brackets" {
+  expect fluent("(laughing) ANN: [He said\nBOB: Who?\nANN: + she said] yes.\n")
+    == "(laughing) ANN:\nBOB: Who?\nANN: She said yes."
+}
+
 test "an interruption is spared in a file whose lines end in CR" {
   expect fluent("ANN: We left in [May\rBOB: Before the raid?\rANN: + June].\r")
     == "ANN: We left in—\nBOB: Before the raid?\nANN: June."
