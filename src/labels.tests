@@ -37,6 +37,9 @@ table Speaker | person: Int | parts: Str {
   bob_aside   | 2           | "[Tape 2]|Bob|[off]|(softly)"
   ann_before  | 1           | "[sighs]|ANN"
   ann_after   | 1           | "ANN|[0:12 - 0:15]"
+  bob_before  | 2           | "(laughing)|BOB"
+  bob_around  | 2           | "(to Ann (his wife))|Bob|(softly)"
+  long_aside  | 3           | "(at 0:12 or so)|Dr. Mary Ann Smith"
   four_words  | 3           | "Dr. Mary Ann Smith"
   second      | 4           | "Speaker 2"
   third       | 5           | "Speaker 3"

@@ -20,6 +20,15 @@ test "a time in a remark, or after the label's colon, is no part of the name" {
   expect split("0:12 ANN: 10:30 it was")[0].body == " 10:30 it was"
 }
 
+test "a remark before a name is set aside in either kind of brackets" {
+  (open, close) = each(("[", "]"), ("(", ")"))
+  remark = open + each("laughs", "Tape 2", "to Bob, who had just come in", "a (b) c", "why?", "") + close
+  name = each("ANN", "q", "Dr. Mary Ann Smith")
+  label = remark + each(" ", "") + name + each("", " [off]", " (softly)")
+  expect speakers_of("{name}: a\nBOB: b\n{label}: c") == [1, 2, 1]
+  expect find_label("{remark} {each("van Dyke", "he said", "")}: a") is none
+}
+
 test "a label is a short name" {
   name = each("Q", "Mrs. O'Neill", "Speaker 2", "Ann's husband", "Okafor, Ann", "Éva", "李")
   expect find_label("{name}: yes") == name
