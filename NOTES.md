@@ -19,8 +19,6 @@
 - **Is "unhappy" a negative?** Not here. Negatives are English words such as "not", "never" and
   "didn't", and not words with a negative prefix, apart from "non-". The lists also lack slang and
   run-together spellings, such as "tenner" and "twentyfive".
-- **Is `(laughing) BOB:` the same speaker as `BOB:`?** Not here. Round brackets before a name are set
-  aside only if they hold just a timestamp, and otherwise they're part of the name.
 
 ## Rules that must always hold
 1. A tidied edition keeps the speaker's remaining words in their original order, and adds none.
@@ -43,6 +41,8 @@ Reading:
 - Of several unclear lines, the first is reported, and only once the marks all make sense.
 - A bracket with no marks inside is a note, so `[the the]` is printed as it is. A note that touches
   a word, as in `walk[ed]`, is part of that word.
+- A remark before a name is set aside whatever follows, so `(laughing) van Dyke:` is no more a label
+  than `van Dyke:` is. A round one ends at the `)` that matches its first `(`.
 - An invisible character in a label, such as the byte-order mark of a second file, counts for nothing.
 - A point, a hyphen or an en dash is part of the figure after it, as in `.22` and `–5`, unless it
   directly follows a word, a `]` or a `}`.

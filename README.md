@@ -50,13 +50,14 @@ line. Apart from any timestamps and remarks, it has to be a name.
   digits: `12:04`, `0:12:04`, `00:12:04.5`. It goes before the name or after it, on either side of a
   remark. It's either bare, and set off by white space, or alone in round or square brackets, with
   no spaces inside them.
-- A **remark** is in brackets, and has none of `[ ] { } + \` inside. There can be one in square
-  brackets before the name. After the name there can be one in square brackets, one in round ones,
-  or both in that order. The round one runs from the first `(` to the `)` that ends the label.
+- A **remark** is in brackets, and has none of `[ ] { } + \` inside. There can be one before the
+  name, in square or round brackets. After the name there can be one in square brackets, one in round
+  ones, or both in that order. That round one runs from the name's first `(` to the `)` that ends the
+  label.
 
 Labels are the same speaker if their names differ only in capitals. So `BOB:`, `00:12:04 BOB:`,
-`(12:04) Bob:`, `BOB [0:12:04]:` and `12:04 BOB (laughing):` are all Bob. A timestamp is printed as
-it was written, and goes only when its label goes. It's never listed as a removed number.
+`(12:04) Bob:`, `BOB [0:12:04]:`, `(laughing) BOB:` and `12:04 BOB (laughing):` are all Bob. A timestamp
+is printed as it was written, and goes only when its label goes. It's never listed as a removed number.
 
 A label with a remark is printed in every edition, alone on its line if nothing is left of its turn.
 No sentence is rejoined across it, and its own turn is never joined to an earlier one. A timestamp

@@ -34,13 +34,31 @@ pub spec fn follow_labels(paragraphs: [Paragraph]) -> Bool {
 
 const max_words_in_name = 4
 
+// Returns what follows the remark that begins the label. One in round brackets may hold more of
+// them.
+fn after_first_remark(label: Str) -> Str? {
+  (open, close): (u8, u8) = match try label.get(0) {
+    '[' => ('[', ']')
+    '(' => ('(', ')')
+    else => return none
+  }
+
+  var depth = 0
+  for at, byte in label.bytes {
+    if byte == open { depth += 1 }
+    if byte == close { depth -= 1 }
+    if depth == 0 {
+      return if is_plain(label[1..at]) { label[at + 1..] } else { none }
+    }
+  }
+
+  none
+}
+
 // Removes a remark from either end, as in "[Tape 2] ANN" or "ANN (laughing)".
 fn without_remarks(label: Str) -> Str {
   var name = label.trim()
-  if name.starts_with("[") and name.cut(']') is (remark, some(rest)) and is_plain(remark[1..]) {
-    name = rest.trim()
-  }
-
+  if after_first_remark(name) is some(rest) { name = rest.trim() }
   for (open, close) in [("(", ")"), ("[", "]")] {
     if name.strip_suffix(close) is some(inner)
         and inner.cut_text(open) is (before, some(remark))

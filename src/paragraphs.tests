@@ -22,7 +22,8 @@ test "a time in a remark, or after the label's colon, is no part of the name" {
 
 test "a remark before a name is set aside in either kind of brackets" {
   (open, close) = each(("[", "]"), ("(", ")"))
-  remark = open + each("laughs", "Tape 2", "to Bob, who had just come in", "a (b) c", "why?", "") + close
+  remark =
+    open + each("laughs", "Tape 2", "to Bob, who had just come in", "a (b) c", "why?", "") + close
   name = each("ANN", "q", "Dr. Mary Ann Smith")
   label = remark + each(" ", "") + name + each("", " [off]", " (softly)")
   expect speakers_of("{name}: a\nBOB: b\n{label}: c") == [1, 2, 1]
