@@ -20,6 +20,19 @@ test "a negative or a number is listed however it's written down" {
   expect listed("[{word} + yes]", :fluent).size == 1
 }
 
+test "a number is listed with an ending, or cut off in one" {
+  text = "ANN: It cost [sixp- + a shilling].\nBOB: In [sixpences + coins]?\n"
+    + "ANN: In the [twentie- + war].\nBOB: Not [a tenner + much].\n"
+  expect listed(text, :fluent) == [
+    "1:15: the fluent edition drops a number: It cost <<sixp->> a shilling.",
+    "2:10: the fluent edition drops a number: In <<sixpences>> coins?",
+    "3:14: the fluent edition drops a number: In the <<twentie->> war.",
+    "4:11: the fluent edition drops a number: Not <<a tenner>> much.",
+  ]
+
+  expect listed("[{each("fourpe-", "fiver")} + a pound]", :fluent).size == 1
+}
+
 test "each edition lists only its own removals" {
   text = `{um} [we + we] had [two + three]`
   expect listed(text, each(Level.verbatim, Level.light)).is_empty()
