@@ -61,22 +61,45 @@ test "the other negatives of standard English" {
   )
 }
 
+const counting_words = """
+  zero one two three four five six seven eight nine ten eleven twelve thirteen fourteen fifteen
+  sixteen seventeen eighteen nineteen twenty thirty forty fifty sixty seventy eighty ninety
+  hundred thousand million billion first second third fourth fifth sixth seventh eighth ninth
+  tenth eleventh twelfth thirteenth fourteenth fifteenth sixteenth seventeenth eighteenth
+  nineteenth twentieth thirtieth fortieth fiftieth sixtieth seventieth eightieth ninetieth
+  hundredth thousandth millionth twenties thirties forties sixties seventies eighties nineties
+  hundreds thousands millions dozens
+  """
+
+const small_counts = "two three four five six seven eight nine ten eleven half"
+
 test "every word that's used in counting is a number" {
-  word = one_of("""
-    zero one two three four five six seven eight nine ten eleven twelve thirteen fourteen fifteen
-    sixteen seventeen eighteen nineteen twenty thirty forty fifty sixty seventy eighty ninety
-    hundred thousand million billion first second third fourth fifth sixth seventh eighth ninth
-    tenth eleventh twelfth thirteenth fourteenth fifteenth sixteenth seventeenth eighteenth
-    nineteenth twentieth thirtieth fortieth fiftieth sixtieth seventieth eightieth ninetieth
-    hundredth thousandth millionth twenties thirties forties sixties seventies eighties nineties
-    hundreds thousands millions dozens
-    """)
-  expect is_number(in_any_capitals(word) + each("", "-", "-odd", "\u{2011}odd", "'s"))
+  expect is_number(
+    in_any_capitals(one_of(counting_words)) + each("", "-", "-odd", "\u{2011}odd", "'s")
+  )
 }
 
 test "a sum or a count that's written as one word is a number" {
-  count = one_of("two three four five six seven eight nine ten eleven half")
-  expect is_number(in_any_capitals(count + one_of("pence penny score fold")))
+  expect is_number(in_any_capitals(one_of(small_counts) + one_of("pence penny score fold")))
+}
+
+test "a number is one with any ending, and wherever it's cut off after three letters" {
+  var words = "{counting_words} fiver fivers tenner tenners tuppences fortyish twentysomething"
+  for count in small_counts.words() {
+    for ending in "pence pences penceish penny pennies score scores fold ish".words() {
+      words.add(" {count}{ending}")
+    }
+  }
+
+  word = in_any_capitals(one_of(words))
+  expect is_number(word)
+  for size in 3..=word.size {
+    for stop in ["-", "\u{2011}", "'"] { expect is_number(word[..size] + stop) }
+  }
+}
+
+test "a cut-off word is no number if it's too short, or could begin none" {
+  expect not is_number(one_of("si- tw- sixa- fourpa- twentia- tend- hou- sixp twentie"))
 }
 
 test "a word with a figure anywhere in it is a number" (before: Text, figure: u8, after: Text) {
