@@ -84,8 +84,10 @@ Review:
 - A removal is a run of removed words in one paragraph. It's listed even if the replacement repeats
   the negative or the number.
 - Numbers include figures, number words, ordinals, Roman numerals of two letters or more, and words
-  such as "half" and "twice". Negatives include "hardly", "without" and "uh-uh". A cut-off word, or
-  one that ends in an apostrophe, counts if its three or more letters could begin either. So does
-  one that's drawn out, as in "nooo", or has a note on it, as in `not[laughs]`.
+  such as "half", "twice", "fiver" and "tenner", also with an ending, as in "fifties" and
+  "sixpences". Negatives include "hardly", "without" and "uh-uh".
+- A cut-off word, or one that ends in an apostrophe, counts if its three or more letters could begin
+  a negative, or a number with or without its ending, as `fourpe-` could. A word also counts if it's
+  drawn out, as in "nooo", or has a note on it, as in `not[laughs]`.
 - The suggestions are hesitations, cut-off words, and up to six words said twice in one sentence.
 - In a `--spare` file, `#` begins a comment, and a line that isn't a doubling is refused.

@@ -15,17 +15,45 @@ const negatives = vocabulary.word_set("""
   wisna wouldna
   """)
 
-const numbers = vocabulary.word_set("""
+const plain_numbers = vocabulary.word_set("""
   zero nought naught nil one two three four five six seven eight nine ten eleven twelve thirteen
   fourteen fifteen sixteen seventeen eighteen nineteen twenty thirty forty fifty sixty seventy
   eighty ninety hundred thousand million billion trillion lakh crore
   first second third fifth eighth ninth twelfth
   once twice thrice half halves quarter dozen couple pair score both single double triple
-  fortnight tuppence thruppence
+  fortnight tuppence thruppence fiver tenner
   """)
 
-const number_endings =
-  vocabulary.word_set("s es th ths eth eths ish fold something pence penny score")
+// Returns the words with each ending, and with none. A final y may turn into an i before an ending,
+// as in "fifties" and "thirtieth".
+fn with_endings(words: Set<Text>, endings: Str) -> Set<Text> {
+  var forms = copy words
+  for word in words {
+    for ending in endings.words() {
+      forms.add(word + ending)
+      if word.strip_suffix("y") is some(root) { forms.add("{root}i{ending}") }
+    }
+  }
+
+  forms
+}
+
+// A sum such as "sixpence" takes the endings that any other number does.
+const sums = with_endings(plain_numbers, "pence penny score")
+const numbers = with_endings(sums, "s es th ths eth eths ish fold something")
+
+// Returns each beginning that's long enough to suggest one of the words, as "nev" is.
+fn starts_of(words: Set<Text>) -> Set<Text> {
+  var starts = Set<Text>()
+  for word in words {
+    for size in 3..=word.size { starts.add(word[..size]) }
+  }
+
+  starts
+}
+
+const negative_starts = starts_of(negatives)
+const number_starts = starts_of(numbers)
 
 // Cuts each run of three or more of a character down to `size`.
 fn shortened(word: Str, size: Size) -> Text {
@@ -57,24 +85,16 @@ fn has_part(key: Str, is_match: fn(Str) -> Bool) -> Bool {
     or unicode.split_where(key, c => not unicode.is_letter(c)).any(part => is_match(part))
 }
 
-// Says whether the word is a fragment that got far enough to suggest one of `words`, as "nev-"
-// does.
-fn is_start_of(key: Str, words: Set<Text>) -> Bool {
-  start = key.strip_suffix("-")?.trim_suffix("'") else return false
-  start.size >= 3 and words.any(word => word.starts_with(start))
+// Says whether the word is one of `starts`, and was cut off there.
+fn is_cut_off_at(key: Str, starts: Set<Text>) -> Bool {
+  key.strip_suffix("-") is some(start) and starts.has(start.trim_suffix("'"))
 }
 
 pub fn is_negative(word: Str) -> Bool {
   readings(word).any(key => {
-    key.contains("n't") or has_part(key, part => negatives.has(part)) or is_start_of(key, negatives)
-  })
-}
-
-// A final y turns into an i before an ending, as in "fifties" and "thirtieth".
-fn is_number_word(part: Str) -> Bool {
-  numbers.has(part) or number_endings.any(ending => {
-    stem = part.strip_suffix(ending) else return false
-    numbers.has(stem) or (stem.strip_suffix("i") is some(root) and numbers.has("{root}y"))
+    key.contains("n't")
+      or has_part(key, part => negatives.has(part))
+      or is_cut_off_at(key, negative_starts)
   })
 }
 
@@ -86,5 +106,6 @@ fn is_roman_numeral(part: Str) -> Bool {
 pub fn is_number(word: Str) -> Bool {
   word.chars.any(vocabulary.is_figure)
     or has_part(word, is_roman_numeral)
-    or readings(word).any(key => has_part(key, is_number_word) or is_start_of(key, numbers))
+    or readings(word)
+      .any(key => has_part(key, part => numbers.has(part)) or is_cut_off_at(key, number_starts))
 }
