@@ -147,10 +147,12 @@ into fillers, notes and repairs. The proofs of removing start from those.
 
 **Printing.** Proved: an edition has the letters of exactly the words that weren't removed, each once
 and in order, and otherwise only those of the transcript's labels. The nearest label above each word
-is its own speaker's. At most one character of a word changes, and only in its case. That no letter
-slips in among the mended punctuation is checked on every word as it's printed, and would stop the
-run. Only tested: the punctuation, which words get capitals, the spaces and line breaks, and so that
-no two words run together and that a label begins its line.
+is its own speaker's. Every label that's recognized as having a remark is in every edition, once and
+in order. At most one character of a word changes, and only in its case. That no letter slips in among
+the mended punctuation is checked on every word as it's printed, and would stop the run. Only tested:
+recognizing a remark, that no sentence is rejoined across one, the punctuation, which words get
+capitals, the spaces and line breaks, and so that no two words run together and that a label begins
+its line.
 
 **The review.** Proved:
 - Every removed word that's recognized as a negative or a number is inside a listed removal, whose

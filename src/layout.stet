@@ -24,6 +24,15 @@ spec fn have_rising_headings(blocks: [Block], count: Int) -> Bool {
   }
 }
 
+// Says whether each label in from..to that has to be kept heads a block.
+spec fn keep_labels(blocks: [Block], paragraphs: [Paragraph], from: Int, to: Int) -> Bool {
+  every at, paragraph in paragraphs {
+    if from <= at < to and paragraph.keeps_label {
+      any block in blocks { block.heading == at }
+    }
+  }
+}
+
 spec fn speaker_of(paragraphs: [Paragraph], block: Block?) -> Int {
   if block is some(found) and found.heading < paragraphs.size {
     paragraphs[found.heading].speaker
@@ -48,6 +57,7 @@ spec fn credit_speakers(blocks: [Block], paragraphs: [Paragraph], words: [Word])
 // A paragraph with nothing left in it loses its label too, unless that's one to keep.
 fn pass_over(edit blocks: List<Block>, paragraphs: [Paragraph], from: Size, to: Size, at: Size) {
   claim blocks.size >= old blocks.size and blocks[..old blocks.size] == old blocks
+  claim keep_labels(blocks, paragraphs, from, to)
   claim every index in old blocks.size..blocks.size {
     blocks[index].start == at
       and blocks[index].end == at
@@ -67,6 +77,7 @@ fn find_heading(paragraphs: [Paragraph], from: Size, own: Size, is_new_speaker: 
   require from <= own < paragraphs.size
   proved require follow_labels(paragraphs)
   claim from <= result <= own and paragraphs[result].speaker == paragraphs[own].speaker
+  claim every at in result + 1..own + 1 { not paragraphs[at].keeps_label }
   claim if paragraphs[result].label is none {
     (every at in from..own { not paragraphs[at].keeps_label })
       and (not is_new_speaker
@@ -93,10 +104,14 @@ pub fn arrange(paragraphs: [Paragraph], words: [Word]) -> List<Block> {
   claim have_rising_headings(result, paragraphs.size)
   claim credit_speakers(result, paragraphs, words)
 
+  // No label that has to be kept is lost, whichever words are left.
+  claim keep_labels(result, paragraphs, 0, paragraphs.size)
+
   var blocks = List<Block>(), next_paragraph: Size = 0
   for at, word in words {
     invariant cover(blocks, at) and have_rising_headings(blocks, next_paragraph)
     invariant credit_speakers(blocks, paragraphs, words)
+    invariant keep_labels(blocks, paragraphs, 0, next_paragraph)
     invariant if at == 0 {
       next_paragraph == 0 and blocks.is_empty()
     } else {

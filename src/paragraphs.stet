@@ -125,6 +125,10 @@ fn has_remark(label: Str) -> Bool {
 // A label is kept if it has a remark, or if it might be speech, such as "Mother said:". That's one
 // that's used only once, and has a word in lower case.
 fn find_labels_to_keep(edit paragraphs: [Paragraph]) {
+  claim every paragraph in paragraphs {
+    if paragraph.label is some(label) and has_remark(label) { paragraph.keeps_label }
+  }
+
   claim paragraphs.size == old paragraphs.size
   claim letters_in(paragraphs) == letters_in(old paragraphs)
   claim every at, paragraph in paragraphs {
@@ -179,6 +183,11 @@ pub fn split(text: Str) -> List<Paragraph> {
   // Each line that's recognized as having a label begins a paragraph with that label.
   claim labels_in(result)
     == line_endings.unify(text).trim_prefix("\u{feff}").lines().filter_map(label_of)
+
+  // Each label with a remark is one to keep.
+  claim every paragraph in result {
+    if paragraph.label is some(label) and has_remark(label) { paragraph.keeps_label }
+  }
 
   // The speaker changes only at a label, and two labels have the same one just if their keys match.
   claim follow_labels(result)
