@@ -1,6 +1,6 @@
 #!/bin/sh
 # Runs the built program on a million words, with and without timestamps, on a million times in one
-# line, and on repairs that nest 2,000 deep.
+# line, on repairs that nest 2,000 deep, and on very many remarks, brackets and unclear lines.
 set -eu
 
 repeat() { awk -v count="$1" -v text="$2" 'BEGIN { while (count-- > 0) printf "%s", text }'; }
@@ -21,3 +21,18 @@ test "$(grep -c 'drops a number' out/timed.review.txt)" = 60000
 { repeat 2000 '['; printf 'never'; repeat 2000 ' + again]'; } > deep.txt
 test "$("$PROGRAM" fluent deep.txt 2> review)" = Again
 grep -q 'drops a negative' review
+
+repeat 200000 'A: We went\nB (nods): {Mm.}\n' > remarks.txt
+"$PROGRAM" light remarks.txt > remarks.light.txt
+repeat 200000 'A: We went\nB (nods):\n' | cmp - remarks.light.txt
+
+{ printf '[Leeds + '; repeat 500000 '(so '; repeat 500000 'on) '; echo ']'; } > brackets.txt
+test "$("$PROGRAM" fluent brackets.txt 2> review | cut -c 1-5)" = Leeds
+grep -q 'has no replacement' review
+
+{ echo 'A: [May'; repeat 200000 'van Dyke: Before the raid?\n'; echo '+ June]'; } > unclear.txt
+code=0
+"$PROGRAM" fluent unclear.txt > unclear.fluent.txt 2> review || code=$?
+test "$code" = 1
+test ! -s unclear.fluent.txt
+grep -q 'unclear.txt:2:9: ' review
