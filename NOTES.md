@@ -1,24 +1,11 @@
 # Notes
 
 ## Open questions
-- **Is `[we went +]` a complete repair?** The spec brackets abandoned words "with their
-  replacement", so a repair with no replacement is taken to be unfinished, and its words stay. To
-  have a false start removed, put the fresh start inside the brackets.
-- **Should a note that touches a removed word stay?** It goes with the word, since `went[laughs]`
-  can't be told from `walk[ed]`. With a space before it, it stays.
-- **Can a repair be of part of a word?** Only if the rest begins with a hyphen or an apostrophe, as in
-  `[Tom + John]'s`. Otherwise a mark parts two words, so `twenty-[two + three]`, `$[5 + 6]` and
-  `[10 + 11]:30` give "twenty- three", "$ 6" and "11: 30".
-- **Should the review list the guesses about commas and capitals?** It doesn't, and some are wrong.
-  `bread, {um,} butter and jam` loses both commas, and `read [it + The Times]` gives "the Times".
-- **What does the light edition remove?** The spec doesn't say. It removes what tells the reader
-  nothing: hesitation sounds, and abandoned words that the replacement says again.
-- **Should an edition show that a line which looks like a label is speech?** It doesn't. A wrapped
-  line such as `{um} Bob: hi` or `Bob\: hi` is speech, but may be printed as `Bob: hi`, which a
-  reader could take for Bob's turn. Such a line could instead be joined to the one before.
-- **Is "unhappy" a negative?** Not here. Negatives are English words such as "not", "never" and
-  "didn't", and not words with a negative prefix, apart from "non-". The lists also lack slang and
-  run-together spellings, such as "tenner" and "twentyfive".
+- **Should `sixp--` or `nev—` be listed when it's removed, as `sixp-` is?** It isn't. A dash stops a
+  word from completing a repair, but only a hyphen makes it a cut-off word. Nor is a cut-off word
+  listed if only its last part could begin a number or a negative, as in `f-fif-` or `mid-fift-`.
+- **Should "ER", "mm" or "err" complete a repair?** None does, since each is spelled like a
+  hesitation. So `[cm + mm]` keeps both words, and is listed as unfinished.
 
 ## Rules that must always hold
 1. A tidied edition keeps the speaker's remaining words in their original order, and adds none.
@@ -40,7 +27,9 @@ Reading:
   output. A repair that's never closed doesn't, and is listed for review.
 - Of several unclear lines, the first is reported, and only once the marks all make sense.
 - A bracket with no marks inside is a note, so `[the the]` is printed as it is. A note that touches
-  a word, as in `walk[ed]`, is part of that word.
+  a word, as in `walk[ed]`, is part of that word, and is removed with it.
+- A mark parts two words, unless the second is an ending that begins with a hyphen or an apostrophe,
+  as in `[Tom + John]'s`.
 - A remark before a name is set aside whatever follows, so `(laughing) van Dyke:` is no more a label
   than `van Dyke:` is. A round one ends at the `)` that matches its first `(`.
 - An invisible character in a label, such as the byte-order mark of a second file, counts for nothing.
@@ -56,6 +45,7 @@ Reading:
 - A line ends at LF, CR LF, CR, a vertical tab, a page break that's not beside another ending, or one
   of Unicode's own line endings. Each counts as a line in the review, and is printed as LF.
 - Line breaks are kept. Runs of spaces, and of blank lines, shrink to one.
+- Speech that looks like a label is printed as it is, so `Bob\: hi` gives `Bob: hi`.
 
 The light edition:
 - A repair only repeats itself if its abandoned speech is one or more tries at the beginning of its
@@ -85,7 +75,8 @@ Review:
   the negative or the number.
 - Numbers include figures, number words, ordinals, Roman numerals of two letters or more, and words
   such as "half", "twice", "fiver" and "tenner", also with an ending, as in "fifties" and
-  "sixpences". Negatives include "hardly", "without" and "uh-uh".
+  "sixpences". Negatives include "hardly", "without" and "uh-uh", but no word with a negative prefix
+  other than "non-", so not "unhappy".
 - A cut-off word, or one that ends in an apostrophe, counts if its three or more letters could begin
   a negative, or a number with or without its ending, as `fourpe-` could. A word also counts if it's
   drawn out, as in "nooo", or has a note on it, as in `not[laughs]`.

@@ -27,6 +27,7 @@ input that can't be read, and 3 if output couldn't be written.
 | `wen-` | a word that was cut off |
 | `\[ \] \{ \} \+ \: \\` | that character itself |
 
+A repair is of whole words, so write `[twenty-two + twenty-three]`, and not `twenty-[two + three]`.
 Repairs can nest and can hold fillers. If someone interrupts, leave the repair open, and finish it
 in a later turn of the same speaker. This is examples/mill.txt:
 
@@ -100,11 +101,14 @@ label with no such colon still goes unnoticed,** as `BOB - When?` does.
     ANN: She spun cotton there for years.
 
 A repair is complete once it's closed and its replacement has a whole word, by the same speaker,
-that isn't a filler or abandoned in its turn. Until then it removes nothing, and is listed for review.
-None of these is a whole word:
+that isn't a filler or abandoned in its turn. Until then it removes nothing, and is listed for
+review, as `[we went +]` is. None of these is a whole word:
 - a cut-off word, or one that's directly followed, inside the repair, by `--`, `–` or `—`
 - a word in round brackets that open and close within the replacement, as in `[Leeds + (inaudible)]`
 - a hesitation such as "um", even with no braces
+
+The commas and capitals around a removal are guesses, which can be wrong and aren't listed for
+review. `bread, {um,} butter` loses both of its commas, but `bread, {um} butter` keeps its comma.
 
 ## The review
 
@@ -141,8 +145,8 @@ into fillers, notes and repairs. The proofs of removing start from those.
   complete. The last thing that each speaker says, apart from fillers, always stays.
 - The verbatim edition removes nothing, and the fluent one removes all that those rules allow.
 - The light edition removes exactly the hesitations, and the abandoned speech of complete repairs
-  that only repeat themselves, as NOTES.md defines that. Of each whole word that's not a filler or a
-  note, it keeps that one or a later copy by the same speaker. Recognizing a hesitation, and
+  that only repeat themselves, as NOTES.md defines that. Of each word that's not cut off, a filler
+  or a note, it keeps that one or a later copy by the same speaker. Recognizing a hesitation, and
   comparing words without their capitals, are only tested.
 
 **Printing.** Proved: an edition has the letters of exactly the words that weren't removed, each once
@@ -170,6 +174,8 @@ that `write` saves all three editions, and that a crash during it never leaves a
 another run's review.
 
 Generated conversations, in which three speakers cut in on each other's repairs, are compared with a
-model, word for word in all three editions. Others, with timestamps in every form, are checked to give
-each turn to its own speaker, and to have the same editions and review as with none, apart from the
-labels and the columns. A script runs a million words, which take about 2 seconds and 550 MB.
+model, word for word and remark for remark in all three editions. Generated lines, with colons of
+every kind, are checked to be refused just if one is unclear. Others, with timestamps in every form,
+are checked to give each turn to its own speaker, and to have the same editions and review as with
+none, apart from the labels and the columns. A script runs a million words, which take about 2
+seconds and 550 MB.
