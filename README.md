@@ -174,8 +174,8 @@ that `write` saves all three editions, and that a crash during it never leaves a
 another run's review.
 
 Generated conversations, in which three speakers cut in on each other's repairs, are compared with a
-model, word for word and remark for remark in all three editions. Generated lines, with colons of
-every kind, are checked to be refused just if one is unclear. Others, with timestamps in every form,
-are checked to give each turn to its own speaker, and to have the same editions and review as with
-none, apart from the labels and the columns. A script runs a million words, which take about 2
+model, word for word and remark for remark in all three editions. Others, with timestamps in every
+form, are checked to give each turn to its own speaker, and to have the same editions and review as
+with none, apart from the labels and the columns. Generated lines, with colons of every kind, are
+checked to be refused just if one is unclear. A script runs a million words, which take about 2
 seconds and 550 MB.
