@@ -1,11 +1,14 @@
 # Notes
 
 ## Open questions
-- **Should `sixp--` or `nev—` be listed when it's removed, as `sixp-` is?** It isn't. A dash stops a
-  word from completing a repair, but only a hyphen makes it a cut-off word. Nor is a cut-off word
-  listed if only its last part could begin a number or a negative, as in `f-fif-` or `mid-fift-`.
-- **Should "ER", "mm" or "err" complete a repair?** None does, since each is spelled like a
-  hesitation. So `[cm + mm]` keeps both words, and is listed as unfinished.
+- **May a repetition be dropped if its second saying has no whole word,** as in `um um`, `wen- wen-`
+  or `went went—`? It may, since the same words are said again, though a marked `[wen- + wen-]`
+  would be unfinished.
+- **Should a drop let the light edition tidy a repair around it?** It doesn't, since a decision acts
+  only on the words that it quotes. With "um" dropped, `[I + um I]` gives `I— I`, where
+  `[I + {um} I]` gives `I`.
+- **Does a transcriber's `[?]` make the next turn an answer?** It does, as any question mark after
+  the label does, since a false alarm costs little.
 
 ## Rules that must always hold
 1. A tidied edition keeps the speaker's remaining words in their original order, and adds none.
@@ -14,11 +17,15 @@
 3. A removal that contains a negative or a number is always listed for review.
 4. One speaker's repair never removes another's words, and is never completed by them.
 5. The verbatim edition has every word.
-6. A suggestion never changes an edition, and a listed doubling is never suggested.
+6. A suggestion changes an edition only when a `drop` accepts it, and a listed doubling is never
+   suggested.
 7. Apart from the labels as printed and the columns in the review, a transcript gives the same
    editions and review however its timestamps are written, and with none.
 8. No edition is made from a transcript with an unclear line, as README.md defines that.
 9. Every remark in a label is in every edition, once and in order.
+10. A kept word is in every edition, and the verbatim edition is the same whatever is decided.
+11. A decision acts only on the words that it quotes. If any is refused, no edition or review is
+    printed or saved.
 
 ## Other rules
 Reading:
@@ -38,6 +45,7 @@ Reading:
 - A cut-off word may also end in a Unicode hyphen or a non-breaking one.
 - A whole word, which a repair needs, has a letter or a figure outside its notes, and no hyphen after
   the last of them. So `dro-[coughs]` and `*` complete nothing, and nor does `um[sighs]`.
+- "ER", "mm" and "err" are spelled like hesitations, so `[cm + mm]` is unfinished.
 - A dash isn't directly after a word if a space, a mark or other punctuation comes between, so
   `[a + b —]` and both repairs of `[a + [b + c]—]` are complete.
 - Each speaker's `)` closes their own latest open `(`, even in an earlier turn. In `[a + ([b + c])]`,
@@ -80,5 +88,24 @@ Review:
 - A cut-off word, or one that ends in an apostrophe, counts if its three or more letters could begin
   a negative, or a number with or without its ending, as `fourpe-` could. A word also counts if it's
   drawn out, as in "nooo", or has a note on it, as in `not[laughs]`.
+- For listing, a word that's directly followed by a dash is cut off, as `nev—` is, and a cut-off
+  word also counts by its last part, as `f-fif-` does.
+- Each label begins a turn, even the same speaker's, and the turn runs to the next label. Whatever
+  comes before the first label is a turn too, of a speaker of its own.
 - The suggestions are hesitations, cut-off words, and up to six words said twice in one sentence.
 - In a `--spare` file, `#` begins a comment, and a line that isn't a doubling is refused.
+
+Decisions:
+- A verb is in lower case. A line may be indented, even a comment.
+- A quote has every word from its first to its last, including fillers, abandoned words and notes.
+  All of those are named by the decision, and are a suggestion's words.
+- Marks count as punctuation in a quote, and so does a hyphen, an apostrophe or a sign at either end
+  of a word. What's inside a word has to match, so neither `were` nor `we re` fits "we're".
+- If a line has several `<<`, as a transcript's own words may, the first quote that fits is taken.
+- The usual doublings, such as "had had", are never suggested, so they can't be dropped.
+- A dropped hesitation's punctuation is the sentence's, as in `{um}?`. If both sayings of `um um`
+  are dropped, both go as hesitations.
+- The whole word after a dropped cut-off word is judged as a replacement's is, so it isn't a filler,
+  has no dash directly after it, and isn't in round brackets that open after the cut-off word. It
+  mustn't be dropped itself, and no `keep` can supply it.
+- Where a keep and a drop name one word, both are refused. A bad mark is reported before any decision.
