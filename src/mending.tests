@@ -147,6 +147,11 @@ test "a number keeps its own point and sign" {
   expect fluent(`It was [5 + –5] degrees.`) == "It was –5 degrees."
 }
 
+test "what's a number only for listing keeps no comma" {
+  word = each("f-fif-", "sixp—")
+  expect fluent("It cost, \{um,\} {word} lots") == "It cost {word} lots"
+}
+
 test "no comma is left dangling" {
   expect fluent(`The end, {you know}`) == "The end"
   expect fluent(`Yes. [laughs] {Um}, we left.`) == "Yes. [laughs] We left."

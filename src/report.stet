@@ -49,8 +49,8 @@ fn describe_removal(words: [Word], span: Span, level: Level) -> Text {
 
   lost = words[span.start..span.end]
   var kinds = List<Text>()
-  if lost.any(word => sensitive.is_negative(word.text)) { kinds.push("a negative") }
-  if lost.any(word => sensitive.is_number(word.text)) { kinds.push("a number") }
+  if lost.any(sensitive.may_be_negative) { kinds.push("a negative") }
+  if lost.any(sensitive.may_be_number) { kinds.push("a number") }
   "{lost[0].place}: the {level.name} edition drops {kinds.join(" and ")}: {in_context(words, span)}"
 }
 

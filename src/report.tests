@@ -33,6 +33,25 @@ test "a number is listed with an ending, or cut off in one" {
   expect listed("[{each("fourpe-", "fiver")} + a pound]", :fluent).size == 1
 }
 
+test "a word that a dash cuts off is listed, and so is a cut-off word's last part" {
+  stop = each("-", "\u{2011}", "--", "–", "—", "-—", "[coughs]—")
+  (said, kind) = each(
+    ("sixp", "a number"),
+    ("f-fif", "a number"),
+    ("mid-fift", "a number"),
+    ("Nev", "a negative"),
+    ("nevvv", "a negative"),
+    ("d-didn'", "a negative"),
+  )
+  expect listed("[{said}{stop} + yes]", :fluent)
+    == ["1:2: the fluent edition drops {kind}: <<{said}{stop}>> yes"]
+}
+
+test "a word isn't listed for its beginning unless it's cut off there" {
+  said = each("nev —", "nev,—", "f-fif", "fif-fa-", "f-fi-", "went—", "uh-—")
+  expect listed("[{said} + yes]", :fluent).is_empty()
+}
+
 test "each edition lists only its own removals" {
   text = `{um} [we + we] had [two + three]`
   expect listed(text, each(Level.verbatim, Level.light)).is_empty()

@@ -7,7 +7,7 @@ import ./transcript { Repair, Transcript, Word }
 pub data Span { start: Size, end: Size }
 
 pub fn is_sensitive(word: Word) -> Bool {
-  sensitive.is_negative(word.text) or sensitive.is_number(word.text)
+  sensitive.may_be_negative(word) or sensitive.may_be_number(word)
 }
 
 // Returns the whole run of removed words around the one at `at`.

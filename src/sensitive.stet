@@ -1,6 +1,7 @@
 // Recognizes negatives and numbers, whose loss could change what a speaker is taken to have said.
 // A false alarm only costs a reviewer a moment, so every doubt is settled by saying yes.
 import unicode
+import ./transcript { Word }
 import ./vocabulary
 
 const negatives = vocabulary.word_set("""
@@ -108,4 +109,28 @@ pub fn is_number(word: Str) -> Bool {
     or has_part(word, is_roman_numeral)
     or readings(word)
       .any(key => has_part(key, part => numbers.has(part)) or is_cut_off_at(key, number_starts))
+}
+
+// Returns what was said of a word that's cut off by a hyphen or a dash, and of its last part, such
+// as the "fif" of "f-fif-".
+fn unfinished_parts(word: Word) -> List<Text> {
+  var parts = List<Text>()
+  if not word.has_dash and not word.text.chars.any(c => c is '-' | '‐' | '‑') { return parts }
+  for key in readings(word.text) {
+    if not word.has_dash and not key.ends_with("-") { continue }
+    said = unicode.trim_where(key, c => c is '-' | '\'')
+    parts.push(said)
+    parts.push(unicode.split_suffix_where(said, c => unicode.is_letter(c) or c == '\'').1)
+  }
+
+  parts
+}
+
+// These two are for listing, and say yes to more than the tests that mending goes by.
+pub fn may_be_negative(word: Word) -> Bool {
+  is_negative(word.text) or unfinished_parts(word).any(part => negative_starts.has(part))
+}
+
+pub fn may_be_number(word: Word) -> Bool {
+  is_number(word.text) or unfinished_parts(word).any(part => number_starts.has(part))
 }
