@@ -7,8 +7,12 @@ import ./report
 import ./stumbles
 import ./transcript { Transcript, Word, are_in_place }
 
-// An edition can't be had without the list of its risky removals.
-pub type Edition { pub readonly text: Text, pub readonly risky_removals: List<Text> }
+// An edition can't be had without the lists of its risky removals and its lost answers.
+pub type Edition {
+  pub readonly text: Text,
+  pub readonly risky_removals: List<Text>,
+  pub readonly lost_answers: List<Text>,
+}
 
 spec fn kept_positions(removed: [Bool], count: Int) -> [Int] {
   range_list(0, count).filter(at => not removed[at])
@@ -49,5 +53,6 @@ pub fn make(transcript: Transcript, level: Level) -> Edition {
   Edition {
     text: layout.print(transcript.paragraphs, remaining_words(transcript, level)),
     risky_removals: report.removals(transcript, level),
+    lost_answers: report.lost_answers(transcript, level),
   }
 }

@@ -22,7 +22,7 @@ type Command =
   | verbatim(file: cli.File?)  // print every word
   | light(file: cli.File?)     // print it without hesitations and repetitions
   | fluent(file: cli.File?)    // print it without fillers and abandoned words
-  // list risky removals, unfinished repairs and unmarked stumbles
+  // list risky removals, lost answers, unfinished repairs and unmarked stumbles
   | review(file: cli.File?, Review)
   | write(file: cli.File, Write)  // save all three editions and the review
 
@@ -99,6 +99,7 @@ fn print_edition(transcript: Transcript, level: Level) {
 
   made = edition.make(transcript, level)
   list_for_review(made.risky_removals)
+  list_for_review(made.lost_answers)
   list_for_review(report.unfinished_repairs(transcript))
   io.write_stdout(made.text)
 }

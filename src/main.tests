@@ -33,6 +33,8 @@ const interview_review = """
   Removals with a negative or a number (1)
     1:31: the fluent edition drops a number: Um, we we left in <<1952>> 1953.
 
+  Lost answers (0)
+
   Unfinished repairs (0)
 
   Possible stumbles with no marks (0)
@@ -46,6 +48,8 @@ test "the review covers both tidied editions" with scenarios {
       Removals with a negative or a number (2)
         1:2: the light edition drops a negative: <<no>> no the the end
         1:2: the fluent edition drops a negative: <<no>> no the the end
+
+      Lost answers (0)
 
       Unfinished repairs (1)
         1:19: this repair is never closed, so it removes nothing
@@ -159,7 +163,8 @@ test "an interruption whose label has a timestamp can't complete a repair" with 
     unfinished = "00:12:01 ANN: I [went to Leeds +\n00:12:04 BOB: Where?\n00:12:06 ANN: \{um\}].\n"
     expect run_command("fluent", input: unfinished) == CommandResult {
       stdout: "00:12:01 ANN: I went to Leeds—\n00:12:04 BOB: Where?\n",
-      stderr: "review: 1:17: this repair has no replacement, so it removes nothing\n",
+      stderr: "review: 3:16: the fluent edition drops an answer: <<um.>>\n"
+        + "review: 1:17: this repair has no replacement, so it removes nothing\n",
     }
 
     closed_by_bob = "00:12:01 ANN: [He said +\n00:12:04 BOB: she said] yes.\n"
@@ -179,8 +184,8 @@ test "a timestamp goes with its label, and isn't a removed number" with scenario
 
     write_file("t.txt", raid)
     expect run_command("review t.txt") == CommandResult {
-      stdout: "Removals with a negative or a number (0)\n\nUnfinished repairs (0)\n\n"
-        + "Possible stumbles with no marks (0)\n",
+      stdout: "Removals with a negative or a number (0)\n\nLost answers (0)\n\n"
+        + "Unfinished repairs (0)\n\nPossible stumbles with no marks (0)\n",
     }
   })
 }
@@ -212,5 +217,49 @@ test "a turn whose label is missed inside a repair stops every command" with sce
     timed =
       run_command("review", input: "ANN: We left in [May +\n0:04,500 BOB:When?\nANN: June].\n")
     expect timed.exit_code == 1 and timed.stdout == "" and timed.stderr.contains("stdin:2:13: ")
+  })
+}
+
+const questions = """
+  INT: Did you like her? Mrs. Harding, I mean.
+  ANN: \{Mm-hm.\}
+  INT: Did she hit you?
+  ANN: [sighs] \{Uh-uh.\}
+  INT: Were you hungry?
+  ANN: \{Mm.\}
+  INT: I see.
+  ANN: \{Mm-hm.\}
+  INT: And Tom?
+  ANN: \{Um,\} he [nev— + always] ate.
+
+  """
+
+test "the review lists the lost answers of both tidied editions" with scenarios {
+  with_tool(() => {
+    stdout = """
+      Removals with a negative or a number (2)
+        4:15: the fluent edition drops a negative: [sighs] <<Uh-uh.>>
+        10:16: the fluent edition drops a negative: Um, he <<nev—>> always ate.
+
+      Lost answers (4)
+        6:7: the light edition drops an answer: <<Mm.>>
+        2:7: the fluent edition drops an answer: <<Mm-hm.>>
+        4:15: the fluent edition drops an answer: [sighs] <<Uh-uh.>>
+        6:7: the fluent edition drops an answer: <<Mm.>>
+
+      Unfinished repairs (0)
+
+      Possible stumbles with no marks (0)
+
+      """
+    expect run_command("review", input: questions) == CommandResult { stdout }
+  })
+}
+
+test "an edition's own lost answers go to standard error" with scenarios {
+  with_tool(() => {
+    expect run_command("verbatim", input: questions).stderr == ""
+    expect run_command("light", input: questions).stderr
+      == "review: 6:7: the light edition drops an answer: <<Mm.>>\n"
   })
 }

@@ -43,15 +43,18 @@ fn in_context(words: [Word], span: Span) -> Text {
   side_by_side(side_by_side(quote(before), marked(words, span)), quote(after))
 }
 
-fn describe_removal(words: [Word], span: Span, level: Level) -> Text {
+fn describe_removal(words: [Word], span: Span, level: Level, loss: Str) -> Text {
   claim result.starts_with("{words[span.start].place}: the {level.name} edition drops ")
   claim result.contains(marked(words, span))
 
-  lost = words[span.start..span.end]
+  "{words[span.start].place}: the {level.name} edition drops {loss}: {in_context(words, span)}"
+}
+
+fn risks_in(lost: [Word]) -> Text {
   var kinds = List<Text>()
   if lost.any(sensitive.may_be_negative) { kinds.push("a negative") }
   if lost.any(sensitive.may_be_number) { kinds.push("a number") }
-  "{lost[0].place}: the {level.name} edition drops {kinds.join(" and ")}: {in_context(words, span)}"
+  kinds.join(" and ")
 }
 
 pub fn removals(transcript: Transcript, level: Level) -> List<Text> {
@@ -66,8 +69,14 @@ pub fn removals(transcript: Transcript, level: Level) -> List<Text> {
       )
   }
 
+  words = transcript.words
   review.risky_removals(transcript, level)
-    .map(span => describe_removal(transcript.words, span, level))
+    .map(span => describe_removal(words, span, level, risks_in(words[span.start..span.end])))
+}
+
+pub fn lost_answers(transcript: Transcript, level: Level) -> List<Text> {
+  review.lost_answers(transcript, level)
+    .map(span => describe_removal(transcript.words, span, level, "an answer"))
 }
 
 pub fn unfinished_repairs(transcript: Transcript) -> List<Text> {
@@ -99,8 +108,10 @@ pub fn full(transcript: Transcript, doublings: Doublings) -> Text {
   }
 
   risky = removals(transcript, :light) + removals(transcript, :fluent)
+  lost = lost_answers(transcript, :light) + lost_answers(transcript, :fluent)
   [
     section("Removals with a negative or a number", risky),
+    section("Lost answers", lost),
     section("Unfinished repairs", unfinished_repairs(transcript)),
     section("Possible stumbles with no marks", suggestions(transcript, doublings)),
   ].join("\n")

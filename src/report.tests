@@ -79,6 +79,36 @@ test "making one line changes only white space and what isn't safe to show" (tex
       .map(c => if c.is_unsafe_to_print() { '\u{fffd}' } else { c })
 }
 
+fn lost(text: Str) -> List<Text> { lost_answers(marks.read(text), :fluent) }
+
+test "each removal in a lost answer is listed, in all of its paragraphs" {
+  expect lost("A: Why?\n\nTell me.\nB: \{Um,\} [sighs] \{well.\}\n\n[We +\nA: Go on.\nB: I] left.")
+    == [
+      "4:5: the fluent edition drops an answer: <<Um,>> [sighs] well.",
+      "4:19: the fluent edition drops an answer: Um, [sighs] <<well.>>",
+      "6:2: the fluent edition drops an answer: <<We>>",
+    ]
+}
+
+test "a question mark anywhere in the turn before makes an answer" {
+  question = each("A: Why? I see.", "A: ?", `A: {eh?}`, "A: Leeds [?]", "A: So.\n\nWhy?", "Why?")
+  expect lost("{question}\nB (nods): \{Mm.\}").size == 1
+}
+
+test "nothing is listed unless the turn is an answer, and all of it goes" {
+  expect lost(
+    each(
+      "A: I see.\nB: \{Mm?\}",
+      "A: Why?\na: \{Mm.\}",
+      "A: Why?\n\n\{Mm.\}",
+      "A: Why?\nC:\nB: \{Mm.\}",
+      "A: Why?\nB: Well.\nB: \{Mm.\}",
+      "A: Why?\nB: \{Mm.\}\n\nRain.",
+      "A: Why?\nB: [sighs]",
+    )
+  ).is_empty()
+}
+
 test "unfinished repairs are listed in order" {
   expect unfinished_repairs(marks.read(`[a + [b + {um}] [c + d]`)) == [
     "1:1: this repair is never closed, so it removes nothing",

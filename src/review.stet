@@ -1,4 +1,5 @@
 // Finds what an editor should look at before trusting a tidied edition.
+import ./answers
 import ./removal { Level }
 import ./sensitive
 import ./transcript { Repair, Transcript, Word }
@@ -23,6 +24,17 @@ fn removal_around(words: [Word], removed: [Bool], at: Size) -> Span {
   Span { start, end }
 }
 
+// Returns each removal that has a word to list.
+fn removals_with(words: [Word], removed: [Bool], is_listed: fn(Word) -> Bool) -> List<Span> {
+  var spans = List<Span>()
+  for at, word in words {
+    if spans.last() is some(latest) and latest.start <= at < latest.end { continue }
+    if removed[at] and is_listed(word) { spans.push(removal_around(words, removed, at)) }
+  }
+
+  spans
+}
+
 // Returns each of the edition's removals that contains a negative or a number.
 pub fn risky_removals(transcript: Transcript, level: Level) -> List<Span> {
   claim every at, word in transcript.words {
@@ -37,16 +49,25 @@ pub fn risky_removals(transcript: Transcript, level: Level) -> List<Span> {
       and every at in span.start..span.end { removal.find_removed(transcript, level)[at] }
   }
 
+  removals_with(transcript.words, removal.find_removed(transcript, level), is_sensitive)
+}
+
+// Returns each of the edition's removals in an answer that has nothing left but notes.
+pub fn lost_answers(transcript: Transcript, level: Level) -> List<Span> {
+  answer_of = answers.find(transcript.paragraphs)
+  if answer_of.all(answer => answer is none) { return [] }
+
   removed = removal.find_removed(transcript, level)
-  var spans = List<Span>()
+  var surviving = Set<Size>()
   for at, word in transcript.words {
-    if spans.last() is some(latest) and latest.start <= at < latest.end { continue }
-    if removed[at] and is_sensitive(word) {
-      spans.push(removal_around(transcript.words, removed, at))
+    if not removed[at] and word.role != :note and answer_of[word.paragraph] is some(answer) {
+      surviving.add(answer)
     }
   }
 
-  spans
+  removals_with(transcript.words, removed, word => {
+    answer_of[word.paragraph] is some(answer) and not surviving.has(answer)
+  })
 }
 
 pub fn unfinished_repairs(transcript: Transcript) -> List<Repair> {
