@@ -23,7 +23,7 @@ fn as_written(words: [Word]) -> Text {
 }
 
 // Makes the text one line that's safe to show on a terminal.
-fn one_line(text: Str) -> Text { printf.replace_control_chars(unicode.words(text).join(" ")) }
+pub fn one_line(text: Str) -> Text { printf.replace_control_chars(unicode.words(text).join(" ")) }
 
 fn quote(words: [Word]) -> Text { one_line(as_written(words)) }
 

@@ -53,7 +53,7 @@ pub fn is_punctuation(c: Char) -> Bool {
   c is '.' | ',' | ';' | ':' | '?' | '!' | '…' or is_dash(c) or is_shaped_to_open(c) or is_closer(c)
 }
 
-fn is_word_char(c: Char) -> Bool {
+pub fn is_word_char(c: Char) -> Bool {
   not (c.is_space() or is_punctuation(c) or mark_of(c) is not none)
 }
 

@@ -1,0 +1,64 @@
+// Finds which of the transcript's words a decision quotes.
+import unicode
+import ./report
+import ./review { Span }
+import ./tokens
+import ./transcript { Word }
+import ./vocabulary
+
+// The review closes up white space and replaces control characters, and its quotes have to fit.
+fn comparable(text: Str) -> Text {
+  vocabulary.key(report.one_line(text)).replace("\u{fffd}", "")
+}
+
+fn without_punctuation(word: Word) -> Text {
+  unicode.trim_where(comparable(word.text), c => c.is_space() or tokens.is_punctuation(c))
+}
+
+// Returns what follows `word`, if it's the quote's next word.
+fn after_word(quote: Str, word: Str) -> Str? {
+  from quote
+
+  var rest = quote
+  while not rest.starts_with(">>") {
+    if rest.strip_prefix(word) is some(after) {
+      goes_on = after.chars.first() is some(c) and tokens.is_word_char(c)
+      if not goes_on or after.starts_with(">>") { return after }
+    }
+
+    skipped = try rest.chars.first()
+    if tokens.is_word_char(skipped) { return none }
+    rest = rest[skipped.utf8_size()..]
+  }
+
+  none
+}
+
+// `quote` is all that follows a <<. It's matched against the words, and not cut into words itself,
+// since only the marks may have parted them, as in "[Tom + John]'s".
+fn fit(words: [Word], start: Size, quote: Str) -> Span? {
+  var rest = quote, end = start
+  for at in start..words.size {
+    if words[at].paragraph != words[start].paragraph { break }
+    word = without_punctuation(words[at])
+    if word.is_empty() { continue }
+    rest = after_word(rest, word) else break
+    end = at + 1
+  }
+
+  is_used_up = unicode.split_prefix_where(rest, c => not tokens.is_word_char(c)).1.starts_with(">>")
+  if is_used_up and end > start { Span { start, end } } else { none }
+}
+
+// Returns the words from `start` on that the text has between << and >>. A line of the review may
+// have other such marks, where the transcript's own words do, so each << is tried.
+pub fn find_quoted(words: [Word], start: Size, text: Str) -> Span? {
+  line = comparable(text)
+  for at in 0..line.size {
+    if line.bytes[at..].starts_with("<<") and fit(words, start, line[at + 2..]) is some(span) {
+      return span
+    }
+  }
+
+  none
+}
