@@ -3,6 +3,7 @@ import cli
 import io
 import system
 import unix { Stderr }
+import ./decisions
 import ./doublings { Doublings }
 import ./edition
 import ./folder
@@ -16,7 +17,10 @@ claim never uses Stdout except [print_edition, print_review, cli.read, cli.repor
 claim never uses files except [files.read, folder.save]
 
 // Makes readable editions of a transcript that has marks for [repairs + repairs] and {fillers}.
-data Options { command: Command }
+data Options {
+  decisions: cli.File?,  // an editor's decisions, one on each line, such as keep 2:7 <<Mm-hm.>>
+  command: Command,
+}
 
 type Command =
   | verbatim(file: cli.File?)  // print every word
@@ -35,7 +39,7 @@ data Review {
   spare: cli.File?,  // more doublings not to suggest, one on each line
 }
 
-Options is cli.Cli { command as "COMMAND" }
+Options is cli.Cli { decisions as "--decisions FILE", command as "COMMAND" }
 Write is cli.Cli { out as "-o --out FOLDER" }
 
 table Trouble | exit_code: u8 {
@@ -44,20 +48,24 @@ table Trouble | exit_code: u8 {
   lost_output | 3
 }
 
-data Failure { trouble: Trouble, message: Text }
+data Failure { trouble: Trouble, messages: List<Text> }
+
+fn Failure.new(trouble: Trouble, message: Str) -> Failure {
+  Failure { trouble, messages: [message] }
+}
 
 fn name_of(file: cli.File?) -> Text { file?.text() else "stdin" }
 
 // Reads standard input if there's no file.
 fn read_text(file: cli.File?) -> Text {
   bytes = io.reader_or_stdin(file?.path()).read_all() catch e {
-    fail Failure { trouble: :bad_input, message: "{e.unquoted()}" }
+    fail Failure(:bad_input, "{e.unquoted()}")
   }
 
-  bytes.into_text() else fail Failure { trouble: :bad_input, message: "{name_of(file)}: not UTF-8" }
+  bytes.into_text() else fail Failure(:bad_input, "{name_of(file)}: not UTF-8")
 }
 
-fn read_transcript(file: cli.File?) -> Transcript {
+fn read_marks(file: cli.File?) -> Transcript {
   claim if succeeds {
     any read_text(from) returned text {
       from == file and marks.read(text) returns read and result == read
@@ -65,7 +73,18 @@ fn read_transcript(file: cli.File?) -> Transcript {
   }
 
   marks.read(read_text(file)) catch marks.BadMark(e) {
-    fail Failure { trouble: :bad_marks, message: "{name_of(file)}:{e.place}: {e.problem.message}" }
+    fail Failure(:bad_marks, "{name_of(file)}:{e.place}: {e.problem.message}")
+  }
+}
+
+fn read_transcript(file: cli.File?, decisions_file: cli.File?) -> Transcript {
+  transcript = read_marks(file)
+  if decisions_file is none { return transcript }
+
+  decisions.apply(transcript, read_text(decisions_file)) catch decisions.Refused(e) {
+    name = name_of(decisions_file)
+    messages = e.refusals.map(refusal => "{name}:{refusal.line}: {refusal.problem.message}")
+    fail Failure { trouble: :bad_input, messages }
   }
 }
 
@@ -73,7 +92,7 @@ fn read_doublings(file: cli.File?) -> Doublings {
   list = if file is none { "" } else { read_text(file) }
   Doublings(list) catch e {
     message = "{name_of(file)}:{e.line}: expected words that are said twice, such as had had"
-    fail Failure { trouble: :bad_input, message }
+    fail Failure(:bad_input, message)
   }
 }
 
@@ -84,7 +103,7 @@ fn list_for_review(lines: [Text]) {
 
   for line in lines {
     if Stderr.write("review: {line}\n") is :failed(_) {
-      fail Failure { trouble: :lost_output, message: "the list for review couldn't be written" }
+      fail Failure(:lost_output, "the list for review couldn't be written")
     }
   }
 }
@@ -110,27 +129,24 @@ fn print_review(transcript: Transcript, doublings: Doublings) {
   io.write_stdout(report.full(transcript, doublings))
 }
 
-fn write_all(file: cli.File, options: Write) {
-  transcript = read_transcript(file)
+fn write_all(file: cli.File, decisions_file: cli.File?, options: Write) {
+  transcript = read_transcript(file, decisions_file)
   doublings = read_doublings(options.spare)
   stem = folder.stem_of(file.text())
-  for input in [some(file), options.spare] {
+  for input in [some(file), decisions_file, options.spare] {
     if input is some(named) and folder.would_replace(options.out.path(), stem, named.path()) {
-      fail Failure {
-        trouble: :bad_input,
-        message: "{named.text()}: an output would replace this file",
-      }
+      fail Failure(:bad_input, "{named.text()}: an output would replace this file")
     }
   }
 
   folder.save(options.out.path(), stem, transcript, doublings)
 }
 
-fn run(command: Command) {
+fn run(command: Command, decisions_file: cli.File?) {
   // Each command does its own job, on the transcript that was read from its file.
   claim if succeeds {
-    any read_transcript(from) returned transcript {
-      match command {
+    any read_transcript(from, decided_by) returned transcript {
+      decided_by == decisions_file and match command {
         :verbatim(file) => from == file and print_edition(transcript, :verbatim) returned _
         :light(file) => from == file and print_edition(transcript, :light) returned _
         :fluent(file) => from == file and print_edition(transcript, :fluent) returned _
@@ -141,24 +157,26 @@ fn run(command: Command) {
   }
 
   match command {
-    :verbatim(file) => print_edition(read_transcript(file), :verbatim)
-    :light(file) => print_edition(read_transcript(file), :light)
-    :fluent(file) => print_edition(read_transcript(file), :fluent)
-    :write(file, options) => write_all(file, options)
-    :review(file, review) => print_review(read_transcript(file), read_doublings(review.spare))
+    :verbatim(file) => print_edition(read_transcript(file, decisions_file), :verbatim)
+    :light(file) => print_edition(read_transcript(file, decisions_file), :light)
+    :fluent(file) => print_edition(read_transcript(file, decisions_file), :fluent)
+    :write(file, options) => write_all(file, decisions_file, options)
+    :review(file, review) =>
+      print_review(read_transcript(file, decisions_file), read_doublings(review.spare))
   }
 }
 
 fn stop(failure: Failure) -> u8 {
-  io.report(failure.trouble.exit_code, "cleanread: {system.unquoted_line(failure.message)}")
+  for message in failure.messages { Log.line("cleanread: {system.unquoted_line(message)}") }
+  failure.trouble.exit_code
 }
 
 fn main() -> u8 {
   options = cli.read<Options>("cleanread") catch e { return cli.report(e) }
-  run(options.command) catch e {
+  run(options.command, options.decisions) catch e {
     return match e {
       Failure(failure) => stop(failure)
-      io.Error(error) => stop(Failure { trouble: :lost_output, message: "{error.unquoted()}" })
+      io.Error(error) => stop(Failure(:lost_output, "{error.unquoted()}"))
     }
   }
 

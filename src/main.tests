@@ -263,3 +263,65 @@ test "an edition's own lost answers go to standard error" with scenarios {
       == "review: 6:7: the light edition drops an answer: <<Mm.>>\n"
   })
 }
+
+test "kept words stay in an edition" with scenarios {
+  with_tool(() => {
+    write_file(
+      "d.txt",
+      """
+        # Second reading
+
+        keep 4:16: the fluent edition drops a number: Um, in <<1952, sorry,>> 1953. We never hardly ate
+        keep 2:7 <<mm-hm>>
+        keep 4:65 <<jam>>
+        keep 5:7 <<Right.>>
+        keep 2:7 <<Mm-hm.>>
+
+        """,
+    )
+    input = "INT: Did you like her?\nANN: \{Mm-hm.\}\nINT: When was that?\n"
+      + "ANN: \{Um,\} in [1952, + \{sorry,\} 1953]. We [never + hardly] ate [jam + meat]. We went\n"
+      + "INT: \{Right.\}\nANN: to Leeds.\n"
+    expect run_command("fluent --decisions d.txt", input: input) == CommandResult {
+      stdout: "INT: Did you like her?\nANN: Mm-hm.\nINT: When was that?\n"
+        + "ANN: In 1952, sorry, 1953. We hardly ate jam— meat. We went\n"
+        + "INT: Right.\nANN: to Leeds.\n",
+      stderr: "review: 4:44: the fluent edition drops a negative: "
+        + "in 1952, sorry, 1953. We <<never>> hardly ate jam meat. We\n",
+    }
+  })
+}
+
+test "refused decisions stop every command, and each is reported" with scenarios {
+  with_tool(() => {
+    write_file("t.txt", "ANN: We had [five + six] rooms.\n")
+    write_file("d.txt", "keep 1:6 <<We>>\nkeep 1:13 <<five>>\nkeep 1:14 <<four>>\n")
+    for command in ["verbatim", "light", "fluent", "review", "write --out out"] {
+      expect run_command("{command} t.txt --decisions d.txt") == CommandResult {
+        exit_code: 2,
+        stderr: "cleanread: d.txt:2: no word of the transcript begins at this place\n"
+          + "cleanread: d.txt:3: these aren't the transcript's next words from this place, "
+          + "in one paragraph\n",
+      }
+    }
+
+    expect read_file("out/t.review.txt") is none
+    expect run_command("light t.txt --decisions x")
+      == CommandResult { exit_code: 2, stderr: "cleanread: x: no such file or folder\n" }
+  })
+}
+
+test "write applies the decisions, and never replaces their file" with scenarios {
+  with_tool(() => {
+    write_file("ann.review.txt", "keep 1:31 <<1952>>")
+    expect run_command("write ann.txt --out . --decisions ann.review.txt") == CommandResult {
+      exit_code: 2,
+      stderr: "cleanread: ann.review.txt: an output would replace this file\n",
+    }
+
+    expect read_file("ann.review.txt") == "keep 1:31 <<1952>>"
+    expect run_command("write ann.txt --out out --decisions ann.review.txt") == CommandResult {}
+    expect read_file("out/ann.fluent.txt") == "ANN: We left in 1952— 1953.\n"
+    expect (read_file("out/ann.review.txt") else "").contains("or a number (0)")
+  })
+}

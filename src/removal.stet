@@ -90,8 +90,8 @@ fn is_unwanted_filler(word: Word, level: Level) -> Bool {
   }
 }
 
-// Returns a flag for each word, which is true if the edition leaves it out.
-pub fn find_removed(transcript: Transcript, level: Level) -> List<Bool> {
+// Returns a flag for each word, which is true if the edition would leave it out by the marks alone.
+pub fn find_marked(transcript: Transcript, level: Level) -> List<Bool> {
   claim result.size == transcript.words.size
 
   // A word goes only if it's a filler, or its own speaker abandoned it and completed the repair.
@@ -142,6 +142,21 @@ pub fn find_removed(transcript: Transcript, level: Level) -> List<Bool> {
     if level == :light and not repetitions.is_repetition(repair, words, removed) { continue }
     for at in repair.start..repair.break_at {
       if words[at].speaker == repair.speaker and words[at].role == :speech { removed[at] = true }
+    }
+  }
+
+  removed
+}
+
+// Returns a flag for each word, which is true if the edition leaves it out.
+pub fn find_removed(transcript: Transcript, level: Level) -> List<Bool> {
+  claim result.size == transcript.words.size
+
+  var removed = find_marked(transcript, level)
+  for at, ruling in transcript.rulings {
+    match ruling {
+      :undecided => {}
+      :kept => removed[at] = false
     }
   }
 

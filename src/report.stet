@@ -88,7 +88,8 @@ pub fn unfinished_repairs(transcript: Transcript) -> List<Text> {
 
 pub fn suggestions(transcript: Transcript, doublings: Doublings) -> List<Text> {
   words = transcript.words
-  stumbles.find(transcript, doublings).map(stumble => {
+  open = stumbles.find(transcript, doublings).filter(stumble => not stumble.is_settled(transcript))
+  open.map(stumble => {
     "{words[stumble.span.start].place}: {stumble.kind.description}: {in_context(words, stumble.span)}"
   })
 }

@@ -29,7 +29,7 @@ fn ends_clause(word: Word) -> Bool {
 
 // Leaves out notes, and whatever the marks already remove.
 fn sentences_of(transcript: Transcript) -> List<Sentence> {
-  removed = removal.find_removed(transcript, :fluent)
+  removed = removal.find_marked(transcript, :fluent)
   var found = List<Sentence>(), current = Sentence {}
   for at, word in transcript.words {
     if not removed[at] and word.role == :speech {
@@ -63,6 +63,7 @@ fn kind_of_word(keys: [Text]) -> Kind? {
   if vocabulary.is_hesitation(keys[0]) and keys[0] != "mm" { :hesitation } else { none }
 }
 
+// The editor's decisions play no part in this.
 pub fn find(transcript: Transcript, doublings: Doublings) -> List<Stumble> {
   var stumbles = List<Stumble>()
   for sentence in sentences_of(transcript) {
@@ -85,4 +86,8 @@ pub fn find(transcript: Transcript, doublings: Doublings) -> List<Stumble> {
   }
 
   stumbles
+}
+
+pub fn Stumble.is_settled(self, transcript: Transcript) -> Bool {
+  transcript.rulings[@span.start..@span.end].all(ruling => ruling == :kept)
 }

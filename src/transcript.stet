@@ -80,11 +80,15 @@ pub spec fn are_in_place(words: [Word], paragraphs: [Paragraph]) -> Bool {
   }
 }
 
+// What the editor has decided about a word.
+pub type Ruling = undecided | kept
+
 pub type Transcript {
   pub readonly paragraphs: List<Paragraph>,
   pub readonly words: List<Word>,
   pub readonly repairs: List<Repair>,  // An inner repair comes before the one that holds it.
-} where repairs.all(repair => repair.end <= words.size)
+  pub readonly rulings: List<Ruling>,  // There's one for each word.
+} where repairs.all(repair => repair.end <= words.size) and rulings.size == words.size
   claim follow_labels(@paragraphs) and are_in_place(@words, @paragraphs)
 
 pub fn Transcript.new(
@@ -94,5 +98,10 @@ pub fn Transcript.new(
 ) -> Transcript {
   proved require follow_labels(paragraphs) and are_in_place(words, paragraphs)
 
-  Transcript { paragraphs, words, repairs }
+  rulings = List.filled(words.size, Ruling.undecided)
+  Transcript { paragraphs, words, repairs, rulings }
+}
+
+pub fn Transcript.with_rulings(take self, take rulings: List<Ruling>) -> Transcript {
+  Transcript { ..self, rulings }
 }

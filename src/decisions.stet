@@ -1,0 +1,79 @@
+// Reads an editor's decisions, and applies either all of them or none.
+import unicode
+import ./fitting
+import ./line_endings
+import ./paragraphs { Place }
+import ./review { Span }
+import ./transcript { Ruling, Transcript, Word }
+
+pub table Problem | message: Str {
+  malformed       | "expected a decision, such as keep 2:7 <<Mm-hm.>>"
+  no_word         | "no word of the transcript begins at this place"
+  other_words     | "these aren't the transcript's next words from this place, in one paragraph"
+}
+
+pub data Refusal { line: Int, problem: Problem }
+pub data Refused { refusals: List<Refusal> }
+
+type Verb = keep
+
+// What one line of the file says.
+type Line = skipped | decision(Verb, Span) | faulty(Problem)
+
+// Returns the place that the text begins with, and what follows it.
+fn split_place(text: Str) -> (Place, Str)? {
+  (line, rest) = text.cut(':')
+  (column, after) = unicode.split_prefix_where(try rest, c => c.is_digit())
+  (Place { line: Int(try line.parse_digits(10)), column: Int(try column.parse_digits(10)) }, after)
+}
+
+fn read_line(line: Str, words: [Word], starts: Map<Place, Size>) -> Line {
+  if line.is_empty() or line.starts_with("#") { return :skipped }
+  (name, rest) = unicode.split_prefix_where(line, c => not c.is_space())
+  verb = Verb.from_name(name) else return :faulty(:malformed)
+  (place, quote) = split_place(unicode.trim(rest)) else return :faulty(:malformed)
+  if not (quote.cut_text("<<").1 else "").contains(">>") { return :faulty(:malformed) }
+
+  start = starts.get(place) else return :faulty(:no_word)
+  span = fitting.find_quoted(words, start, quote) else return :faulty(:other_words)
+  :decision(verb, span)
+}
+
+fn read(text: Str, words: [Word]) -> List<Line> {
+  // An empty note isn't written anywhere, and may share the place of a word that is.
+  var starts = Map<Place, Size>()
+  for at, word in words {
+    if not word.text.is_empty() { starts[word.place] = at }
+  }
+
+  line_endings.unify(text)
+    .trim_prefix("\u{feff}")
+    .lines()
+    .map(line => read_line(unicode.trim(line), words, starts))
+}
+
+// Returns a flag for each word, which is true if a decision with this verb names it.
+fn named_by(verb: Verb, lines: [Line], word_count: Size) -> List<Bool> {
+  var named = List.filled(word_count, false)
+  for line in lines {
+    if line is :decision(own, span) and own == verb {
+      for at in span.start..span.end { named[at] = true }
+    }
+  }
+
+  named
+}
+
+pub fn apply(take transcript: Transcript, text: Str) -> Transcript {
+  lines = read(text, transcript.words)
+  var refusals = List<Refusal>()
+  for index, line in lines {
+    if line is :faulty(problem) { refusals.push(Refusal { line: index + 1, problem }) }
+  }
+
+  if not refusals.is_empty() { fail Refused { refusals } }
+
+  rulings: List<Ruling> = named_by(:keep, lines, transcript.words.size)
+    .map(is_kept => if is_kept { Ruling.kept } else { :undecided })
+  transcript.with_rulings(rulings)
+}
