@@ -1,21 +1,27 @@
 // Reads an editor's decisions, and applies either all of them or none.
 import unicode
+import ./doublings { Doublings }
+import ./drops
 import ./fitting
 import ./line_endings
 import ./paragraphs { Place }
 import ./review { Span }
-import ./transcript { Ruling, Transcript, Word }
+import ./stumbles
+import ./transcript { Transcript, Word }
 
 pub table Problem | message: Str {
   malformed       | "expected a decision, such as keep 2:7 <<Mm-hm.>>"
   no_word         | "no word of the transcript begins at this place"
   other_words     | "these aren't the transcript's next words from this place, in one paragraph"
+  not_suggested   | "no suggestion has just this place and these words"
+  not_replaced    | "no whole word follows this cut-off word in its sentence"
+  contested       | "a word here is named by both a keep and a drop"
 }
 
 pub data Refusal { line: Int, problem: Problem }
 pub data Refused { refusals: List<Refusal> }
 
-type Verb = keep
+type Verb = keep | drop
 
 // What one line of the file says.
 type Line = skipped | decision(Verb, Span) | faulty(Problem)
@@ -24,7 +30,7 @@ type Line = skipped | decision(Verb, Span) | faulty(Problem)
 fn split_place(text: Str) -> (Place, Str)? {
   (line, rest) = text.cut(':')
   (column, after) = unicode.split_prefix_where(try rest, c => c.is_digit())
-  (Place { line: Int(try line.parse_digits(10)), column: Int(try column.parse_digits(10)) }, after)
+  (Place { line: try line.parse_digits(10), column: try column.parse_digits(10) }, after)
 }
 
 fn read_line(line: Str, words: [Word], starts: Map<Place, Size>) -> Line {
@@ -66,14 +72,36 @@ fn named_by(verb: Verb, lines: [Line], word_count: Size) -> List<Bool> {
 
 pub fn apply(take transcript: Transcript, text: Str) -> Transcript {
   lines = read(text, transcript.words)
+  to_keep = named_by(:keep, lines, transcript.words.size)
+  to_drop = named_by(:drop, lines, transcript.words.size)
+
+  // What may be dropped doesn't depend on --spare.
+  quoted =
+    Set.of(lines.filter_map(line => if line is :decision(:drop, span) { span } else { none }))
+  accepted =
+    stumbles.find(transcript, Doublings.only_usual()).filter(stumble => quoted.has(stumble.span))
+  suggested = Set.of(accepted.map(stumble => stumble.span))
+  var rulings = drops.find_rulings(transcript, accepted)
+
   var refusals = List<Refusal>()
   for index, line in lines {
-    if line is :faulty(problem) { refusals.push(Refusal { line: index + 1, problem }) }
+    problem: Problem = match line {
+      :faulty(fault) => fault
+      :decision(:keep, span) if to_drop[span.start..span.end].has(true) => :contested
+      :decision(:drop, span) if not suggested.has(span) => :not_suggested
+      :decision(:drop, span) if to_keep[span.start..span.end].has(true) => :contested
+      :decision(:drop, span) if rulings[span.start] == :undecided => :not_replaced
+      :decision(_, _) | :skipped => continue
+    }
+
+    refusals.push(Refusal { line: index + 1, problem })
   }
 
   if not refusals.is_empty() { fail Refused { refusals } }
 
-  rulings: List<Ruling> = named_by(:keep, lines, transcript.words.size)
-    .map(is_kept => if is_kept { Ruling.kept } else { :undecided })
+  for at, is_kept in to_keep {
+    if is_kept { rulings[at] = :kept }
+  }
+
   transcript.with_rulings(rulings)
 }

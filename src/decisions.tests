@@ -41,6 +41,7 @@ test "a malformed line is refused" {
     "keep -1:1 <<We>>",
     "keep <<We>> 1:1",
     "keep 99999999999999999999:1 <<We>>",
+    "keep 1:9223372036854775808 <<We>>",
     "kept 1:1 <<We>>",
     "1:1 <<We>>",
   )
@@ -84,4 +85,98 @@ test "a suggestion is listed until all of its words are kept" {
 test "a keep neither makes a suggestion nor parts one" {
   expect suggested("[the + the] end", "keep 1:2 <<the>>").is_empty()
   expect suggested(`the {like} the end`, "keep 1:6 <<like>>").size == 1
+}
+
+// Accepts every suggestion, by pasting its line of the review.
+fn all_dropped(text: Str, level: Level) -> Text {
+  printed(text, suggested(text, "").map(line => "drop {line}").join("\n"), level)
+}
+
+test "a dropped hesitation goes as it would in braces" {
+  before = each("", "It was ", "It was cold, ", "It was cold. ", "We—", "A: Yes\nB: ", "He said \"")
+  after =
+    each("", ".", "? No.", ", we left.", " wet", "... wet", "—wet", ".\" So", "\nB: \{Mm.\}\nA: so")
+  level = each(Level.light, Level.fluent)
+  expect all_dropped("{before}um{after}", level) == printed("{before}\{um\}{after}", "", level)
+}
+
+test "a dropped cut-off word or first saying goes as it would in a repair" {
+  (first, second) = each(("Wen-", "went"), ("The,", "the"), ("we had", "we had"), ("I- I-", "I"))
+  before = each("", "So, ", "So. ", "He said \"")
+  level = each(Level.light, Level.fluent)
+  expect all_dropped("{before}{first} {second} more.", level)
+    == printed("{before}[{first} + {second}] more.", "", level)
+}
+
+test "a hesitation that's said twice and dropped twice leaves its stop behind" {
+  level = each(Level.light, Level.fluent)
+  expect all_dropped("Was it cold, um, um, um? We left.", level) == "Was it cold? We left."
+  expect printed("We um, um went.", "drop 1:4 <<um um>>", level) == "We um went."
+}
+
+test "the light edition leaves a repetition if it keeps something else inside it" {
+  expect all_dropped(`We, {you know,} we left`, :light) == "We, you know, we left"
+  expect all_dropped(`We, {you know,} we left`, :fluent) == "We left"
+  expect all_dropped(`we {like} had we had it`, :light) == "we like had we had it"
+  expect all_dropped(`We {um} [we + we] left`, :light) == "We left"
+  expect all_dropped(`We [sighs] we left`, :light) == "[sighs] We left"
+}
+
+test "a drop removes no word that it doesn't quote" {
+  expect printed("so [I + um I] left", "drop 1:9 <<um>>", :light) == "so I— I left"
+}
+
+test "a drop needs just the place and the words of a suggestion" {
+  text = `So the {um} the cat had had [wen- + went] home`
+  line = each(
+    "drop 1:4 <<the>>",
+    "drop 1:1 <<So the um the>>",
+    "drop 1:4 <<the um the cat>>",
+    "drop 1:9 <<um>>",
+    "drop 1:21 <<had had>>",
+    "drop 1:30 <<wen->>",
+  )
+  expect problems(text, line) == [(1, :not_suggested)]
+  expect problems(text, "drop 1:4 <<the um the>>").is_empty()
+}
+
+test "a cut-off word is dropped only if a whole word stays after it in its sentence" {
+  refused = each(
+    ". We left.",
+    "; we left",
+    " dro-",
+    " dro—",
+    " um",
+    " (inaudible)",
+    " [coughs]",
+    ` {you know}`,
+    "\n\nwent",
+    "\nB: went",
+    " [went +\nB: Yes\nA: drove]",
+  )
+  expect problems("A: We wen-{refused}", "drop 1:7 <<wen->>") == [(1, :not_replaced)]
+
+  accepted = each(" went)", " um dro- drove", " (I think) drove", " [ran + drove]", "\nwent")
+  expect problems("A: We (wen-{accepted}", "drop 1:8 <<wen->>").is_empty()
+}
+
+test "neither a kept filler nor a dropped word replaces a cut-off one" {
+  expect problems(`wen- {like}`, "drop 1:1 <<wen->>\nkeep 1:7 <<like>>") == [(1, :not_replaced)]
+  expect problems("wen- dro dro—", "drop 1:1 <<wen->>\ndrop 1:6 <<dro dro>>")
+    == [(1, :not_replaced)]
+}
+
+test "each keep and each drop that name one word is refused" {
+  decisions = "keep 1:6 <<um>>\nkeep 1:14 <<end>>\ndrop 1:1 <<the um the>>\nkeep 1:6 <<um>>"
+  expect problems(`the {um} the end`, decisions) == [1, 3, 4].map(line => (line, Problem.contested))
+}
+
+test "a drop settles only its own suggestion" {
+  expect suggested("a a a", "drop 1:1 <<a a>>") == ["1:3: repetition: a <<a a>>"]
+  expect suggested("a a a", "drop 1:3 <<a a>>") == ["1:1: repetition: <<a a>> a"]
+}
+
+test "an answer that's dropped is lost" {
+  expect report.lost_answers(decided("A: Why?\nB: Um.", "drop 2:4 <<um>>"), :light)
+    == ["2:4: the light edition drops an answer: <<Um.>>"]
 }

@@ -48,6 +48,10 @@ pub fn Doublings.new(extra: Str = "") -> Doublings {
   Doublings { halves }
 }
 
+pub fn Doublings.only_usual() -> Doublings {
+  Doublings() catch _ { panic("each usual line is a doubling") }
+}
+
 pub fn Doublings.spares(self, half: [Text]) -> Bool { @halves.has(half) }
 
 test "a list adds to the usual doublings" {

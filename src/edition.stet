@@ -18,6 +18,19 @@ spec fn kept_positions(removed: [Bool], count: Int) -> [Int] {
   range_list(0, count).filter(at => not removed[at])
 }
 
+// Returns the words as if each hesitation that's dropped had braces, inside its punctuation.
+fn with_braces(transcript: Transcript, removed: [Bool]) -> List<Word> {
+  var words = copy transcript.words
+  for at, edit word in words {
+    if removed[at] and transcript.rulings[at].is_filler() {
+      word.role = :filler
+      word.after_brace = word.style.closing
+    }
+  }
+
+  words
+}
+
 // Returns the words to print, each in its mended style.
 fn remaining_words(transcript: Transcript, level: Level) -> List<Word> {
   // These are exactly the words that weren't removed, in their order, and with their own speakers.
@@ -31,7 +44,12 @@ fn remaining_words(transcript: Transcript, level: Level) -> List<Word> {
   claim are_in_place(result, transcript.paragraphs)
 
   removed = removal.find_removed(transcript, level)
-  joined = interruptions.rejoin(transcript.paragraphs, transcript.words, removed)
+  joined = if transcript.rulings.any(ruling => ruling.is_filler()) {
+    interruptions.rejoin(transcript.paragraphs, with_braces(transcript, removed), removed)
+  } else {
+    interruptions.rejoin(transcript.paragraphs, transcript.words, removed)
+  }
+
   styles = mending.mend(joined, transcript.repairs, removed)
   var words = List<Word>()
   for at, word in joined {
@@ -46,7 +64,7 @@ fn remaining_words(transcript: Transcript, level: Level) -> List<Word> {
 }
 
 pub fn make(transcript: Transcript, level: Level) -> Edition {
-  claim never uses stumbles.find  // So a suggestion can't change an edition.
+  claim never uses stumbles.find  // So only a ruling can make a suggestion count.
   claim result.text == layout.print(transcript.paragraphs, remaining_words(transcript, level))
   claim result.risky_removals == report.removals(transcript, level)
 

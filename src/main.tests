@@ -325,3 +325,85 @@ test "write applies the decisions, and never replaces their file" with scenarios
     expect (read_file("out/ann.review.txt") else "").contains("or a number (0)")
   })
 }
+
+test "dropped words go from the tidied editions, and are listed if they're risky" with scenarios {
+  with_tool(() => {
+    write_file(
+      "t.txt",
+      "ANN: The, the thing is, we um had two two rooms. We wen- went home. I [went + I] drove.\n",
+    )
+    write_file(
+      "d.txt",
+      "drop 1:6 <<The, the>>\ndrop 1:28 <<um>>\n"
+        + "drop 1:35: repetition: thing is, we um had <<two two>> rooms. We wen- went home.\n"
+        + "drop 1:53 <<wen->>\ndrop 1:69 <<I went I>>\n",
+    )
+    for (level, ending) in [("light", "I went— I drove."), ("fluent", "I drove.")] {
+      expect run_command("{level} t.txt --decisions d.txt") == CommandResult {
+        stdout: "ANN: The thing is, we had two rooms. We went home. {ending}\n",
+        stderr: "review: 1:35: the {level} edition drops a number: "
+          + "thing is, we um had <<two>> two rooms. We wen- went\n",
+      }
+    }
+
+    expect run_command("verbatim t.txt --decisions d.txt") == run_command("verbatim t.txt")
+  })
+}
+
+test "the review lists what's removed once the decisions are applied" with scenarios {
+  with_tool(() => {
+    write_file(
+      "d.txt",
+      "keep 2:7 <<Uh-huh>>\ndrop 3:13 <<two two>>\nkeep 4:13 <<cold cold>>\nkeep 5:10 <<never>>\n",
+    )
+    input = "INT: Was it small?\nANN: \{Uh-huh.\}\nANN: We had two two rooms.\n"
+      + "ANN: It was cold cold.\nANN: We [never had five + had six].\nANN: I ate the the bread.\n"
+    stdout = """
+      Removals with a negative or a number (3)
+        3:13: the light edition drops a number: We had <<two>> two rooms.
+        3:13: the fluent edition drops a number: We had <<two>> two rooms.
+        5:16: the fluent edition drops a number: We never <<had five>> had six.
+
+      Lost answers (0)
+
+      Unfinished repairs (0)
+
+      Possible stumbles with no marks (1)
+        6:12: repetition: I ate <<the the>> bread.
+
+      """
+    expect run_command("review --decisions d.txt", input: input) == CommandResult { stdout }
+  })
+}
+
+test "a drop is refused if it's not suggested, not replaced, or also kept" with scenarios {
+  with_tool(() => {
+    write_file("d.txt", "drop 1:10 <<had had>>\ndrop 1:33 <<wen->>\n")
+    input = "ANN: She had had enough, and we wen-.\n"
+    expect run_command("fluent --decisions d.txt", input: input) == CommandResult {
+      exit_code: 2,
+      stderr: "cleanread: d.txt:1: no suggestion has just this place and these words\n"
+        + "cleanread: d.txt:2: no whole word follows this cut-off word in its sentence\n",
+    }
+
+    write_file("t.txt", "ANN: I ate the the bread.\n")
+    write_file("d.txt", "drop 1:12 <<the the>>\nkeep 1:16 <<the bread>>\n")
+    expect run_command("write t.txt --out out --decisions d.txt") == CommandResult {
+      exit_code: 2,
+      stderr: "cleanread: d.txt:1: a word here is named by both a keep and a drop\n"
+        + "cleanread: d.txt:2: a word here is named by both a keep and a drop\n",
+    }
+
+    expect read_file("out/t.review.txt") is none
+  })
+}
+
+test "--spare makes no difference to what may be dropped" with scenarios {
+  with_tool(() => {
+    write_file("t.txt", "in Wagga Wagga")
+    write_file("spare", "Wagga Wagga")
+    write_file("d.txt", "drop 1:4 <<Wagga Wagga>>")
+    expect run_command("write t.txt --out out --spare spare --decisions d.txt") == CommandResult {}
+    expect read_file("out/t.light.txt") == "in Wagga\n"
+  })
+}

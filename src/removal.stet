@@ -157,6 +157,9 @@ pub fn find_removed(transcript: Transcript, level: Level) -> List<Bool> {
     match ruling {
       :undecided => {}
       :kept => removed[at] = false
+      :dropped(drop) => if level == :fluent or (level == :light and not drop.stays_in_light) {
+        removed[at] = true
+      }
     }
   }
 

@@ -14,7 +14,10 @@ pub table Kind | description: Str {
   fragment     | "cut-off word"
 }
 
-pub data Stumble { kind: Kind, span: Span }
+// A drop removes the speech from the span's start to `drop_end`, such as a repetition's first
+// saying.
+pub data Stumble { kind: Kind, span: Span, drop_end: Size, sentence_end: Size }
+  where span.start < drop_end <= span.end
 
 // A longer phrase that's said twice is more likely a refrain than a stumble.
 const max_repeated_words = 6
@@ -70,16 +73,21 @@ pub fn find(transcript: Transcript, doublings: Doublings) -> List<Stumble> {
     Sentence { positions, keys } = sentence
     var at: Size = 0
     while at < keys.size {
+      sentence_end = positions[positions.size - 1] + 1
       if repeated_size(keys[at..]) is some(size) {
         span = Span { start: positions[at], end: positions[at + 2 * size - 1] + 1 }
         if not doublings.spares(keys[at..at + size]) {
-          stumbles.push(Stumble { kind: :repetition, span })
+          drop_end = positions[at + size - 1] + 1
+          stumbles.push(Stumble { kind: :repetition, span, drop_end, sentence_end })
         }
 
         at += size
       } else {
         span = Span { start: positions[at], end: positions[at] + 1 }
-        if kind_of_word(keys[at..]) is some(kind) { stumbles.push(Stumble { kind, span }) }
+        if kind_of_word(keys[at..]) is some(kind) {
+          stumbles.push(Stumble { kind, span, drop_end: span.end, sentence_end })
+        }
+
         at += 1
       }
     }
@@ -88,6 +96,9 @@ pub fn find(transcript: Transcript, doublings: Doublings) -> List<Stumble> {
   stumbles
 }
 
+// Says whether it was accepted, or all of its words are kept. No other drop can take its first
+// word.
 pub fn Stumble.is_settled(self, transcript: Transcript) -> Bool {
-  transcript.rulings[@span.start..@span.end].all(ruling => ruling == :kept)
+  rulings = transcript.rulings[@span.start..@span.end]
+  rulings[0] is :dropped(_) or rulings.all(ruling => ruling == :kept)
 }

@@ -80,8 +80,13 @@ pub spec fn are_in_place(words: [Word], paragraphs: [Paragraph]) -> Bool {
   }
 }
 
+// A dropped word goes as a filler does, or else as an abandoned word does.
+pub data Drop { is_filler: Bool = false, stays_in_light: Bool = false }
+
 // What the editor has decided about a word.
-pub type Ruling = undecided | kept
+pub type Ruling = undecided | kept | dropped(Drop)
+
+pub fn Ruling.is_filler(self) -> Bool { self is :dropped(drop) and drop.is_filler }
 
 pub type Transcript {
   pub readonly paragraphs: List<Paragraph>,

@@ -1,0 +1,58 @@
+// Works out which words go when an editor accepts suggestions.
+import ./removal
+import ./stumbles { Stumble }
+import ./transcript { Drop, Ruling, Transcript, Word }
+import ./vocabulary
+
+// Says whether `word` could replace the cut-off word before it, as it would complete a repair.
+fn is_replacement(word: Word, cut_off: Word) -> Bool {
+  is_bracketed = word.brackets is some(pair) and cut_off.place < pair.from
+  vocabulary.is_whole(word.text) and not word.has_dash and not is_bracketed
+}
+
+fn any_in(from: Size, to: Size, is_match: fn(Size) -> Bool) -> Bool {
+  for at in from..to {
+    if is_match(at) { return true }
+  }
+
+  false
+}
+
+// Returns a ruling for each word. `accepted` is in the transcript's order. A cut-off word is left
+// undecided if no whole word stays after it in its sentence.
+pub fn find_rulings(transcript: Transcript, accepted: [Stumble]) -> List<Ruling> {
+  words = transcript.words
+  in_light = removal.find_marked(transcript, :light).map(is_removed => not is_removed)
+  in_fluent = removal.find_marked(transcript, :fluent).map(is_removed => not is_removed)
+  is_said = List.filled_by(words.size, at => in_fluent[at] and words[at].role == :speech)
+
+  // The last comes first, since each depends on what's left after it.
+  var rulings = List.filled(words.size, Ruling.undecided)
+  for stumble in reverse accepted {
+    span = stumble.span
+    drop = match stumble.kind {
+      :hesitation => Drop { is_filler: true }
+      :fragment => {
+        is_replaced = any_in(span.end, stumble.sentence_end, at => {
+          is_said[at] and rulings[at] == :undecided and is_replacement(words[at], words[span.start])
+        })
+
+        if not is_replaced { continue }
+        Drop {}
+      }
+      :repetition => {
+        // If both words of "um, um." go, the first has to be a filler too, or the stop is lost.
+        is_replaced =
+          any_in(stumble.drop_end, span.end, at => is_said[at] and not rulings[at].is_filler())
+        stays_in_light = any_in(span.start, span.end, at => in_light[at] and not in_fluent[at])
+        Drop { is_filler: not is_replaced, stays_in_light }
+      }
+    }
+
+    for at in span.start..stumble.drop_end {
+      if is_said[at] { rulings[at] = :dropped(drop) }
+    }
+  }
+
+  rulings
+}
