@@ -20,7 +20,7 @@ fn after_word(quote: Str, word: Str) -> Str? {
   from quote
 
   var rest = quote
-  while not rest.starts_with(">>") {
+  loop {
     if rest.strip_prefix(word) is some(after) {
       goes_on = after.chars.first() is some(c) and tokens.is_word_char(c)
       if not goes_on or after.starts_with(">>") { return after }
@@ -30,24 +30,27 @@ fn after_word(quote: Str, word: Str) -> Str? {
     if tokens.is_word_char(skipped) { return none }
     rest = rest[skipped.utf8_size()..]
   }
-
-  none
 }
 
 // `quote` is all that follows a <<. It's matched against the words, and not cut into words itself,
 // since only the marks may have parted them, as in "[Tom + John]'s".
 fn fit(words: [Word], start: Size, quote: Str) -> Span? {
-  var rest = quote, end = start
+  var rest = quote, found: Span? = none
   for at in start..words.size {
     if words[at].paragraph != words[start].paragraph { break }
     word = without_punctuation(words[at])
     if word.is_empty() { continue }
     rest = after_word(rest, word) else break
-    end = at + 1
+
+    // An earlier >> was a word of the transcript's if the quote also ends here as the review's do,
+    // with no space.
+    (gap, after) = unicode.split_prefix_where(rest, c => not tokens.is_word_char(c))
+    if after.starts_with(">>") and (found is none or not gap.ends_with(" ")) {
+      found = Span { start, end: at + 1 }
+    }
   }
 
-  is_used_up = unicode.split_prefix_where(rest, c => not tokens.is_word_char(c)).1.starts_with(">>")
-  if is_used_up and end > start { Span { start, end } } else { none }
+  found
 }
 
 // Returns the words from `start` on that the text has between << and >>. A line of the review may

@@ -48,3 +48,10 @@ test "what the review prints of an odd word fits it" {
   expect count(`B\+ \+ one`, "<<B+ +>> one") == 2
   expect count("<<no>> <b> then", ": <<sighs>> <<<<no>> <b>>> then") == 2
 }
+
+test "a >> in the transcript neither ends a quote nor joins one" {
+  expect count("no. >> 1 yes", "<<no. >> 1>> yes") == 3
+  expect count("no. >> 1 yes", "<<no. >>>> 1 yes") == 2
+  expect count("no. >> 1 yes", "<<no.>> >> 1 yes") == 1
+  expect count(">> 1 yes", "<<>> 1>> yes") == 2
+}
