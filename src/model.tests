@@ -1,11 +1,13 @@
 // Checks whole editions against a model, which works on each speaker's tree of marks and not on
 // its text. The speakers may cut in on each other anywhere, so all can have repairs open at once.
 import unicode
+import ./decisions
 import ./doublings { Doublings }
 import ./edition
 import ./marks
 import ./removal { Level }
 import ./report
+import ./transcript { Transcript, Word }
 
 type Person = ann | bob | cy
 
@@ -29,6 +31,7 @@ table Filler | text: Str {
 table Pause  | text: Str {
   comma      | ","
   stop       | "."
+  question   | "?"
   dash       | "—"
   lone_dash  | " —"
   open_round | " ("
@@ -302,21 +305,165 @@ fn is_sensitive(word: Str) -> Bool { word is "never" | "no" | "1952" }
 
 fn sensitive_words(text: Str) -> List<Text> { plain_words(text).filter(is_sensitive) }
 
-test "the review quotes every negative and number that an edition lacks" (talk: Conversation) {
-  set_time_limit(120s)
-  passages = talk.passages()
-  transcript = marks.read(written(passages))
+fn quote_in(line: Str) -> Str { line.cut_text("<<").1?.cut_text(">>").0 else "" }
+
+// Joins each passage that has no label of its own to the one before.
+fn turns_of(passages: [Passage]) -> List<Passage> {
+  var turns = List<Passage>()
+  for passage in passages {
+    if passage.remark is none and edit turns.last() is some(last) and last.name == passage.name {
+      last.atoms.extend(passage.atoms)
+    } else {
+      turns.push(passage)
+    }
+  }
+
+  turns
+}
+
+fn words_of_lost_answers(passages: [Passage], level: Level) -> List<Text> {
+  turns = turns_of(passages)
+  var lost = List<Text>()
+  for at in 1..turns.size {
+    is_asked = turns[at - 1].atoms.any(atom => atom.written == "?")
+    said = turns[at].atoms.filter(atom => atom.word is some(word) and word != "laughs")
+    if is_asked
+        and turns[at - 1].name != turns[at].name
+        and not said.any(atom => atom.editions.has(level)) {
+      lost.append(said.flat_map(atom => plain_words(atom.written)))
+    }
+  }
+
+  lost
+}
+
+fn expect_model_review(transcript: Transcript, passages: [Passage]) {
   review = report.full(transcript, Doublings()).lines().map(line => copy line.trim())
   for level in Level.all {
     lost = passages
       .flat_map(passage => passage.atoms.filter(atom => not atom.editions.has(level)))
       .filter_map(atom => copy atom.word)
-    listed = edition.make(transcript, level).risky_removals
-    quoted = listed.map(line => line.cut_text("<<").1?.cut_text(">>").0 else "")
+    made = edition.make(transcript, level)
+    quoted = made.risky_removals.map(line => quote_in(line))
     expect sensitive_words(quoted.join(" ")) == lost.filter(word => is_sensitive(word))
     expect quoted.all(removal => not sensitive_words(removal).is_empty())
-    expect review.filter(line => line.contains("the {level.name} edition drops")) == listed
+    expect made.lost_answers.flat_map(line => plain_words(quote_in(line)))
+      == words_of_lost_answers(passages, level)
+    expect review.filter(line => line.contains("the {level.name} edition drops"))
+      == made.risky_removals + made.lost_answers
   }
+}
+
+test "the review quotes every negative, number and answer that an edition lacks" (
+  talk: Conversation,
+) {
+  set_time_limit(120s)
+  passages = talk.passages()
+  expect_model_review(marks.read(written(passages)), passages)
+}
+
+// Where one of the transcript's words is among the passages.
+data Spot { passage: Size, atom: Size, word: Word }
+
+fn spots_of(passages: [Passage], transcript: Transcript) -> List<Spot> {
+  words = transcript.words.filter(word => word.text != "")
+  var spots = List<Spot>()
+  for passage, each in passages {
+    for atom, said in each.atoms {
+      if said.word is not none { spots.push(Spot { passage, atom, word: words[spots.size] }) }
+    }
+  }
+
+  spots
+}
+
+fn Spot.atom_in(self, passages: [Passage]) -> Atom { passages[@passage].atoms[@atom] }
+
+// Takes the words of the suggestion on this line of the review out of the model's editions, and
+// returns all the spots that it names.
+fn accept(
+  edit passages: List<Passage>,
+  spots: [Spot],
+  line: Str,
+  unedited: [Passage],
+) -> List<Spot> {
+  start = spots.find_where(spot => line.starts_with("{spot.word.place}:")) else panic("it's there")
+  named = spots[start..start + plain_words(quote_in(line)).size]
+  said = named.filter(
+    spot => spot.atom_in(unedited).is_speech and spot.atom_in(unedited).editions.has(:fluent)
+  )
+  has_more_in_light = named.any(spot => {
+    atom = spot.atom_in(unedited)
+    not said.has(spot) and atom.word != "laughs" and atom.editions.has(:light)
+  })
+
+  for spot in if line.contains(": repetition: ") { said[..said.size / 2] } else { said[..] } {
+    passages[spot.passage].atoms[spot.atom].editions.retain(
+      level => level == :verbatim or (level == :light and has_more_in_light)
+    )
+  }
+
+  named
+}
+
+// Which cut-off words can't be dropped is left to the examples in decisions.tests.
+fn may_be_dropped(transcript: Transcript, lines: [Text]) -> List<Text> {
+  _ = decisions.apply(transcript, lines.map(line => "drop {line}").join("\n")) catch e {
+    refused = e.refusals.map(refusal => copy lines[refusal.line - 1])
+    expect e.refusals.all(refusal => refusal.problem == :not_replaced)
+    expect refused.all(line => line.contains(": cut-off word: "))
+    return lines.filter(line => not refused.has(line))
+  }
+
+  lines
+}
+
+// The editor pastes in each suggestion that isn't `declined`, and keeps a few words from each of
+// `kept` on, as far as a paragraph's end or a word that a drop names.
+test "the editions and the review follow any decisions, in any order" (
+  talk: Conversation,
+  declined: List<Bool>,
+  kept: List<(u8, TurnSize)>,
+) {
+  set_time_limit(120s)
+  unedited = talk.passages()
+  undecided = marks.read(written(unedited))
+  spots = spots_of(unedited, undecided)
+  suggestions = report.suggestions(undecided, Doublings())
+  var wanted = List<Text>()
+  for at, line in suggestions {
+    if declined.get(at) != true { wanted.push(line) }
+  }
+
+  accepted = may_be_dropped(undecided, wanted)
+  var passages = copy unedited, lines = List<Text>(), dropped = List<Spot>()
+  for line in accepted {
+    dropped.append(accept(edit passages, spots, line, unedited))
+    lines.push("drop {line}")
+  }
+
+  for (pick, size) in kept {
+    from = spots[Int(pick) % (spots.size + 1)..].first_items(size)
+    end = from.find_where(
+      spot => dropped.has(spot) or spot.word.paragraph != from[0].word.paragraph
+    )
+    named = from[..end else from.size]
+    first = named.first() else continue
+    for spot in named { passages[spot.passage].atoms[spot.atom].editions = Level.all }
+    lines.push("keep {first.word.place} <<{named.map(spot => copy spot.word.text).join(" ")}>>")
+  }
+
+  transcript = decisions.apply(undecided, lines.join("\n"))
+  expect transcript.rulings
+    == decisions.apply(undecided, (lines.reversed() + lines).join("\n")).rulings
+  for level in Level.all {
+    expect words_in(edition.make(transcript, level).text) == words_of(passages, level)
+  }
+
+  expect edition.make(transcript, :verbatim).text == edition.make(undecided, :verbatim).text
+  expect_model_review(transcript, passages)
+  left = report.suggestions(transcript, Doublings())
+  expect is_within(left, suggestions.filter(line => not accepted.has(line)))
 }
 
 test "a listed removal's line and column lead to its first word" (talk: Conversation) {
@@ -360,4 +507,18 @@ test "any text is either refused, or printed with no letter added or moved" (cho
   _ = report.full(transcript, Doublings())
   expect letters_in(edition.make(transcript, :verbatim).text) == letters_in(text)
   expect is_within(letters_in(edition.make(transcript, each(Level.all)).text), letters_in(text))
+}
+
+test "whatever the text, a removal's line of the review can be pasted in to keep it" (
+  choices: List<u8>,
+) {
+  text = choices.map(choice => copy scraps[Int(choice) % scraps.size]).join("")
+  transcript = marks.read(
+    "[no {text.replace("\nANN: ", "<<").replace("\nBOB: ", ">")} 1 + yes]"
+  ) catch marks.BadMark(_) {
+    return
+  }
+
+  lines = report.removals(transcript, :fluent).map(line => "keep {line}")
+  expect report.removals(decisions.apply(transcript, lines.join("\n")), :fluent).is_empty()
 }
