@@ -6,6 +6,8 @@ type Turn { speaker: Size = 0, has_question: Bool = false, is_answer: Bool = fal
 // Returns, for each paragraph that's in an answer, the paragraph where that answer begins. A turn
 // is an answer if the one before it is another speaker's, and has a question mark.
 pub fn find(paragraphs: [Paragraph]) -> List<Size?> {
+  claim result.size == paragraphs.size
+
   var found = List<Size?>(), turn = Turn {}, start: Size = 0
   for at, paragraph in paragraphs {
     if paragraph.label is not none {

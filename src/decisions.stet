@@ -34,6 +34,8 @@ fn split_place(text: Str) -> (Place, Str)? {
 }
 
 fn read_line(line: Str, words: [Word], starts: Map<Place, Size>) -> Line {
+  claim if result is :decision(_, span) { span.start < span.end <= words.size }
+
   if line.is_empty() or line.starts_with("#") { return :skipped }
   (name, rest) = unicode.split_prefix_where(line, c => not c.is_space())
   verb = Verb.from_name(name) else return :faulty(:malformed)
@@ -46,6 +48,10 @@ fn read_line(line: Str, words: [Word], starts: Map<Place, Size>) -> Line {
 }
 
 fn read(text: Str, words: [Word]) -> List<Line> {
+  claim every line in result {
+    if line is :decision(_, span) { span.start < span.end <= words.size }
+  }
+
   // An empty note isn't written anywhere, and may share the place of a word that is.
   var starts = Map<Place, Size>()
   for at, word in words {
@@ -58,8 +64,17 @@ fn read(text: Str, words: [Word]) -> List<Line> {
     .map(line => read_line(unicode.trim(line), words, starts))
 }
 
+spec fn is_named(at: Int, verb: Verb, lines: [Line]) -> Bool {
+  any line in lines {
+    line is :decision(own, span) and own == verb and span.start <= at < span.end
+  }
+}
+
 // Returns a flag for each word, which is true if a decision with this verb names it.
 fn named_by(verb: Verb, lines: [Line], word_count: Size) -> List<Bool> {
+  claim result.size == word_count
+  claim every at in 0..word_count { result[at] == is_named(at, verb, lines) }
+
   var named = List.filled(word_count, false)
   for line in lines {
     if line is :decision(own, span) and own == verb {
@@ -71,6 +86,41 @@ fn named_by(verb: Verb, lines: [Line], word_count: Size) -> List<Bool> {
 }
 
 pub fn apply(take transcript: Transcript, text: Str) -> Transcript {
+  spec given = read(text, (old transcript).words)
+  spec suggestions = stumbles.find(old transcript, Doublings.only_usual())
+  claim if succeeds {
+    result.paragraphs == (old transcript).paragraphs
+      and result.words == (old transcript).words
+      and result.repairs == (old transcript).repairs
+  }
+
+  // It succeeds only if every decision fits, each drop is of a suggestion, and none meets a keep.
+  claim if succeeds {
+    every line in given { line is not :faulty(_) }
+  }
+
+  claim if succeeds {
+    every line in given {
+      if line is :decision(:drop, span) {
+        any stumble in suggestions { stumble.span == span }
+      }
+    }
+  }
+
+  claim if succeeds {
+    every at in 0..result.words.size {
+      not (is_named(at, :keep, given) and is_named(at, :drop, given))
+    }
+  }
+
+  // Just the words that a keep quotes are kept, and none is dropped unless a drop quotes it.
+  claim if succeeds {
+    every at, ruling in result.rulings {
+      (ruling == :kept) == is_named(at, :keep, given)
+        and if ruling is :dropped(_) { is_named(at, :drop, given) }
+    }
+  }
+
   lines = read(text, transcript.words)
   to_keep = named_by(:keep, lines, transcript.words.size)
   to_drop = named_by(:drop, lines, transcript.words.size)
@@ -83,8 +133,21 @@ pub fn apply(take transcript: Transcript, text: Str) -> Transcript {
   suggested = Set.of(accepted.map(stumble => stumble.span))
   var rulings = drops.find_rulings(transcript, accepted)
 
+  prove every span in suggested {
+    any stumble in suggestions { stumble.span == span }
+  }
+
   var refusals = List<Refusal>()
   for index, line in lines {
+    invariant if refusals.is_empty() {
+      every done in lines[..index] {
+        done is not :faulty(_)
+          and if done is :decision(:drop, span) {
+            suggested.has(span) and every at in span.start..span.end { not to_keep[at] }
+          }
+      }
+    }
+
     problem: Problem = match line {
       :faulty(fault) => fault
       :decision(:keep, span) if to_drop[span.start..span.end].has(true) => :contested

@@ -21,6 +21,14 @@ fn any_in(from: Size, to: Size, is_match: fn(Size) -> Bool) -> Bool {
 // Returns a ruling for each word. `accepted` is in the transcript's order. A cut-off word is left
 // undecided if no whole word stays after it in its sentence.
 pub fn find_rulings(transcript: Transcript, accepted: [Stumble]) -> List<Ruling> {
+  claim result.size == transcript.words.size
+  claim every at, ruling in result {
+    ruling == :undecided
+      or (ruling is :dropped(_)
+        and transcript.words[at].role == :speech
+        and any stumble in accepted { stumble.span.start <= at < stumble.drop_end })
+  }
+
   words = transcript.words
   in_light = removal.find_marked(transcript, :light).map(is_removed => not is_removed)
   in_fluent = removal.find_marked(transcript, :fluent).map(is_removed => not is_removed)

@@ -2,10 +2,11 @@
 import ./interruptions
 import ./layout
 import ./mending
+import ./paragraphs { Paragraph }
 import ./removal { Level }
 import ./report
 import ./stumbles
-import ./transcript { Transcript, Word, are_in_place }
+import ./transcript { Repair, Transcript, Word, are_in_place }
 
 // An edition can't be had without the lists of its risky removals and its lost answers.
 pub type Edition {
@@ -31,26 +32,18 @@ fn with_braces(transcript: Transcript, removed: [Bool]) -> List<Word> {
   words
 }
 
-// Returns the words to print, each in its mended style.
-fn remaining_words(transcript: Transcript, level: Level) -> List<Word> {
-  // These are exactly the words that weren't removed, in their order, and with their own speakers.
-  spec kept = kept_positions(removal.find_removed(transcript, level), transcript.words.size)
+fn mended(paragraphs: [Paragraph], said: [Word], repairs: [Repair], removed: [Bool]) -> List<Word> {
+  proved require are_in_place(said, paragraphs) and removed.size == said.size
+  spec kept = kept_positions(removed, said.size)
   claim result.size == kept.size
   claim every index, at in kept {
-    result[index].text == transcript.words[at].text
-      and result[index].speaker == transcript.words[at].speaker
+    result[index].text == said[at].text and result[index].speaker == said[at].speaker
   }
 
-  claim are_in_place(result, transcript.paragraphs)
+  claim are_in_place(result, paragraphs)
 
-  removed = removal.find_removed(transcript, level)
-  joined = if transcript.rulings.any(ruling => ruling.is_filler()) {
-    interruptions.rejoin(transcript.paragraphs, with_braces(transcript, removed), removed)
-  } else {
-    interruptions.rejoin(transcript.paragraphs, transcript.words, removed)
-  }
-
-  styles = mending.mend(joined, transcript.repairs, removed)
+  joined = interruptions.rejoin(paragraphs, said, removed)
+  styles = mending.mend(joined, repairs, removed)
   var words = List<Word>()
   for at, word in joined {
     invariant every each in words {
@@ -63,14 +56,54 @@ fn remaining_words(transcript: Transcript, level: Level) -> List<Word> {
   words
 }
 
+// Returns the words to print, each in its mended style.
+fn remaining_words(transcript: Transcript, level: Level) -> List<Word> {
+  // These are exactly the words that weren't removed, in their order, and with their own speakers.
+  spec kept = kept_positions(removal.find_removed(transcript, level), transcript.words.size)
+  claim result.size == kept.size
+  claim every index, at in kept {
+    result[index].text == transcript.words[at].text
+      and result[index].speaker == transcript.words[at].speaker
+  }
+
+  claim are_in_place(result, transcript.paragraphs)
+  claim if level == :verbatim {
+    identical(
+      result,
+      mended(
+        transcript.paragraphs,
+        transcript.words,
+        transcript.repairs,
+        transcript.words.map(_ => false),
+      ),
+    )
+  }
+
+  removed = removal.find_removed(transcript, level)
+  if level != :verbatim and transcript.rulings.any(ruling => ruling.is_filler()) {
+    mended(transcript.paragraphs, with_braces(transcript, removed), transcript.repairs, removed)
+  } else {
+    mended(transcript.paragraphs, transcript.words, transcript.repairs, removed)
+  }
+}
+
 pub fn make(transcript: Transcript, level: Level) -> Edition {
   claim never uses stumbles.find  // So only a ruling can make a suggestion count.
   claim result.text == layout.print(transcript.paragraphs, remaining_words(transcript, level))
   claim result.risky_removals == report.removals(transcript, level)
+  claim result.lost_answers == report.lost_answers(transcript, level)
 
   Edition {
     text: layout.print(transcript.paragraphs, remaining_words(transcript, level)),
     risky_removals: report.removals(transcript, level),
     lost_answers: report.lost_answers(transcript, level),
+  }
+}
+
+pub proof fn verbatim_ignores_rulings(one: Transcript, other: Transcript) {
+  require identical(one.paragraphs, other.paragraphs), identical(one.words, other.words)
+  require identical(one.repairs, other.repairs)
+  claim if make(one, :verbatim) returns first and make(other, :verbatim) returns second {
+    first.text == second.text
   }
 }

@@ -35,6 +35,8 @@ fn after_word(quote: Str, word: Str) -> Str? {
 // `quote` is all that follows a <<. It's matched against the words, and not cut into words itself,
 // since only the marks may have parted them, as in "[Tom + John]'s".
 fn fit(words: [Word], start: Size, quote: Str) -> Span? {
+  claim if result is some(span) { span.start == start < span.end <= words.size }
+
   var rest = quote, found: Span? = none
   for at in start..words.size {
     if words[at].paragraph != words[start].paragraph { break }
@@ -56,6 +58,8 @@ fn fit(words: [Word], start: Size, quote: Str) -> Span? {
 // Returns the words from `start` on that the text has between << and >>. A line of the review may
 // have other such marks, where the transcript's own words do, so each << is tried.
 pub fn find_quoted(words: [Word], start: Size, text: Str) -> Span? {
+  claim if result is some(span) { span.start == start < span.end <= words.size }
+
   line = comparable(text)
   for at in 0..line.size {
     if line.bytes[at..].starts_with("<<") and fit(words, start, line[at + 2..]) is some(span) {

@@ -78,6 +78,21 @@ fn read_marks(file: cli.File?) -> Transcript {
 }
 
 fn read_transcript(file: cli.File?, decisions_file: cli.File?) -> Transcript {
+  claim if succeeds {
+    any read_marks(from) returned marked {
+      from == file
+        and if decisions_file is none {
+          result == marked
+        } else {
+          any read_text(source) returned text {
+            source == decisions_file
+              and decisions.apply(marked, text) returns decided
+              and result == decided
+          }
+        }
+    }
+  }
+
   transcript = read_marks(file)
   if decisions_file is none { return transcript }
 
@@ -109,9 +124,10 @@ fn list_for_review(lines: [Text]) {
 }
 
 fn print_edition(transcript: Transcript, level: Level) {
-  // An edition is printed only once its risky removals have gone to standard error.
+  // An edition is printed only once its risky removals and lost answers are on standard error.
   claim before io.write_stdout(_) {
     list_for_review(report.removals(transcript, level)) returned _
+      and list_for_review(report.lost_answers(transcript, level)) returned _
   }
 
   claim if succeeds { io.printed() == edition.make(transcript, level).text }
@@ -143,6 +159,11 @@ fn write_all(file: cli.File, decisions_file: cli.File?, options: Write) {
 }
 
 fn run(command: Command, decisions_file: cli.File?) {
+  // Nothing is printed or saved until every decision has been accepted.
+  claim before print_edition(_, _) { read_transcript(_, decisions_file) returned _ }
+  claim before print_review(_, _) { read_transcript(_, decisions_file) returned _ }
+  claim before folder.save(_, _, _, _) { read_transcript(_, decisions_file) returned _ }
+
   // Each command does its own job, on the transcript that was read from its file.
   claim if succeeds {
     any read_transcript(from, decided_by) returned transcript {

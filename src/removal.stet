@@ -151,6 +151,27 @@ pub fn find_marked(transcript: Transcript, level: Level) -> List<Bool> {
 // Returns a flag for each word, which is true if the edition leaves it out.
 pub fn find_removed(transcript: Transcript, level: Level) -> List<Bool> {
   claim result.size == transcript.words.size
+  claim find_marked(transcript, level) returns _
+
+  // A kept word is in every edition, and a word that nobody decided on goes by the marks.
+  claim every at, ruling in transcript.rulings {
+    match ruling {
+      :undecided => result[at] == find_marked(transcript, level)[at]
+      :kept => not result[at]
+      :dropped(drop) => {
+        if level == :fluent or (level == :light and not drop.stays_in_light) {
+          result[at]
+        } else {
+          result[at] == find_marked(transcript, level)[at]
+        }
+      }
+    }
+  }
+
+  // The verbatim edition loses nothing, whatever is decided.
+  claim if level == :verbatim {
+    every is_removed in result { not is_removed }
+  }
 
   var removed = find_marked(transcript, level)
   for at, ruling in transcript.rulings {
@@ -167,9 +188,11 @@ pub fn find_removed(transcript: Transcript, level: Level) -> List<Bool> {
 }
 
 // Whatever the marks say, nobody is silenced: if something that a speaker said is removed, other
-// than a filler, then they said something after it. So the last thing that they said always stays.
+// than a filler, then they said something after it. So the last thing that they said always stays,
+// unless the editor drops it.
 pub proof fn last_word_stays(transcript: Transcript, level: Level, at: Size) {
   require at < transcript.words.size, transcript.words[at].role == :speech
+  require transcript.rulings[at] is not :dropped(_)
   require every later in at + 1..transcript.words.size {
     transcript.words[later].speaker != transcript.words[at].speaker
       or transcript.words[later].role != :speech
@@ -178,10 +201,12 @@ pub proof fn last_word_stays(transcript: Transcript, level: Level, at: Size) {
   claim not find_removed(transcript, level)[at]
 }
 
-// The light edition still has every whole word that each speaker said, there or later on.
+// The light edition still has every whole word that each speaker said, there or later on, unless
+// the editor drops some.
 pub proof fn light_keeps_every_word(transcript: Transcript, at: Size) {
   require at < transcript.words.size, transcript.words[at].role == :speech
   require every word in transcript.words { vocabulary.key(word.text) returns _ }  // Memory lasts.
+  require every ruling in transcript.rulings { ruling is not :dropped(_) }
   require not key_at(transcript.words, at).ends_with("-")
   decreases transcript.words.size - at
   claim stays_from(transcript.words, find_removed(transcript, :light), at)

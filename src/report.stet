@@ -75,6 +75,13 @@ pub fn removals(transcript: Transcript, level: Level) -> List<Text> {
 }
 
 pub fn lost_answers(transcript: Transcript, level: Level) -> List<Text> {
+  claim result.size == review.lost_answers(transcript, level).size
+  claim every index, span in review.lost_answers(transcript, level) {
+    result[index].starts_with(
+      "{transcript.words[span.start].place}: the {level.name} edition drops "
+    ) and result[index].contains(marked(transcript.words, span))
+  }
+
   review.lost_answers(transcript, level)
     .map(span => describe_removal(transcript.words, span, level, "an answer"))
 }
@@ -103,8 +110,12 @@ fn section(title: Str, lines: [Text]) -> Text {
 }
 
 pub fn full(transcript: Transcript, doublings: Doublings) -> Text {
-  // The review has the line for each risky removal of both tidied editions.
+  // The review has the line for each risky removal and lost answer of both tidied editions.
   claim every line in removals(transcript, :light) + removals(transcript, :fluent) {
+    result.contains("  {line}\n")
+  }
+
+  claim every line in lost_answers(transcript, :light) + lost_answers(transcript, :fluent) {
     result.contains("  {line}\n")
   }
 

@@ -26,6 +26,17 @@ fn removal_around(words: [Word], removed: [Bool], at: Size) -> Span {
 
 // Returns each removal that has a word to list.
 fn removals_with(words: [Word], removed: [Bool], is_listed: fn(Word) -> Bool) -> List<Span> {
+  require removed.size == words.size
+  claim every at, word in words {
+    if removed[at] and is_listed(word) {
+      any span in result { span.start <= at < span.end }
+    }
+  }
+
+  claim every span in result {
+    span.start < span.end <= words.size and every at in span.start..span.end { removed[at] }
+  }
+
   var spans = List<Span>()
   for at, word in words {
     if spans.last() is some(latest) and latest.start <= at < latest.end { continue }
@@ -54,12 +65,35 @@ pub fn risky_removals(transcript: Transcript, level: Level) -> List<Span> {
 
 // Returns each of the edition's removals in an answer that has nothing left but notes.
 pub fn lost_answers(transcript: Transcript, level: Level) -> List<Span> {
+  spec gone = removal.find_removed(transcript, level)
+  spec answer_in = answers.find(transcript.paragraphs)
+  claim every at, word in transcript.words {
+    is_lost = answer_in[word.paragraph] is not none and every other, each in transcript.words {
+      answer_in[each.paragraph] != answer_in[word.paragraph] or gone[other] or each.role == :note
+    }
+
+    if gone[at] and is_lost {
+      any span in result { span.start <= at < span.end }
+    }
+  }
+
+  claim every span in result {
+    span.start < span.end <= transcript.words.size and every at in span.start..span.end { gone[at] }
+  }
+
   answer_of = answers.find(transcript.paragraphs)
   if answer_of.all(answer => answer is none) { return [] }
 
   removed = removal.find_removed(transcript, level)
   var surviving = Set<Size>()
   for at, word in transcript.words {
+    invariant every answer in surviving {
+      any other in 0..at {
+        each = transcript.words[other]
+        answer_of[each.paragraph] == answer and not removed[other] and each.role != :note
+      }
+    }
+
     if not removed[at] and word.role != :note and answer_of[word.paragraph] is some(answer) {
       surviving.add(answer)
     }
