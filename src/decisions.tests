@@ -68,9 +68,9 @@ test "a keep changes neither which other words go, nor which repairs are complet
 test "what's kept isn't listed, and the rest of its removal is judged afresh" {
   text = "A: Who?\nB: \{No, no,\} \{never two.\}"
   transcript = decided(text, "keep 2:15 <<never>>\nkeep 2:5 <<no no>>")
-  expect report.removals(transcript, :fluent)
+  expect report.losses(transcript, :fluent).risky
     == ["2:21: the fluent edition drops a number: No, no, never <<two.>>"]
-  expect report.lost_answers(transcript, :fluent).is_empty()
+  expect report.losses(transcript, :fluent).answers.is_empty()
 }
 
 fn suggested(text: Str, decisions: Str) -> List<Text> {
@@ -177,6 +177,6 @@ test "a drop settles only its own suggestion" {
 }
 
 test "an answer that's dropped is lost" {
-  expect report.lost_answers(decided("A: Why?\nB: Um.", "drop 2:4 <<um>>"), :light)
+  expect report.losses(decided("A: Why?\nB: Um.", "drop 2:4 <<um>>"), :light).answers
     == ["2:4: the light edition drops an answer: <<Um.>>"]
 }

@@ -90,13 +90,14 @@ fn remaining_words(transcript: Transcript, level: Level) -> List<Word> {
 pub fn make(transcript: Transcript, level: Level) -> Edition {
   claim never uses stumbles.find  // So only a ruling can make a suggestion count.
   claim result.text == layout.print(transcript.paragraphs, remaining_words(transcript, level))
-  claim result.risky_removals == report.removals(transcript, level)
-  claim result.lost_answers == report.lost_answers(transcript, level)
+  claim result.risky_removals == report.losses(transcript, level).risky
+  claim result.lost_answers == report.losses(transcript, level).answers
 
+  losses = report.losses(transcript, level)
   Edition {
     text: layout.print(transcript.paragraphs, remaining_words(transcript, level)),
-    risky_removals: report.removals(transcript, level),
-    lost_answers: report.lost_answers(transcript, level),
+    risky_removals: losses.risky,
+    lost_answers: losses.answers,
   }
 }
 

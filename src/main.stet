@@ -126,8 +126,8 @@ fn list_for_review(lines: [Text]) {
 fn print_edition(transcript: Transcript, level: Level) {
   // An edition is printed only once its risky removals and lost answers are on standard error.
   claim before io.write_stdout(_) {
-    list_for_review(report.removals(transcript, level)) returned _
-      and list_for_review(report.lost_answers(transcript, level)) returned _
+    list_for_review(report.losses(transcript, level).risky) returned _
+      and list_for_review(report.losses(transcript, level).answers) returned _
   }
 
   claim if succeeds { io.printed() == edition.make(transcript, level).text }

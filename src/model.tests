@@ -469,7 +469,7 @@ test "the editions and the review follow any decisions, in any order" (
 test "a listed removal's line and column lead to its first word" (talk: Conversation) {
   set_time_limit(120s)
   text = written(talk.passages())
-  for line in report.removals(marks.read(text), each(Level.all)) {
+  for line in report.losses(marks.read(text), each(Level.all)).risky {
     [row, column] = line.split(':').list().first_items(2).filter_map(part => part.to_int())
       else panic("it begins with its place")
     there = text.lines()[row - 1].char_list()[column - 1..].map(c => "{c}").join("")
@@ -519,6 +519,6 @@ test "whatever the text, a removal's line of the review can be pasted in to keep
     return
   }
 
-  lines = report.removals(transcript, :fluent).map(line => "keep {line}")
-  expect report.removals(decisions.apply(transcript, lines.join("\n")), :fluent).is_empty()
+  lines = report.losses(transcript, :fluent).risky.map(line => "keep {line}")
+  expect report.losses(decisions.apply(transcript, lines.join("\n")), :fluent).risky.is_empty()
 }

@@ -57,33 +57,39 @@ fn risks_in(lost: [Word]) -> Text {
   kinds.join(" and ")
 }
 
-pub fn removals(transcript: Transcript, level: Level) -> List<Text> {
+// The lines for one edition's removals.
+pub data Losses { risky: List<Text>, answers: List<Text> }
+
+pub fn losses(transcript: Transcript, level: Level) -> Losses {
   // Each risky removal has a line, which says where it is and in which edition, and quotes it all.
-  claim result.size == review.risky_removals(transcript, level).size
-  claim every index, span in review.risky_removals(transcript, level) {
-    result[index].starts_with(
+  spec risky = review.risky_removals(transcript, removal.find_removed(transcript, level))
+  claim result.risky.size == risky.size
+  claim every index, span in risky {
+    result.risky[index].starts_with(
       "{transcript.words[span.start].place}: the {level.name} edition drops "
     )
-      and result[index].contains(
+      and result.risky[index].contains(
         "<<{one_line(as_written(transcript.words[span.start..span.end]))}>>"
       )
   }
 
-  words = transcript.words
-  review.risky_removals(transcript, level)
-    .map(span => describe_removal(words, span, level, risks_in(words[span.start..span.end])))
-}
-
-pub fn lost_answers(transcript: Transcript, level: Level) -> List<Text> {
-  claim result.size == review.lost_answers(transcript, level).size
-  claim every index, span in review.lost_answers(transcript, level) {
-    result[index].starts_with(
+  // So does each removal in a lost answer.
+  spec answers = review.lost_answers(transcript, removal.find_removed(transcript, level))
+  claim result.answers.size == answers.size
+  claim every index, span in answers {
+    result.answers[index].starts_with(
       "{transcript.words[span.start].place}: the {level.name} edition drops "
-    ) and result[index].contains(marked(transcript.words, span))
+    ) and result.answers[index].contains(marked(transcript.words, span))
   }
 
-  review.lost_answers(transcript, level)
-    .map(span => describe_removal(transcript.words, span, level, "an answer"))
+  words = transcript.words
+  removed = removal.find_removed(transcript, level)
+  Losses {
+    risky: review.risky_removals(transcript, removed)
+      .map(span => describe_removal(words, span, level, risks_in(words[span.start..span.end]))),
+    answers: review.lost_answers(transcript, removed)
+      .map(span => describe_removal(words, span, level, "an answer")),
+  }
 }
 
 pub fn unfinished_repairs(transcript: Transcript) -> List<Text> {
@@ -111,19 +117,18 @@ fn section(title: Str, lines: [Text]) -> Text {
 
 pub fn full(transcript: Transcript, doublings: Doublings) -> Text {
   // The review has the line for each risky removal and lost answer of both tidied editions.
-  claim every line in removals(transcript, :light) + removals(transcript, :fluent) {
+  claim every line in losses(transcript, :light).risky + losses(transcript, :fluent).risky {
     result.contains("  {line}\n")
   }
 
-  claim every line in lost_answers(transcript, :light) + lost_answers(transcript, :fluent) {
+  claim every line in losses(transcript, :light).answers + losses(transcript, :fluent).answers {
     result.contains("  {line}\n")
   }
 
-  risky = removals(transcript, :light) + removals(transcript, :fluent)
-  lost = lost_answers(transcript, :light) + lost_answers(transcript, :fluent)
+  (light, fluent) = (losses(transcript, :light), losses(transcript, :fluent))
   [
-    section("Removals with a negative or a number", risky),
-    section("Lost answers", lost),
+    section("Removals with a negative or a number", light.risky + fluent.risky),
+    section("Lost answers", light.answers + fluent.answers),
     section("Unfinished repairs", unfinished_repairs(transcript)),
     section("Possible stumbles with no marks", suggestions(transcript, doublings)),
   ].join("\n")

@@ -1,6 +1,6 @@
 import ./marks
 
-fn listed(text: Str, level: Level) -> List<Text> { removals(marks.read(text), level) }
+fn listed(text: Str, level: Level) -> List<Text> { losses(marks.read(text), level).risky }
 
 test "a removal is listed whole, with its place and its context" {
   expect listed(`A: So in the end we all left in [1952, + {no,} 1953]. It was a wet year.`, :fluent)
@@ -79,7 +79,7 @@ test "making one line changes only white space and what isn't safe to show" (tex
       .map(c => if c.is_unsafe_to_print() { '\u{fffd}' } else { c })
 }
 
-fn lost(text: Str) -> List<Text> { lost_answers(marks.read(text), :fluent) }
+fn lost(text: Str) -> List<Text> { losses(marks.read(text), :fluent).answers }
 
 test "each removal in a lost answer is listed, in all of its paragraphs" {
   expect lost("A: Why?\n\nTell me.\nB: \{Um,\} [sighs] \{well.\}\n\n[We +\nA: Go on.\nB: I] left.")

@@ -1,6 +1,6 @@
 // Finds what an editor should look at before trusting a tidied edition.
 import ./answers
-import ./removal { Level }
+import ./removal
 import ./sensitive
 import ./transcript { Repair, Transcript, Word }
 
@@ -46,10 +46,11 @@ fn removals_with(words: [Word], removed: [Bool], is_listed: fn(Word) -> Bool) ->
   spans
 }
 
-// Returns each of the edition's removals that contains a negative or a number.
-pub fn risky_removals(transcript: Transcript, level: Level) -> List<Span> {
+// Returns each removal that contains a negative or a number.
+pub fn risky_removals(transcript: Transcript, removed: [Bool]) -> List<Span> {
+  require removed.size == transcript.words.size
   claim every at, word in transcript.words {
-    if removal.find_removed(transcript, level)[at] and is_sensitive(word) {
+    if removed[at] and is_sensitive(word) {
       any span in result { span.start <= at < span.end }
     }
   }
@@ -57,34 +58,32 @@ pub fn risky_removals(transcript: Transcript, level: Level) -> List<Span> {
   // Nothing that's listed as removed is still there.
   claim every span in result {
     span.start < span.end <= transcript.words.size
-      and every at in span.start..span.end { removal.find_removed(transcript, level)[at] }
+      and every at in span.start..span.end { removed[at] }
   }
 
-  removals_with(transcript.words, removal.find_removed(transcript, level), is_sensitive)
+  removals_with(transcript.words, removed, is_sensitive)
 }
 
-// Returns each of the edition's removals in an answer that has nothing left but notes.
-pub fn lost_answers(transcript: Transcript, level: Level) -> List<Span> {
-  spec gone = removal.find_removed(transcript, level)
+// Returns each removal in an answer that has nothing left but notes.
+pub fn lost_answers(transcript: Transcript, removed: [Bool]) -> List<Span> {
+  require removed.size == transcript.words.size
   spec answer_in = answers.find(transcript.paragraphs)
   claim every at, word in transcript.words {
     is_lost = answer_in[word.paragraph] is not none and every other, each in transcript.words {
-      answer_in[each.paragraph] != answer_in[word.paragraph] or gone[other] or each.role == :note
+      answer_in[each.paragraph] != answer_in[word.paragraph] or removed[other] or each.role == :note
     }
 
-    if gone[at] and is_lost {
+    if removed[at] and is_lost {
       any span in result { span.start <= at < span.end }
     }
   }
 
   claim every span in result {
-    span.start < span.end <= transcript.words.size and every at in span.start..span.end { gone[at] }
+    span.start < span.end <= transcript.words.size
+      and every at in span.start..span.end { removed[at] }
   }
 
   answer_of = answers.find(transcript.paragraphs)
-  if answer_of.all(answer => answer is none) { return [] }
-
-  removed = removal.find_removed(transcript, level)
   var surviving = Set<Size>()
   for at, word in transcript.words {
     invariant every answer in surviving {

@@ -134,5 +134,5 @@ test "a removed word is listed in any delivery, and with any note on it" (at: u8
   word = one_of("no not never nothing didn't can't wasn't two three fifteen hundred")
   said = delivered(word, each(Delivery.all), at).replace("'", each("'", "’", "‘"))
   transcript = marks.read("[we {note.before}{said}{note.after} + yes]")
-  expect report.removals(transcript, :fluent).size == 1
+  expect report.losses(transcript, :fluent).risky.size == 1
 }
