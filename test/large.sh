@@ -1,6 +1,7 @@
 #!/bin/sh
 # Runs the built program on a million words, with and without timestamps, on a million times in one
-# line, on repairs that nest 2,000 deep, and on very many remarks, brackets and unclear lines.
+# line, on repairs that nest 2,000 deep, and on very many remarks, brackets, unclear lines,
+# lost answers and decisions.
 set -eu
 
 repeat() { awk -v count="$1" -v text="$2" 'BEGIN { while (count-- > 0) printf "%s", text }'; }
@@ -36,3 +37,19 @@ code=0
 test "$code" = 1
 test ! -s unclear.fluent.txt
 grep -q 'unclear.txt:2:9: ' review
+
+# Every line of the review is pasted in, as a keep or a drop.
+repeat 80000 'A: Did you go?\nB: {Uh-uh.}\nB: We um wen- went to to Leeds.\n' > talk.txt
+"$PROGRAM" review talk.txt > review
+grep -q '^Lost answers (80000)' review
+sed -n -e 's/^.* edition drops /keep &/p' -e 's/^  /drop /p' review > decisions.txt
+"$PROGRAM" write talk.txt --out out --decisions decisions.txt
+repeat 80000 'A: Did you go?\nB: Uh-uh.\nB: We went to Leeds.\n' | cmp - out/talk.fluent.txt
+test "$(grep -c '(0)$' out/talk.review.txt)" = 4
+
+# Once the transcript has moved down a line, each of them is refused.
+code=0
+{ echo; cat talk.txt; } | "$PROGRAM" light --decisions decisions.txt > moved.txt 2> refusals || code=$?
+test "$code" = 2
+test ! -s moved.txt
+test "$(grep -c 'decisions.txt:[0-9]*: ' refusals)" = 400000
