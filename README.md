@@ -8,13 +8,15 @@ Build it with `stet build`, which writes tmp/main, and copy that onto your PATH 
     cleanread fluent examples/mill.txt                 # or verbatim, or light
     cleanread review examples/mill.txt
     cleanread write examples/mill.txt --out editions   # saves all four
+    cleanread fluent mill.txt --decisions second.txt   # any command takes an editor's decisions
 
-The first two read standard input if there's no file. An edition goes to standard output, after its
-risky removals and unfinished repairs have gone to standard error. `write` saves mill.verbatim.txt,
-mill.light.txt, mill.fluent.txt and mill.review.txt, and replaces earlier ones.
+All but `write` read standard input if there's no file. An edition goes to standard output, after its
+risky removals, lost answers and unfinished repairs have gone to standard error. `write` saves
+mill.verbatim.txt, mill.light.txt, mill.fluent.txt and mill.review.txt. It replaces earlier ones, but
+never a file that it reads.
 
-The exit code is 1 for a mark that makes no sense or an unclear line, 2 for a wrong command line or
-input that can't be read, and 3 if output couldn't be written.
+The exit code is 1 for a mark that makes no sense or an unclear line, 2 for a wrong command line,
+input that can't be read or a decision that's refused, and 3 if output couldn't be written.
 
 ## The marks
 
@@ -118,13 +120,51 @@ Each line gives a line and column in the transcript.
       2:32: the fluent edition drops a number: Um, I I started in <<1952, sorry,>> 1953. It was, uh, cold,
       2:77: the fluent edition drops a negative: 1953. It was, uh, cold, <<you know. We we didn't>> we hardly had shoes. Mother
 
+    Lost answers (0)
+
     Unfinished repairs (0)
 
     Possible stumbles with no marks (1)
       3:58: repetition: had shoes. Mother had had <<the the>> same job. She wove
 
+A turn is an **answer** if the turn before it is another speaker's and has a question mark. If a
+tidied edition removes all of its words, notes aside, each removal in it is listed with "drops an
+answer", as `{Mm-hm.}` is after "Did you like her?".
+
 "Had had" and some other usual doublings are never suggested. To spare more, give `review` or `write`
 the option `--spare FILE`, with one doubling on each line, such as `Wagga Wagga`.
+
+## Decisions
+
+To act on the review without touching the transcript, give any command `--decisions FILE`, with one
+decision on each line, in any order. Blank lines, and lines that begin with `#`, are skipped.
+
+    keep 2:32 <<1952, sorry>>
+    drop 3:58: repetition: had shoes. Mother had had <<the the>> same job. She wove
+
+A decision has a verb, its first word's line and column, and words between `<<` and `>>`. Whatever
+else follows the place is ignored, so you can paste a line of the review after the verb. It fits if
+those are the transcript's next words from that place, within one paragraph, ignoring capitals,
+spacing and the punctuation around words.
+
+**`keep`** may name any words, even part of a removal. They stay in both tidied editions, and are
+printed as any word that stays. That changes neither which other words go, nor which repairs are
+complete. A suggestion whose words are all kept is no longer listed.
+
+**`drop`** accepts a suggestion, which is then no longer listed, and needs just its place and its
+words. Neither other decisions nor `--spare` change what counts as a suggestion for this.
+- A hesitation goes from both tidied editions, as if it were in braces.
+- A cut-off word goes from both, as if abandoned. Its drop is refused unless a whole word that the
+  fluent edition keeps follows in its sentence.
+- Of a repetition, the first saying goes. The light edition leaves it if it keeps other speech or a
+  filler inside the repetition, as in `we, {you know,} we`.
+
+The review and standard error list what's removed once the decisions are applied. The verbatim
+edition never changes.
+
+A malformed line, a decision that doesn't fit, a drop of what isn't suggested, and a word that's named
+by both a keep and a drop are refused. Nothing is then printed or saved, but for a message with
+`FILE:LINE` for every such decision.
 
 ## What's proved, and what's tested
 
@@ -140,7 +180,7 @@ is and when two match, that an unclear line is refused, where one word ends and 
 words are whole, which have a dash after them or round brackets around them, and which the marks make
 into fillers, notes and repairs. The proofs of removing start from those.
 
-**Removing.** Proved:
+**Removing.** Proved, of what the marks remove before any decisions:
 - A word is removed only if it's a filler, or its own speaker abandoned it in a repair that's
   complete. The last thing that each speaker says, apart from fillers, always stays.
 - The verbatim edition removes nothing, and the fluent one removes all that those rules allow.
@@ -148,6 +188,18 @@ into fillers, notes and repairs. The proofs of removing start from those.
   that only repeat themselves, as NOTES.md defines that. Of each word that's not cut off, a filler
   or a note, it keeps that one or a later copy by the same speaker. Recognizing a hesitation, and
   comparing words without their capitals, are only tested.
+
+**Decisions.** Proved:
+- The words that a keep is found to quote are in every edition, and the text of the verbatim edition
+  is the same whatever is decided.
+- A word that no decision is found to quote stays or goes by the marks alone. One that the marks
+  leave goes only if a drop quotes it, and every drop has just the words of a suggestion.
+- Nothing is printed or saved if a line is found to be malformed or not to fit, if a drop is of no
+  suggestion, or if a keep and a drop name one word.
+
+Only tested: reading a line and finding the words that it quotes, which of a suggestion's words a drop
+removes from each edition, when a cut-off word's drop is refused, that good decisions are accepted,
+the messages, and that `write` never replaces the file.
 
 **Printing.** Proved: an edition has the letters of exactly the words that weren't removed, each once
 and in order, and otherwise only those of the transcript's labels. The nearest label above each word
@@ -164,18 +216,23 @@ its line.
   English word lists, is only tested. So are counting lines and columns, and the last step of quoting,
   which closes up white space and replaces control characters. A label isn't made of words in this
   sense, so nothing is listed when one goes with its turn.
+- If an edition leaves nothing but notes of a turn that's recognized as an answer, each of its removed
+  words is inside a listed removal too. Recognizing an answer, and that no other turn is listed, are
+  only tested.
+- Both lists go by what's removed once the decisions are applied, and no removal in them has a word
+  that stays.
 - An edition is printed only after its listed removals have been written to standard error. If
   `review` succeeds, it has printed those of both tidied editions, and `write` saves them before it
   saves any edition. There's no other way to print or save an edition.
-- The suggestions play no part in making an edition.
 
 **Also only tested:** the suggestions and the sparing of doublings, the list of unfinished repairs,
 that `write` saves all three editions, and that a crash during it never leaves an edition beside
 another run's review.
 
 Generated conversations, in which three speakers cut in on each other's repairs, are compared with a
-model, word for word and remark for remark in all three editions. Others, with timestamps in every
-form, are checked to give each turn to its own speaker, and to have the same editions and review as
-with none, apart from the labels and the columns. Generated lines, with colons of every kind, are
-checked to be refused just if one is unclear. A script runs a million words, which take about 2
-seconds and 550 MB.
+model, word for word and remark for remark in all three editions, also with generated decisions. So
+are their risky removals and lost answers. Others, with timestamps in every form, are checked to give
+each turn to its own speaker, and to have the same editions and review as with none, apart from the
+labels and the columns. Generated lines, with colons of every kind, are checked to be refused just if
+one is unclear. A script runs a million words, which take about 2 seconds and 550 MB for an edition,
+or 4 seconds and 700 MB with 400,000 decisions.
