@@ -1,19 +1,21 @@
 # Notes
 
 ## Open questions
-- **May a repetition be dropped if its second saying has no whole word,** as in `um um`, `wen- wen-`
-  or `went went—`? It may, since the same words are said again, though a marked `[wen- + wen-]`
-  would be unfinished.
-- **Should a drop let the light edition tidy a repair around it?** It doesn't, since a decision acts
-  only on the words that it quotes. With "um" dropped, `[I + um I]` gives `I— I`, where
-  `[I + {um} I]` gives `I`.
-- **Does a transcriber's `[?]` make the next turn an answer?** It does, as any question mark after
-  the label does, since a false alarm costs little.
+- **What if a `filler` names every whole word of a repair's replacement,** as "you know" in
+  `[Leeds + you know]`? The repair is then unfinished, as it would be with braces: "Leeds" comes back,
+  and the repair is listed. Otherwise it would be lost with no real word in its place, against rule 2.
+  This is the one way in which a decision changes whether a word that it doesn't quote stays.
+- **Should a `filler` bring back a word that the light edition already loses in a repair,** as the
+  first "like" of `[like I + like I]`? It doesn't, though braces would. "Loses only hesitations" is
+  read as what the decision itself takes out.
+- **Does naming a note, or a word in braces, change nothing at all?** It changes no edition. But the
+  word is still named, so it clashes with a keep or a drop, and a suggestion that holds it, as
+  `the {um} the` does, is no longer listed.
 
 ## Rules that must always hold
 1. A tidied edition keeps the speaker's remaining words in their original order, and adds none.
 2. Abandoned words are removed only when their repair is complete, so only when their speaker has
-   said a real word in their place.
+   said a real word in their place. A word that a `filler` names isn't one.
 3. A removal that contains a negative or a number is always listed for review.
 4. One speaker's repair never removes another's words, and is never completed by them.
 5. The verbatim edition has every word.
@@ -24,8 +26,9 @@
 8. No edition is made from a transcript with an unclear line, as README.md defines that.
 9. Every remark in a label is in every edition, once and in order.
 10. A kept word is in every edition, and the verbatim edition is the same whatever is decided.
-11. A decision acts only on the words that it quotes. If any is refused, no edition or review is
-    printed or saved.
+11. A keep or a drop acts only on the words that it quotes, and a `filler` removes no word that it
+    doesn't quote.
+12. If any decision is refused, no edition or review is printed or saved.
 
 ## Other rules
 Reading:
@@ -92,6 +95,7 @@ Review:
   word also counts by its last part, as `f-fif-` does.
 - Each label begins a turn, even the same speaker's, and the turn runs to the next label. Whatever
   comes before the first label is a turn too, of a speaker of its own.
+- Any question mark after a label makes the next speaker's turn an answer, even a transcriber's `[?]`.
 - The suggestions are hesitations, cut-off words, and up to six words said twice in one sentence.
 - In a `--spare` file, `#` begins a comment, and a line that isn't a doubling is refused.
 
@@ -103,9 +107,16 @@ Decisions:
   of a word. What's inside a word has to match, so neither `were` nor `we re` fits "we're".
 - If a line has several `<<`, as a transcript's own words may, the first quote that fits is taken.
 - The usual doublings, such as "had had", are never suggested, so they can't be dropped.
+- A repetition may be dropped even if its second saying has no whole word, as in `wen- wen-`.
+- Neither a drop nor a `filler` lets the light edition tidy a repair around it. With "um" gone,
+  `[I + um I]` gives `I— I`, where `[I + {um} I]` gives `I`.
 - A dropped hesitation's punctuation is the sentence's, as in `{um}?`. If both sayings of `um um`
   are dropped, both go as hesitations.
 - The whole word after a dropped cut-off word is judged as a replacement's is, so it isn't a filler,
   has no dash directly after it, and isn't in round brackets that open after the cut-off word. It
-  mustn't be dropped itself, and no `keep` can supply it.
-- Where a keep and a drop name one word, both are refused. A bad mark is reported before any decision.
+  mustn't be dropped itself or named by a `filler`, and can't be one that a decision brings back.
+- A `filler` is mended as if its braces closed after its last word that isn't a note or in braces
+  already, so `Oh, I don't know.` as `{Oh, I don't know}.` is. Where two overlap, the punctuation after
+  the last word of each is the sentence's.
+- Where decisions with different verbs name one word, each is refused. A bad mark is reported before
+  any decision.
