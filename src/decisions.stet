@@ -7,21 +7,22 @@ import ./line_endings
 import ./paragraphs { Place }
 import ./review { Span }
 import ./stumbles
-import ./transcript { Transcript, Word }
+import ./transcript { Ruling, Transcript, Word }
 
-pub table Problem | message: Str {
-  malformed       | "expected a decision, such as keep 2:7 <<Mm-hm.>>"
-  no_word         | "no word of the transcript begins at this place"
-  other_words     | "these aren't the transcript's next words from this place, in one paragraph"
-  not_suggested   | "no suggestion has just this place and these words"
-  not_replaced    | "no whole word follows this cut-off word in its sentence"
-  contested       | "a word here is named by both a keep and a drop"
+pub table Problem  | message: Str {
+  malformed        | "expected a decision, such as keep 2:7 <<Mm-hm.>>"
+  no_word          | "no word of the transcript begins at this place"
+  other_words      | "these aren't the transcript's next words from this place, in one paragraph"
+  not_suggested    | "no suggestion has just this place and these words"
+  not_replaced     | "no whole word follows this cut-off word in its sentence"
+  contested        | "a word here is named by both a keep and a drop"
+  contested_filler | "a word here is named by both a filler and a keep or a drop"
 }
 
 pub data Refusal { line: Int, problem: Problem }
 pub data Refused { refusals: List<Refusal> }
 
-type Verb = keep | drop
+type Verb = keep | drop | filler
 
 // What one line of the file says.
 type Line = skipped | decision(Verb, Span) | faulty(Problem)
@@ -85,6 +86,20 @@ fn named_by(verb: Verb, lines: [Line], word_count: Size) -> List<Bool> {
   named
 }
 
+// Returns a ruling for each word, by the filler decisions alone. A note or a word in braces doesn't
+// count as a filler's last, so that naming one changes no punctuation.
+fn filler_rulings(lines: [Line], words: [Word]) -> List<Ruling> {
+  var rulings = named_by(:filler, lines, words.size)
+    .map(is_filler => if is_filler { Ruling.filler(is_last: false) } else { Ruling.undecided })
+  for line in lines {
+    :decision(:filler, span) = line else continue
+    last = words[span.start..span.end].find_last_where(word => word.role == :speech) else continue
+    rulings[span.start + last] = :filler(is_last: true)
+  }
+
+  rulings
+}
+
 pub fn apply(take transcript: Transcript, text: Str) -> Transcript {
   spec given = read(text, (old transcript).words)
   spec suggestions = stumbles.find(old transcript, Doublings.only_usual())
@@ -124,6 +139,7 @@ pub fn apply(take transcript: Transcript, text: Str) -> Transcript {
   lines = read(text, transcript.words)
   to_keep = named_by(:keep, lines, transcript.words.size)
   to_drop = named_by(:drop, lines, transcript.words.size)
+  as_filler = named_by(:filler, lines, transcript.words.size)
 
   // What may be dropped doesn't depend on --spare.
   quoted =
@@ -131,7 +147,11 @@ pub fn apply(take transcript: Transcript, text: Str) -> Transcript {
   accepted =
     stumbles.find(transcript, Doublings.only_usual()).filter(stumble => quoted.has(stumble.span))
   suggested = Set.of(accepted.map(stumble => stumble.span))
-  var rulings = drops.find_rulings(transcript, accepted)
+
+  // The fillers come first, since none can replace a cut-off word that's dropped.
+  fillers = filler_rulings(lines, transcript.words)
+  with_fillers = transcript.with_rulings(fillers)
+  var rulings = drops.find_rulings(with_fillers, accepted)
 
   prove every span in suggested {
     any stumble in suggestions { stumble.span == span }
@@ -153,6 +173,10 @@ pub fn apply(take transcript: Transcript, text: Str) -> Transcript {
       :decision(:keep, span) if to_drop[span.start..span.end].has(true) => :contested
       :decision(:drop, span) if not suggested.has(span) => :not_suggested
       :decision(:drop, span) if to_keep[span.start..span.end].has(true) => :contested
+      :decision(:keep | :drop, span) if as_filler[span.start..span.end].has(true) =>
+        :contested_filler
+      :decision(:filler, span) if to_keep[span.start..span.end].has(true) => :contested_filler
+      :decision(:filler, span) if to_drop[span.start..span.end].has(true) => :contested_filler
       :decision(:drop, span) if rulings[span.start] == :undecided => :not_replaced
       :decision(_, _) | :skipped => continue
     }
@@ -166,5 +190,5 @@ pub fn apply(take transcript: Transcript, text: Str) -> Transcript {
     if is_kept { rulings[at] = :kept }
   }
 
-  transcript.with_rulings(rulings)
+  with_fillers.with_rulings(rulings)
 }

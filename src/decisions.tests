@@ -180,3 +180,61 @@ test "an answer that's dropped is lost" {
   expect report.losses(decided("A: Why?\nB: Um.", "drop 2:4 <<um>>"), :light).answers
     == ["2:4: the light edition drops an answer: <<Um.>>"]
 }
+
+test "a filler goes as it would in braces" {
+  before = each("", "It was ", "It was cold, ", "It was cold. ", "We—", "A: Yes\nB: ", "He said \"")
+  said = each("like", "Um, you know", "right? Er", "you [sighs] see")
+  after = each("", ".", "? No.", ", we left.", " wet", "—wet", ".\" So", "\nB: \{Mm.\}\nA: so")
+  level = each(Level.light, Level.fluent)
+  lines = before.split('\n').list()
+  place = "{lines.size}:{lines[lines.size - 1].char_count() + 1}"
+  expect printed("{before}{said}{after}", "filler {place} <<{said}>>", level)
+    == printed("{before}\{{said}\}{after}", "", level)
+}
+
+test "naming a note or a word in braces as a filler changes no edition" {
+  level = each(Level.all)
+  text = `It was cold, {you know?} [sighs] We left.`
+  expect printed(text, "filler 1:15 <<you know sighs>>", level) == printed(text, "", level)
+
+  asked = `Was it far, like? {Um,} [sighs] I forget.`
+  expect printed(asked, "filler 1:13 <<like um{each("", " sighs")}>>", level)
+    == printed(asked, "filler 1:13 <<like>>", level)
+}
+
+test "the punctuation after each of two overlapping fillers is the sentence's" {
+  (text, both) = ("It was far, right? You know. We left.", "filler 1:13 <<right you know>>")
+  expect printed(text, both) == "It was far. We left."
+  expect printed(text, "{both}\nfiller 1:13 <<right>>") == "It was far? We left."
+  expect printed(text, "filler 1:13 <<right>>\n{both}") == "It was far? We left."
+}
+
+test "a filler removes no word that it doesn't quote" {
+  expect printed("so [I + um I] left", "filler 1:9 <<um>>", :light) == "so I— I left"
+  expect printed("so [I + like I] left", "filler 1:9 <<like>>", :light) == "so I— like I left"
+}
+
+test "the light edition still tidies a repair whose abandoned words a filler names" {
+  expect printed("so [like. + like] I said", "filler 1:5 <<like>>", :light) == "so like I said"
+}
+
+test "a suggestion isn't listed once a filler names any of its words" {
+  text = `so we {um} we had had it`
+  expect suggested(text, each("filler 1:1 <<so we>>", "filler 1:8 <<um>>", "filler 1:12 <<we>>"))
+    .is_empty()
+  expect suggested(text, "filler 1:1 <<so>>\nfiller 1:15 <<had>>") == suggested(text, "")
+  expect suggested("the like the end", "filler 1:5 <<like>>").is_empty()
+}
+
+test "each filler, and each keep or drop that names one of its words, is refused" {
+  other = each("keep 1:1 <<the um>>", "drop 1:1 <<the um the>>")
+  decisions = "filler 1:6 <<um the>>\nfiller 1:14 <<end>>\n{other}\nfiller 1:6 <<um>>"
+  expect problems(`the {um} the end`, decisions)
+    == [1, 3, 4].map(line => (line, Problem.contested_filler))
+}
+
+test "a filler doesn't replace a cut-off word" {
+  decisions = "drop 1:4 <<wen->>\nfiller 1:9 <<you know>>"
+  expect problems("We wen- you know. So", decisions) == [(1, :not_replaced)]
+  expect printed("We wen- you know went.", decisions) == "We went."
+}

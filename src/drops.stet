@@ -18,12 +18,12 @@ fn any_in(from: Size, to: Size, is_match: fn(Size) -> Bool) -> Bool {
   false
 }
 
-// Returns a ruling for each word. `accepted` is in the transcript's order. A cut-off word is left
-// undecided if no whole word stays after it in its sentence.
+// Returns the transcript's rulings, with the drops added. `accepted` is in the transcript's order.
+// A cut-off word is left undecided if no whole word stays after it in its sentence.
 pub fn find_rulings(transcript: Transcript, accepted: [Stumble]) -> List<Ruling> {
   claim result.size == transcript.words.size
   claim every at, ruling in result {
-    ruling == :undecided
+    ruling == transcript.rulings[at]
       or (ruling is :dropped(_)
         and transcript.words[at].role == :speech
         and any stumble in accepted { stumble.span.start <= at < stumble.drop_end })
@@ -35,7 +35,7 @@ pub fn find_rulings(transcript: Transcript, accepted: [Stumble]) -> List<Ruling>
   is_said = List.filled_by(words.size, at => in_fluent[at] and words[at].role == :speech)
 
   // The last comes first, since each depends on what's left after it.
-  var rulings = List.filled(words.size, Ruling.undecided)
+  var rulings = copy transcript.rulings
   for stumble in reverse accepted {
     span = stumble.span
     drop = match stumble.kind {

@@ -19,14 +19,20 @@ spec fn kept_positions(removed: [Bool], count: Int) -> [Int] {
   range_list(0, count).filter(at => not removed[at])
 }
 
-// Returns the words as if each hesitation that's dropped had braces, inside its punctuation.
-fn with_braces(transcript: Transcript, removed: [Bool]) -> List<Word> {
+// Returns the words as if each filler that the editor removes had braces, inside the punctuation
+// that ends it.
+fn with_braces(transcript: Transcript, level: Level, removed: [Bool]) -> List<Word> {
   var words = copy transcript.words
   for at, edit word in words {
-    if removed[at] and transcript.rulings[at].is_filler() {
-      word.role = :filler
-      word.after_brace = word.style.closing
+    if not removed[at] or word.role != :speech { continue }
+    is_last = match transcript.rulings[at] {
+      :dropped(drop) if drop.is_filler => true
+      :filler(ends) if removal.goes_as_filler(word, level) => ends
+      else => continue
     }
+
+    word.role = :filler
+    if is_last { word.after_brace = word.style.closing }
   }
 
   words
@@ -81,7 +87,8 @@ fn remaining_words(transcript: Transcript, level: Level) -> List<Word> {
 
   removed = removal.find_removed(transcript, level)
   if level != :verbatim and transcript.rulings.any(ruling => ruling.is_filler()) {
-    mended(transcript.paragraphs, with_braces(transcript, removed), transcript.repairs, removed)
+    braced = with_braces(transcript, level, removed)
+    mended(transcript.paragraphs, braced, transcript.repairs, removed)
   } else {
     mended(transcript.paragraphs, transcript.words, transcript.repairs, removed)
   }

@@ -407,3 +407,84 @@ test "--spare makes no difference to what may be dropped" with scenarios {
     expect read_file("out/t.light.txt") == "in Wagga\n"
   })
 }
+
+fn run_decided(command: Str, text: Str, decided: Str) -> CommandResult {
+  write_file("t.txt", text)
+  write_file("d.txt", decided)
+  run_command("{command} t.txt --decisions d.txt")
+}
+
+test "a filler goes from the fluent edition, and only its hesitations from the light one"
+    with scenarios {
+  with_tool(() => {
+    text = "ANN: It was, you know, cold. Like, we sort of managed, and I like the cold.\n"
+    fillers = "filler 1:14 <<you know>>\nfiller 1:30 <<Like>>\nfiller 1:39 <<sort of>>\n"
+    expect run_decided("fluent", text, fillers)
+      == CommandResult { stdout: "ANN: It was cold. We managed, and I like the cold.\n" }
+    expect run_decided("verbatim", text, fillers) == CommandResult { stdout: text }
+    expect run_decided(
+      "light",
+      "ANN: It was um you know cold, \{I mean\}.\n",
+      "filler 1:13 <<um you know>>\nfiller 1:32 <<I mean>>\n",
+    ) == CommandResult { stdout: "ANN: It was you know cold, I mean.\n" }
+  })
+}
+
+test "a turn that's only a filler goes, and a note in a filler stays" with scenarios {
+  with_tool(() => {
+    expect run_decided(
+      "fluent",
+      "ANN: We took the tram\nBOB: Right.\nANN: to the docks. Was it far, like?\n",
+      "filler 2:6 <<Right>>\nfiller 3:32 <<like>>\n",
+    ) == CommandResult { stdout: "ANN: We took the tram to the docks. Was it far?\n" }
+    expect run_decided(
+      "fluent",
+      "ANN: It was you know [laughs] sort of cold.\n",
+      "filler 1:13 <<you know [laughs] sort of>>\nfiller 1:17 <<know>>\n",
+    ) == CommandResult { stdout: "ANN: It was [laughs] cold.\n" }
+  })
+}
+
+test "what a filler removes is listed as any other removal is" with scenarios {
+  with_tool(() => {
+    text =
+      "BOB: Was it hard?\nANN: Oh, I don't know.\nBOB: Go on.\nANN: It was like like the the end.\n"
+    fillers = "filler 2:6 <<Oh, I don't know>>\nfiller 4:13 <<like like>>\n"
+    stdout = """
+      Removals with a negative or a number (1)
+        2:6: the fluent edition drops a negative: <<Oh, I don't know.>>
+
+      Lost answers (1)
+        2:6: the fluent edition drops an answer: <<Oh, I don't know.>>
+
+      Unfinished repairs (0)
+
+      Possible stumbles with no marks (1)
+        4:23: repetition: It was like like <<the the>> end.
+
+      """
+    expect run_decided("review", text, fillers) == CommandResult { stdout }
+    expect run_decided("fluent", text, fillers).stderr
+      == "review: 2:6: the fluent edition drops a negative: <<Oh, I don't know.>>\n"
+        + "review: 2:6: the fluent edition drops an answer: <<Oh, I don't know.>>\n"
+  })
+}
+
+test "a filler is refused if it meets a keep, or doesn't fit" with scenarios {
+  with_tool(() => {
+    text = "ANN: It was, you know, cold.\n"
+    expect run_decided("fluent", text, "filler 1:14 <<you know>>\nkeep 1:18 <<know, cold>>\n")
+      == CommandResult {
+        exit_code: 2,
+        stderr: "cleanread: d.txt:1: a word here is named by both a filler and a keep or a drop\n"
+          + "cleanread: d.txt:2: a word here is named by both a filler and a keep or a drop\n",
+      }
+
+    expect run_decided("fluent", text, "# from the first draft\nfiller 1:14 <<you see>>\n")
+      == CommandResult {
+        exit_code: 2,
+        stderr: "cleanread: d.txt:2: these aren't the transcript's next words from this place, "
+          + "in one paragraph\n",
+      }
+  })
+}

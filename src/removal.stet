@@ -82,8 +82,9 @@ pub fn is_complete(repair: Repair, words: [Word]) -> Bool {
   false
 }
 
-fn is_unwanted_filler(word: Word, level: Level) -> Bool {
-  word.role == :filler and match level {
+// Says whether the edition leaves this word out if it's a filler.
+pub fn goes_as_filler(word: Word, level: Level) -> Bool {
+  word.role != :note and match level {
     :verbatim => false
     :light => vocabulary.is_hesitation(word.text)
     :fluent => true
@@ -130,7 +131,7 @@ pub fn find_marked(transcript: Transcript, level: Level) -> List<Bool> {
   }
 
   words = transcript.words
-  var removed = words.map(word => is_unwanted_filler(word, level))
+  var removed = words.map(word => word.role == :filler and goes_as_filler(word, level))
   if level == :verbatim { return removed }
 
   for index, repair in transcript.repairs {
@@ -165,6 +166,8 @@ pub fn find_removed(transcript: Transcript, level: Level) -> List<Bool> {
           result[at] == find_marked(transcript, level)[at]
         }
       }
+      :filler(_) => result[at]
+        == (find_marked(transcript, level)[at] or goes_as_filler(transcript.words[at], level))
     }
   }
 
@@ -181,6 +184,7 @@ pub fn find_removed(transcript: Transcript, level: Level) -> List<Bool> {
       :dropped(drop) => if level == :fluent or (level == :light and not drop.stays_in_light) {
         removed[at] = true
       }
+      :filler(_) => if goes_as_filler(transcript.words[at], level) { removed[at] = true }
     }
   }
 

@@ -96,9 +96,11 @@ pub fn find(transcript: Transcript, doublings: Doublings) -> List<Stumble> {
   stumbles
 }
 
-// Says whether it was accepted, or all of its words are kept. No other drop can take its first
-// word.
+// Says whether it was accepted, all of its words are kept, or a filler decision names any of them.
+// No other drop can take its first word.
 pub fn Stumble.is_settled(self, transcript: Transcript) -> Bool {
   rulings = transcript.rulings[@span.start..@span.end]
-  rulings[0] is :dropped(_) or rulings.all(ruling => ruling == :kept)
+  rulings[0] is :dropped(_)
+    or rulings.all(ruling => ruling == :kept)
+    or rulings.any(ruling => ruling is :filler(_))
 }

@@ -84,9 +84,16 @@ pub spec fn are_in_place(words: [Word], paragraphs: [Paragraph]) -> Bool {
 pub data Drop { is_filler: Bool = false, stays_in_light: Bool = false }
 
 // What the editor has decided about a word.
-pub type Ruling = undecided | kept | dropped(Drop)
+pub type Ruling =
+  | undecided
+  | kept
+  | dropped(Drop)
+  // A filler decision names it. Its braces would close after the last word.
+  | filler(is_last: Bool)
 
-pub fn Ruling.is_filler(self) -> Bool { self is :dropped(drop) and drop.is_filler }
+pub fn Ruling.is_filler(self) -> Bool {
+  self is :filler(_) or (self is :dropped(drop) and drop.is_filler)
+}
 
 pub type Transcript {
   pub readonly paragraphs: List<Paragraph>,
