@@ -238,3 +238,42 @@ test "a filler doesn't replace a cut-off word" {
   expect problems("We wen- you know. So", decisions) == [(1, :not_replaced)]
   expect printed("We wen- you know went.", decisions) == "We went."
 }
+
+fn unfinished(text: Str, decisions: Str) -> List<Text> {
+  report.unfinished_repairs(decided(text, decisions))
+}
+
+test "a repair whose replacement is only a filler removes nothing, and is listed" {
+  (text, filler) = ("We went to [Leeds + you know].", "filler 1:21 <<you know>>")
+  expect printed(text, filler) == "We went to Leeds—"
+  expect printed(text, filler, :light) == "We went to Leeds— you know."
+  expect unfinished(text, filler) == ["1:12: this repair has no replacement, so it removes nothing"]
+  expect printed("[like + like] so", "filler 1:9 <<like>>", :light) == "like— like so"
+  expect printed("[a + [b + like]] so", "filler 1:11 <<like>>") == "a— b— so"
+  expect printed("[a + like wen- um] so", "filler 1:6 <<like>>") == "a— wen- um so"
+  expect report.losses(decided("[two + like]", "filler 1:8 <<like>>"), :fluent).risky.is_empty()
+}
+
+test "a repair stays complete while it has a whole word that isn't a filler" {
+  (text, filler) = ("We went to [Leeds + like York].", "filler 1:21 <<like>>")
+  expect printed(text, filler) == "We went to York."
+  expect unfinished(text, filler).is_empty()
+  expect printed("to [[Leeds + like] + York]", "filler 1:14 <<like>>") == "to York"
+}
+
+test "the light edition gets back just what an unfinished repair took" {
+  expect printed("so [[a + b] + a b]", "filler 1:15 <<a b>>", :light) == "so a— b— a b"
+  expect printed("so [[a + a] b + a b]", "filler 1:17 <<a b>>", :light) == "so a b— a b"
+  expect printed("so [x a a b + x [a + a] b]", "filler 1:22 <<a>>", :light)
+    == "so x a a b— x a— a b"
+  expect printed("so [x a b + x [a + a] b]", "filler 1:20 <<a>>", :light) == "so x a— a b"
+}
+
+test "a word that a filler brings back replaces nothing, and parts a repetition" {
+  expect problems("wen- [went + like]", "drop 1:1 <<wen->>\nfiller 1:14 <<like>>")
+    == [(1, :not_replaced)]
+
+  (text, decisions) = ("so a- [a- + a- alike]", "drop 1:4 <<a- a- a->>\nfiller 1:16 <<alike>>")
+  expect printed(text, decisions, :light) == "so a- a- a- alike"
+  expect printed(text, decisions) == "so a- a-"
+}

@@ -10,19 +10,30 @@ pub spec fn abandons(repair: Repair, words: [Word], at: Int) -> Bool {
   repair.start <= at < repair.break_at and at < words.size and words[at].speaker == repair.speaker
 }
 
-// Says whether the repair was closed, and its speaker replaced what they gave up on with a whole
-// word that isn't a filler, and that they didn't give up on too. Nor is it broken off by a dash, or
-// in round brackets that are within the replacement, as "(inaudible)" is.
-pub spec fn was_completed(repair: Repair, words: [Word]) -> Bool {
+// Says whether the word at `at` is a whole word of the repair's speaker that isn't a filler, and
+// that they didn't give up on too. Nor is it broken off by a dash, or in round brackets that are
+// within the replacement, as "(inaudible)" is.
+pub spec fn replaces(repair: Repair, words: [Word], at: Int) -> Bool {
   replacement = repair.replacement else return false
-  repair.end <= words.size and any at in repair.break_at..repair.end {
-    words[at].speaker == repair.speaker
-      and words[at].role == :speech
-      and words[at].depth == repair.depth
-      and not vocabulary.was_cut_off(words[at].text)
-      and vocabulary.is_whole(words[at].text)
-      and not words[at].has_dash
-      and not (words[at].brackets is some(pair) and replacement.holds(pair))
+  repair.break_at <= at < repair.end <= words.size
+    and words[at].speaker == repair.speaker
+    and words[at].role == :speech
+    and words[at].depth == repair.depth
+    and not vocabulary.was_cut_off(words[at].text)
+    and vocabulary.is_whole(words[at].text)
+    and not words[at].has_dash
+    and not (words[at].brackets is some(pair) and replacement.holds(pair))
+}
+
+// Says whether the repair was closed, and its speaker replaced what they gave up on.
+pub spec fn was_completed(repair: Repair, words: [Word]) -> Bool {
+  any at in repair.break_at..repair.end { replaces(repair, words, at) }
+}
+
+// The same, with a word that the editor hasn't called a filler.
+pub spec fn stays_completed(repair: Repair, transcript: Transcript) -> Bool {
+  any at, ruling in transcript.rulings {
+    replaces(repair, transcript.words, at) and ruling is not :filler(_)
   }
 }
 
@@ -66,9 +77,11 @@ spec fn stays_from(words: [Word], removed: [Bool], at: Int) -> Bool {
   }
 }
 
-pub fn is_complete(repair: Repair, words: [Word]) -> Bool {
+// Only the words that `counts` picks by their positions can complete the repair.
+fn has_replacement(repair: Repair, words: [Word], counts: fn(Size) -> Bool) -> Bool {
   require repair.end <= words.size
-  claim result == was_completed(repair, words)
+  claim result
+    == any at in repair.break_at..repair.end { replaces(repair, words, at) and counts(at) }
 
   replacement = repair.replacement else return false
   for at in repair.break_at..repair.end {
@@ -76,10 +89,25 @@ pub fn is_complete(repair: Repair, words: [Word]) -> Bool {
     is_own_speech = word.speaker == repair.speaker and word.role == :speech
     if not is_own_speech or word.depth != repair.depth or word.has_dash { continue }
     if word.brackets is some(pair) and replacement.holds(pair) { continue }
-    if vocabulary.is_whole(word.text) { return true }
+    if counts(at) and vocabulary.is_whole(word.text) { return true }
   }
 
   false
+}
+
+// This goes by the marks alone.
+fn is_complete(repair: Repair, words: [Word]) -> Bool {
+  require repair.end <= words.size
+  claim result == was_completed(repair, words)
+
+  has_replacement(repair, words, _ => true)
+}
+
+pub fn is_still_complete(repair: Repair, transcript: Transcript) -> Bool {
+  require repair.end <= transcript.words.size
+  claim result == stays_completed(repair, transcript)
+
+  has_replacement(repair, transcript.words, at => transcript.rulings[at] is not :filler(_))
 }
 
 // Says whether the edition leaves this word out if it's a filler.
@@ -88,6 +116,17 @@ pub fn goes_as_filler(word: Word, level: Level) -> Bool {
     :verbatim => false
     :light => vocabulary.is_hesitation(word.text)
     :fluent => true
+  }
+}
+
+fn is_tidied(repair: Repair, words: [Word], removed: [Bool], level: Level) -> Bool {
+  is_complete(repair, words)
+    and (level != :light or repetitions.is_repetition(repair, words, removed))
+}
+
+fn remove_abandoned(edit removed: [Bool], repair: Repair, words: [Word]) {
+  for at in repair.start..repair.break_at {
+    if words[at].speaker == repair.speaker and words[at].role == :speech { removed[at] = true }
   }
 }
 
@@ -139,11 +178,26 @@ pub fn find_marked(transcript: Transcript, level: Level) -> List<Bool> {
       removed == lightly_removed(words, transcript.repairs[..index])
     }
 
-    if not is_complete(repair, words) { continue }
-    if level == :light and not repetitions.is_repetition(repair, words, removed) { continue }
-    for at in repair.start..repair.break_at {
-      if words[at].speaker == repair.speaker and words[at].role == :speech { removed[at] = true }
-    }
+    if is_tidied(repair, words, removed, level) { remove_abandoned(edit removed, repair, words) }
+  }
+
+  removed
+}
+
+// The same, but a repair removes nothing once the editor has called its replacement a filler.
+fn find_still_marked(transcript: Transcript, level: Level) -> List<Bool> {
+  if level == :verbatim or not transcript.rulings.any(ruling => ruling is :filler(_)) {
+    return find_marked(transcript, level)
+  }
+
+  // Repetitions are judged by the marks alone, or a word that comes back could make a new one.
+  words = transcript.words
+  var marked = words.map(word => word.role == :filler and goes_as_filler(word, level))
+  var removed = copy marked
+  for repair in transcript.repairs {
+    if not is_tidied(repair, words, marked, level) { continue }
+    remove_abandoned(edit marked, repair, words)
+    if is_still_complete(repair, transcript) { remove_abandoned(edit removed, repair, words) }
   }
 
   removed
@@ -152,22 +206,22 @@ pub fn find_marked(transcript: Transcript, level: Level) -> List<Bool> {
 // Returns a flag for each word, which is true if the edition leaves it out.
 pub fn find_removed(transcript: Transcript, level: Level) -> List<Bool> {
   claim result.size == transcript.words.size
-  claim find_marked(transcript, level) returns _
+  claim find_still_marked(transcript, level) returns _
 
   // A kept word is in every edition, and a word that nobody decided on goes by the marks.
   claim every at, ruling in transcript.rulings {
     match ruling {
-      :undecided => result[at] == find_marked(transcript, level)[at]
+      :undecided => result[at] == find_still_marked(transcript, level)[at]
       :kept => not result[at]
       :dropped(drop) => {
         if level == :fluent or (level == :light and not drop.stays_in_light) {
           result[at]
         } else {
-          result[at] == find_marked(transcript, level)[at]
+          result[at] == find_still_marked(transcript, level)[at]
         }
       }
       :filler(_) => result[at]
-        == (find_marked(transcript, level)[at] or goes_as_filler(transcript.words[at], level))
+        == (find_still_marked(transcript, level)[at] or goes_as_filler(transcript.words[at], level))
     }
   }
 
@@ -176,7 +230,7 @@ pub fn find_removed(transcript: Transcript, level: Level) -> List<Bool> {
     every is_removed in result { not is_removed }
   }
 
-  var removed = find_marked(transcript, level)
+  var removed = find_still_marked(transcript, level)
   for at, ruling in transcript.rulings {
     match ruling {
       :undecided => {}

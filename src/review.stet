@@ -105,7 +105,7 @@ pub fn lost_answers(transcript: Transcript, removed: [Bool]) -> List<Span> {
 
 pub fn unfinished_repairs(transcript: Transcript) -> List<Repair> {
   var unfinished =
-    transcript.repairs.filter(repair => not removal.is_complete(repair, transcript.words))
+    transcript.repairs.filter(repair => not removal.is_still_complete(repair, transcript))
   unfinished.sort_by(repair => (repair.place.line, repair.place.column))
   unfinished
 }
