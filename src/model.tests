@@ -51,6 +51,10 @@ type Piece =
 // A repair that's never closed holds all that its speaker says later.
 type Part = piece(Piece) | unclosed(Said, has_plus: Bool)
 
+// A complete repair that abandons a word. The real words that replace it come this many atoms later
+// in its speaker's script.
+data Replacement { distances: List<Int>, is_repeated: Bool }
+
 // One word, mark or pause as it's written. A word also has its letters, and the editions that
 // keep it.
 data Atom {
@@ -59,6 +63,7 @@ data Atom {
   is_speech: Bool = false,
   is_real: Bool = false,  // It's a word that was said to its end, and not given up on.
   editions: List<Level> = [:verbatim, :light, :fluent],
+  replacements: List<Replacement> = [],
 }
 
 fn spoken(said: Said) -> Atom {
@@ -72,19 +77,20 @@ fn speech_in(atoms: [Atom], level: Level) -> List<Text> {
     .filter_map(atom => copy atom.word)
 }
 
-// Says whether a real word is left once each pair of round brackets has gone, with all that it
-// holds.
-fn is_replacement(atoms: [Atom]) -> Bool {
-  var left = List<Atom>()
-  for atom in atoms {
-    if atom.written == ")" and left.find_last_where(each => each.written == " (") is some(open) {
+// Returns where the real words are that are left once each pair of round brackets has gone, with
+// all that it holds.
+fn find_replacing(atoms: [Atom]) -> List<Int> {
+  var left = List<Int>()
+  for at, atom in atoms {
+    if atom.written == ")"
+        and left.find_last_where(each => atoms[each].written == " (") is some(open) {
       left.truncate(open)
     } else {
-      left.push(atom)
+      left.push(at)
     }
   }
 
-  left.any(atom => atom.is_real)
+  left.filter(at => atoms[at].is_real)
 }
 
 // Says whether these are the replacement's first words, with any number of cut-off tries at each.
@@ -113,9 +119,12 @@ fn repaired(first: Said, rest: [Piece], replacement: [Piece]) -> List<Atom> {
   var before = [spoken(first)] + atoms_of(rest)
   after = atoms_of(replacement)
   is_repeated = is_only_tries(speech_in(before, :light), speech_in(after, :light))
-  for edit atom in before {
+  (replacing, plus) = (find_replacing(after), before.size)
+  for at, edit atom in before {
     atom.is_real = false
-    if atom.is_speech and is_replacement(after) {
+    if atom.is_speech and not replacing.is_empty() {
+      distances = replacing.map(each => plus - at + 1 + each)
+      atom.replacements.push(Replacement { distances, is_repeated })
       atom.editions.retain(level => level == :verbatim or (level == :light and not is_repeated))
     }
   }
@@ -379,6 +388,12 @@ fn spots_of(passages: [Passage], transcript: Transcript) -> List<Spot> {
 
 fn Spot.atom_in(self, passages: [Passage]) -> Atom { passages[@passage].atoms[@atom] }
 
+// Returns the words of the suggestion on this line of the review.
+fn quoted_by(line: Str, spots: [Spot]) -> List<Spot> {
+  start = spots.find_where(spot => line.starts_with("{spot.word.place}:")) else panic("it's there")
+  copy spots[start..start + plain_words(quote_in(line)).size]
+}
+
 // Takes the words of the suggestion on this line of the review out of the model's editions, and
 // returns all the spots that it names.
 fn accept(
@@ -387,13 +402,12 @@ fn accept(
   line: Str,
   unedited: [Passage],
 ) -> List<Spot> {
-  start = spots.find_where(spot => line.starts_with("{spot.word.place}:")) else panic("it's there")
-  named = spots[start..start + plain_words(quote_in(line)).size]
+  named = quoted_by(line, spots)
   said = named.filter(
     spot => spot.atom_in(unedited).is_speech and spot.atom_in(unedited).editions.has(:fluent)
   )
   has_more_in_light = named.any(spot => {
-    atom = spot.atom_in(unedited)
+    atom = spot.atom_in(passages)
     not said.has(spot) and atom.word != "laughs" and atom.editions.has(:light)
   })
 
@@ -406,9 +420,48 @@ fn accept(
   named
 }
 
+// Returns a few words from the one that's picked, as far as a paragraph's end or one that's taken.
+fn pick_spots(spots: [Spot], pick: u8, size: TurnSize, taken: [Spot]) -> List<Spot> {
+  from = spots[Int(pick) % (spots.size + 1)..].first_items(size)
+  end = from.find_where(spot => taken.has(spot) or spot.word.paragraph != from[0].word.paragraph)
+  copy from[..end else from.size]
+}
+
+fn decision_on(named: [Spot], verb: Str) -> Text {
+  "{verb} {named[0].word.place} <<{named.map(spot => copy spot.word.text).join(" ")}>>"
+}
+
+// The fillers go from the fluent edition, and from the light one if they're hesitations. A repair
+// removes nothing if they're all that replaces it.
+fn with_fillers(unedited: [Passage], fillers: [Spot]) -> List<Passage> {
+  var passages = copy unedited, scripts = Map<Text, List<(Size, Size)>>()
+  for passage, each in unedited {
+    for atom in 0..each.atoms.size { scripts.get_or_insert(each.name, []).push((passage, atom)) }
+  }
+
+  named = Set.of(fillers.map(spot => (spot.passage, spot.atom)))
+  for _, script in scripts {
+    for at, where_said in script {
+      edit atom = passages[where_said.0].atoms[where_said.1]
+      if not atom.is_speech { continue }
+      complete = atom.replacements.filter(
+        each => each.distances.any(distance => not named.has(script[at + distance]))
+      )
+      is_filler = named.has(where_said)
+      atom.editions = Level.all.filter(level => match level {
+        :verbatim => true
+        :light => not (complete.any(each => each.is_repeated) or (is_filler and atom.word == "um"))
+        :fluent => complete.is_empty() and not is_filler
+      })
+    }
+  }
+
+  passages
+}
+
 // Which cut-off words can't be dropped is left to the examples in decisions.tests.
-fn may_be_dropped(transcript: Transcript, lines: [Text]) -> List<Text> {
-  _ = decisions.apply(transcript, lines.map(line => "drop {line}").join("\n")) catch e {
+fn may_be_dropped(transcript: Transcript, lines: [Text], fillers: [Text]) -> List<Text> {
+  _ = decisions.apply(transcript, (lines.map(line => "drop {line}") + fillers).join("\n")) catch e {
     refused = e.refusals.map(refusal => copy lines[refusal.line - 1])
     expect e.refusals.all(refusal => refusal.problem == :not_replaced)
     expect refused.all(line => line.contains(": cut-off word: "))
@@ -418,10 +471,11 @@ fn may_be_dropped(transcript: Transcript, lines: [Text]) -> List<Text> {
   lines
 }
 
-// The editor pastes in each suggestion that isn't `declined`, and keeps a few words from each of
-// `kept` on, as far as a paragraph's end or a word that a drop names.
+// The editor calls a few words from each of `missed` on a filler, pastes in each suggestion that's
+// left and isn't `declined`, and keeps a few words from each of `kept` on.
 test "the editions and the review follow any decisions, in any order" (
   talk: Conversation,
+  missed: List<(u8, TurnSize)>,
   declined: List<Bool>,
   kept: List<(u8, TurnSize)>,
 ) {
@@ -429,28 +483,34 @@ test "the editions and the review follow any decisions, in any order" (
   unedited = talk.passages()
   undecided = marks.read(written(unedited))
   spots = spots_of(unedited, undecided)
+  var lines = List<Text>(), taken = List<Spot>()
+  for (pick, size) in missed.first_items(each(0, missed.size)) {
+    named = pick_spots(spots, pick, size, [])
+    if not named.is_empty() { lines.push(decision_on(named, "filler")) }
+    taken.extend(named)
+  }
+
+  var passages = with_fillers(unedited, taken)
   suggestions = report.suggestions(undecided, Doublings())
+    .filter(line => not quoted_by(line, spots).any(spot => taken.has(spot)))
+  expect report.suggestions(decisions.apply(undecided, lines.join("\n")), Doublings())
+    == suggestions
+
   var wanted = List<Text>()
   for at, line in suggestions {
     if declined.get(at) != true { wanted.push(line) }
   }
 
-  accepted = may_be_dropped(undecided, wanted)
-  var passages = copy unedited, lines = List<Text>(), dropped = List<Spot>()
+  accepted = may_be_dropped(undecided, wanted, lines)
   for line in accepted {
-    dropped.append(accept(edit passages, spots, line, unedited))
+    taken.append(accept(edit passages, spots, line, unedited))
     lines.push("drop {line}")
   }
 
   for (pick, size) in kept {
-    from = spots[Int(pick) % (spots.size + 1)..].first_items(size)
-    end = from.find_where(
-      spot => dropped.has(spot) or spot.word.paragraph != from[0].word.paragraph
-    )
-    named = from[..end else from.size]
-    first = named.first() else continue
+    named = pick_spots(spots, pick, size, taken)
+    if not named.is_empty() { lines.push(decision_on(named, "keep")) }
     for spot in named { passages[spot.passage].atoms[spot.atom].editions = Level.all }
-    lines.push("keep {first.word.place} <<{named.map(spot => copy spot.word.text).join(" ")}>>")
   }
 
   transcript = decisions.apply(undecided, lines.join("\n"))
@@ -464,6 +524,28 @@ test "the editions and the review follow any decisions, in any order" (
   expect_model_review(transcript, passages)
   left = report.suggestions(transcript, Doublings())
   expect is_within(left, suggestions.filter(line => not accepted.has(line)))
+}
+
+test "fillers give the fluent edition and the unfinished repairs that braces would" (
+  talk: Conversation,
+  picks: List<u8>,
+) {
+  set_time_limit(120s)
+  unedited = talk.passages()
+  undecided = marks.read(written(unedited))
+  spots = spots_of(unedited, undecided)
+  var braced = copy unedited, lines = List<Text>()
+  for spot in picks.flat_map(pick => pick_spots(spots, pick, 1, [])) {
+    lines.push(decision_on([spot], "filler"))
+    atom = spot.atom_in(unedited)
+    if not atom.is_speech { continue }
+    braced[spot.passage].atoms[spot.atom].written =
+      atom.written.replace(spot.word.text, "\{{spot.word.text}\}")
+  }
+
+  (decided, marked) = (decisions.apply(undecided, lines.join("\n")), marks.read(written(braced)))
+  expect edition.make(decided, :fluent).text == edition.make(marked, :fluent).text
+  expect report.unfinished_repairs(decided).size == report.unfinished_repairs(marked).size
 }
 
 test "a listed removal's line and column lead to its first word" (talk: Conversation) {
