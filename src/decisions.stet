@@ -89,6 +89,11 @@ fn named_by(verb: Verb, lines: [Line], word_count: Size) -> List<Bool> {
 // Returns a ruling for each word, by the filler decisions alone. A note or a word in braces doesn't
 // count as a filler's last, so that naming one changes no punctuation.
 fn filler_rulings(lines: [Line], words: [Word]) -> List<Ruling> {
+  claim result.size == words.size
+  claim every at, ruling in result {
+    if is_named(at, :filler, lines) { ruling is :filler(_) } else { ruling == :undecided }
+  }
+
   var rulings = named_by(:filler, lines, words.size)
     .map(is_filler => if is_filler { Ruling.filler(is_last: false) } else { Ruling.undecided })
   for line in lines {
@@ -109,7 +114,8 @@ pub fn apply(take transcript: Transcript, text: Str) -> Transcript {
       and result.repairs == (old transcript).repairs
   }
 
-  // It succeeds only if every decision fits, each drop is of a suggestion, and none meets a keep.
+  // It succeeds only if every decision fits, each drop is of a suggestion, and no word is named
+  // with two verbs.
   claim if succeeds {
     every line in given { line is not :faulty(_) }
   }
@@ -125,6 +131,9 @@ pub fn apply(take transcript: Transcript, text: Str) -> Transcript {
   claim if succeeds {
     every at in 0..result.words.size {
       not (is_named(at, :keep, given) and is_named(at, :drop, given))
+        and if is_named(at, :filler, given) {
+          not is_named(at, :keep, given) and not is_named(at, :drop, given)
+        }
     }
   }
 
@@ -134,6 +143,11 @@ pub fn apply(take transcript: Transcript, text: Str) -> Transcript {
       (ruling == :kept) == is_named(at, :keep, given)
         and if ruling is :dropped(_) { is_named(at, :drop, given) }
     }
+  }
+
+  // Just the words that a filler quotes are called fillers.
+  claim if succeeds {
+    every at, ruling in result.rulings { (ruling is :filler(_)) == is_named(at, :filler, given) }
   }
 
   lines = read(text, transcript.words)
@@ -164,6 +178,9 @@ pub fn apply(take transcript: Transcript, text: Str) -> Transcript {
         done is not :faulty(_)
           and if done is :decision(:drop, span) {
             suggested.has(span) and every at in span.start..span.end { not to_keep[at] }
+          }
+          and if done is :decision(:keep | :drop, span) {
+            every at in span.start..span.end { not as_filler[at] }
           }
       }
     }

@@ -43,6 +43,20 @@ pub spec fn was_replaced(transcript: Transcript, at: Int) -> Bool {
   }
 }
 
+spec fn stays_replaced(transcript: Transcript, at: Int) -> Bool {
+  any repair in transcript.repairs {
+    abandons(repair, transcript.words, at) and stays_completed(repair, transcript)
+  }
+}
+
+spec fn was_undone(transcript: Transcript, at: Int) -> Bool {
+  any repair in transcript.repairs {
+    abandons(repair, transcript.words, at)
+      and was_completed(repair, transcript.words)
+      and not stays_completed(repair, transcript)
+  }
+}
+
 // The light edition loses the hesitations, and then, from the innermost repair out, the abandoned
 // speech of each complete repair whose replacement says again what's left of it.
 spec fn lightly_removed(words: [Word], repairs: [Repair]) -> [Bool] {
@@ -125,6 +139,11 @@ fn is_tidied(repair: Repair, words: [Word], removed: [Bool], level: Level) -> Bo
 }
 
 fn remove_abandoned(edit removed: [Bool], repair: Repair, words: [Word]) {
+  require removed.size == words.size, repair.end <= words.size
+  claim every at, word in words {
+    removed[at] == ((old removed)[at] or (abandons(repair, words, at) and word.role == :speech))
+  }
+
   for at in repair.start..repair.break_at {
     if words[at].speaker == repair.speaker and words[at].role == :speech { removed[at] = true }
   }
@@ -186,15 +205,57 @@ pub fn find_marked(transcript: Transcript, level: Level) -> List<Bool> {
 
 // The same, but a repair removes nothing once the editor has called its replacement a filler.
 fn find_still_marked(transcript: Transcript, level: Level) -> List<Bool> {
+  claim result.size == transcript.words.size
+  claim find_marked(transcript, level) returns _
+  claim every at, word in transcript.words {
+    if result[at] {
+      find_marked(transcript, level)[at]
+        and (word.role == :filler or stays_replaced(transcript, at))
+    }
+  }
+
+  // A word comes back only from a repair that the marks complete and the editor leaves unfinished.
+  claim every at in 0..transcript.words.size {
+    if find_marked(transcript, level)[at] and not result[at] { was_undone(transcript, at) }
+  }
+
+  by_marks = find_marked(transcript, level)
   if level == :verbatim or not transcript.rulings.any(ruling => ruling is :filler(_)) {
-    return find_marked(transcript, level)
+    return by_marks
   }
 
   // Repetitions are judged by the marks alone, or a word that comes back could make a new one.
   words = transcript.words
   var marked = words.map(word => word.role == :filler and goes_as_filler(word, level))
   var removed = copy marked
-  for repair in transcript.repairs {
+  for index, repair in transcript.repairs {
+    invariant if level == :light {
+      marked == lightly_removed(words, transcript.repairs[..index])
+    }
+
+    invariant marked.size == words.size and removed.size == words.size
+    invariant every at, word in words {
+      if removed[at] {
+        marked[at]
+          and (word.role == :filler or (word.role == :speech and stays_replaced(transcript, at)))
+      }
+    }
+
+    invariant every at in 0..words.size {
+      if marked[at] and not removed[at] { was_undone(transcript, at) }
+    }
+
+    invariant if level == :fluent {
+      every at, word in words {
+        if word.role == :filler
+            or (word.role == :speech and any done in transcript.repairs[..index] {
+              abandons(done, words, at) and was_completed(done, words)
+            }) {
+          marked[at]
+        }
+      }
+    }
+
     if not is_tidied(repair, words, marked, level) { continue }
     remove_abandoned(edit marked, repair, words)
     if is_still_complete(repair, transcript) { remove_abandoned(edit removed, repair, words) }
@@ -208,7 +269,8 @@ pub fn find_removed(transcript: Transcript, level: Level) -> List<Bool> {
   claim result.size == transcript.words.size
   claim find_still_marked(transcript, level) returns _
 
-  // A kept word is in every edition, and a word that nobody decided on goes by the marks.
+  // A kept word is in every edition, and a word that nobody decided on goes by the marks that
+  // still count.
   claim every at, ruling in transcript.rulings {
     match ruling {
       :undecided => result[at] == find_still_marked(transcript, level)[at]
@@ -222,6 +284,36 @@ pub fn find_removed(transcript: Transcript, level: Level) -> List<Bool> {
       }
       :filler(_) => result[at]
         == (find_still_marked(transcript, level)[at] or goes_as_filler(transcript.words[at], level))
+    }
+  }
+
+  // Whatever is decided, a word that nobody decided on goes only if the marks alone remove it, and
+  // it's in braces, or its speaker replaced it with a word that isn't called a filler.
+  claim find_marked(transcript, level) returns _
+  claim every at, word in transcript.words {
+    if transcript.rulings[at] == :undecided and result[at] {
+      find_marked(transcript, level)[at]
+        and (word.role == :filler or stays_replaced(transcript, at))
+    }
+  }
+
+  // It goes whenever they remove it, unless its repair is left with only fillers.
+  claim every at, ruling in transcript.rulings {
+    if ruling != :kept and find_marked(transcript, level)[at] {
+      result[at] or was_undone(transcript, at)
+    }
+  }
+
+  // Of a filler, the fluent edition loses all but the notes, and the light one the hesitations.
+  claim every at, word in transcript.words {
+    if transcript.rulings[at] is :filler(_) {
+      if word.role == :note {
+        not result[at]
+      } else if level == :fluent or (level == :light and vocabulary.is_hesitation(word.text)) {
+        result[at]
+      } else {
+        find_marked(transcript, level)[at] or not result[at]
+      }
     }
   }
 
@@ -247,24 +339,29 @@ pub fn find_removed(transcript: Transcript, level: Level) -> List<Bool> {
 
 // Whatever the marks say, nobody is silenced: if something that a speaker said is removed, other
 // than a filler, then they said something after it. So the last thing that they said always stays,
-// unless the editor drops it.
+// unless the editor drops it. What the editor calls a filler doesn't count as something said.
 pub proof fn last_word_stays(transcript: Transcript, level: Level, at: Size) {
   require at < transcript.words.size, transcript.words[at].role == :speech
-  require transcript.rulings[at] is not :dropped(_)
+  require transcript.rulings[at] is :undecided | :kept
   require every later in at + 1..transcript.words.size {
     transcript.words[later].speaker != transcript.words[at].speaker
       or transcript.words[later].role != :speech
+      or transcript.rulings[later] is :filler(_)
   }
 
   claim not find_removed(transcript, level)[at]
 }
 
 // The light edition still has every whole word that each speaker said, there or later on, unless
-// the editor drops some.
+// the editor drops some, or calls a hesitation a filler.
 pub proof fn light_keeps_every_word(transcript: Transcript, at: Size) {
   require at < transcript.words.size, transcript.words[at].role == :speech
   require every word in transcript.words { vocabulary.key(word.text) returns _ }  // Memory lasts.
   require every ruling in transcript.rulings { ruling is not :dropped(_) }
+  require every each, word in transcript.words {
+    not (transcript.rulings[each] is :filler(_) and vocabulary.is_hesitation(word.text))
+  }
+
   require not key_at(transcript.words, at).ends_with("-")
   decreases transcript.words.size - at
   claim stays_from(transcript.words, find_removed(transcript, :light), at)
