@@ -53,3 +53,17 @@ code=0
 test "$code" = 2
 test ! -s moved.txt
 test "$(grep -c 'decisions.txt:[0-9]*: ' refusals)" = 400000
+
+# Three fillers in every three lines, of which one is all that replaces a word.
+repeat 80000 'A: We went, you know, by\nB: Right.\nA: tram to [Leeds + like].\n' > missed.txt
+awk '/know/ { print "filler " NR ":13 <<you know>>" }
+  /Right/ { print "filler " NR ":4 <<Right>>" }
+  /like/ { print "filler " NR ":21 <<like>>" }' missed.txt > decisions.txt
+"$PROGRAM" write missed.txt --out out --decisions decisions.txt
+repeat 80000 'A: We went by tram to Leeds—\n' | cmp - out/missed.fluent.txt
+grep -q '^Unfinished repairs (80000)' out/missed.review.txt
+
+# One filler of a million words.
+{ printf 'So '; repeat 500000 'you know, '; echo 'we left.'; } > one.txt
+{ printf 'filler 1:4 <<'; repeat 500000 'you know '; echo '>>'; } > decisions.txt
+test "$("$PROGRAM" fluent one.txt --decisions decisions.txt)" = 'So, we left.'
