@@ -141,6 +141,7 @@ decision on each line, in any order. Blank lines, and lines that begin with `#`,
 
     keep 2:32 <<1952, sorry>>
     drop 3:58: repetition: had shoes. Mother had had <<the the>> same job. She wove
+    filler 7:14 <<you know>>
 
 A decision has a verb, its first word's line and column, and words between `<<` and `>>`. Whatever
 else follows the place is ignored, so you can paste a line of the review after the verb. It fits if
@@ -159,12 +160,23 @@ words. Neither other decisions nor `--spare` change what counts as a suggestion 
 - Of a repetition, the first saying goes. The light edition leaves it if it keeps other speech or a
   filler inside the repetition, as in `we, {you know,} we`.
 
+**`filler`** says that any words are a filler that the transcriber missed. They needn't be in the
+review, and two fillers may overlap.
+- They go from the fluent edition as if they were in braces, and the punctuation after the last of
+  them is the sentence's. So with "like" named, `Was it far, like?` gives `Was it far?`
+- It takes only their hesitations out of the light edition.
+- A note among them stays, and naming a word that's already in braces changes no edition.
+- A suggestion is no longer listed if a filler names any of its words.
+- A filler can't replace anything. With "you know" named, `[Leeds + you know]` is an unfinished
+  repair, so "Leeds" stays and the repair is listed. Nor can it be the whole word that a cut-off
+  word's drop needs.
+
 The review and standard error list what's removed once the decisions are applied. The verbatim
 edition never changes.
 
 A malformed line, a decision that doesn't fit, a drop of what isn't suggested, and a word that's named
-by both a keep and a drop are refused. Nothing is then printed or saved, but for a message with
-`FILE:LINE` for every such decision.
+by two of `keep`, `drop` and `filler` are refused. Nothing is then printed or saved, but for a message
+with `FILE:LINE` for every such decision.
 
 ## What's proved, and what's tested
 
@@ -192,14 +204,21 @@ into fillers, notes and repairs. The proofs of removing start from those.
 **Decisions.** Proved:
 - The words that a keep is found to quote are in every edition, and the text of the verbatim edition
   is the same whatever is decided.
-- A word that no decision is found to quote stays or goes by the marks alone. One that the marks
-  leave goes only if a drop quotes it, and every drop has just the words of a suggestion.
+- A word that the marks leave goes only if a drop or a filler is found to quote it, and every drop has
+  just the words of a suggestion.
+- A word that no decision is found to quote stays or goes by the marks alone, unless a filler leaves
+  its repair unfinished. If it's abandoned, it goes only if its speaker replaced it with a whole word
+  that no filler names.
+- Of the words that a filler is found to quote, the fluent edition loses all but the notes, which
+  stay. The light one loses those that are recognized as hesitations, and no other that the marks leave.
 - Nothing is printed or saved if a line is found to be malformed or not to fit, if a drop is of no
-  suggestion, or if a keep and a drop name one word.
+  suggestion, or if decisions with different verbs name one word.
 
 Only tested: reading a line and finding the words that it quotes, which of a suggestion's words a drop
-removes from each edition, when a cut-off word's drop is refused, that good decisions are accepted,
-the messages, and that `write` never replaces the file.
+removes from each edition, when a cut-off word's drop is refused, that a filler is mended as braces
+are, which words come back to the light edition when a filler leaves a repair unfinished, which
+suggestions are no longer listed, that good decisions are accepted, the messages, and that `write`
+never replaces the file.
 
 **Printing.** Proved: an edition has the letters of exactly the words that weren't removed, each once
 and in order, and otherwise only those of the transcript's labels. The nearest label above each word
@@ -231,8 +250,9 @@ another run's review.
 
 Generated conversations, in which three speakers cut in on each other's repairs, are compared with a
 model, word for word and remark for remark in all three editions, also with generated decisions. So
-are their risky removals and lost answers. Others, with timestamps in every form, are checked to give
-each turn to its own speaker, and to have the same editions and review as with none, apart from the
-labels and the columns. Generated lines, with colons of every kind, are checked to be refused just if
-one is unclear. A script runs a million words, which take about 2 seconds and 550 MB for an edition,
-or 4 seconds and 700 MB with 400,000 decisions.
+are their risky removals and lost answers, and their fluent editions with `filler` decisions are
+compared with those that braces give. Others, with timestamps in every form, are checked to give each
+turn to its own speaker, and to have the same editions and review as with none, apart from the labels
+and the columns. Generated lines, with colons of every kind, are checked to be refused just if one is
+unclear. A script runs a million words, which take about 2 seconds and 550 MB for an edition, or 4
+seconds and 700 MB with 400,000 decisions.
