@@ -207,8 +207,8 @@ into fillers, notes and repairs. The proofs of removing start from those.
 - A word that the marks leave goes only if a drop or a filler is found to quote it, and every drop has
   just the words of a suggestion.
 - A word that no decision is found to quote stays or goes by the marks alone, unless a filler leaves
-  its repair unfinished. If it's abandoned, it goes only if its speaker replaced it with a whole word
-  that no filler names.
+  its repair unfinished. Unless it's in braces, it goes only if its speaker replaced it with a whole
+  word that no filler names.
 - Of the words that a filler is found to quote, the fluent edition loses all but the notes, which
   stay. The light one loses those that are recognized as hesitations, and no other that the marks leave.
 - Nothing is printed or saved if a line is found to be malformed or not to fit, if a drop is of no
