@@ -180,73 +180,82 @@ with `FILE:LINE` for every such decision.
 
 ## What's proved, and what's tested
 
-The proofs follow a transcript from its text to what's printed or saved. In reading and printing they
-follow its *letters*, which here are all characters but white space, punctuation and marks. It's only
-tested that a number keeps its point and its sign. The proofs hold for runs that finish, and don't rule
-out a crash.
+The proofs follow a transcript from its text to what's printed or saved. All of them have these limits:
+- **They don't say that anything is recognized correctly.** It's only tested which lines are labels,
+  whose they are and whether they have a remark; where a word or a line ends; what the marks make into
+  fillers, notes and repairs; and what counts as a whole word, the same word, a hesitation, a negative,
+  a number or an answer. The rules below use those terms for whatever the program takes them to be.
+- **In reading and printing they follow only *letters*,** which here are all characters but white
+  space, punctuation and marks. So punctuation is only tested, even a word's apostrophe, or a number's
+  point, sign or dash. So are the spaces between words, and the line breaks.
+- They hold for runs that finish, and don't rule out a crash.
 
-**Reading.** Proved: the labels and words that are read have the transcript's letters, each once and
-in order. Each word belongs to the speaker of the label above it, and two labels are one speaker just
-if their names match. Only tested: where lines end, which of them count as labels, what a label's name
-is and when two match, that an unclear line is refused, where one word ends and the next begins, which
-words are whole, which have a dash after them or round brackets around them, and which the marks make
-into fillers, notes and repairs. The proofs of removing start from those.
+REVIEWS.md has cases where a negative goes unlisted, and where tidying changes a number's sign or dash.
+
+**Reading.** Proved:
+- The labels and words that are read have the transcript's letters, each once and in order.
+- Each word belongs to the speaker of the label above it.
+- Two labels are one speaker just if their names match.
+
+Only tested: that the whole of each file is read, and that an unclear line is refused.
 
 **Removing.** Proved, of what the marks remove before any decisions:
 - A word is removed only if it's a filler, or its own speaker abandoned it in a repair that's
   complete. The last thing that each speaker says, apart from fillers, always stays.
 - The verbatim edition removes nothing, and the fluent one removes all that those rules allow.
-- The light edition removes exactly the hesitations, and the abandoned speech of complete repairs
-  that only repeat themselves, as NOTES.md defines that. Of each word that's not cut off, a filler
-  or a note, it keeps that one or a later copy by the same speaker. Recognizing a hesitation, and
-  comparing words without their capitals, are only tested.
+- The light edition removes just the hesitations that are in braces, and the abandoned speech of
+  complete repairs that only repeat themselves, as NOTES.md defines that.
+- If the light edition removes a word that's not a filler or cut off, it keeps a later copy of that
+  word by the same speaker.
 
-**Decisions.** Proved:
-- The words that a keep is found to quote are in every edition, and the text of the verbatim edition
-  is the same whatever is decided.
-- A word that the marks leave goes only if a drop or a filler is found to quote it, and every drop has
-  just the words of a suggestion.
-- A word that no decision is found to quote stays or goes by the marks alone, unless a filler leaves
-  its repair unfinished. Unless it's in braces, it goes only if its speaker replaced it with a whole
-  word that no filler names.
-- Of the words that a filler is found to quote, the fluent edition loses all but the notes, which
-  stay. The light one loses those that are recognized as hesitations, and no other that the marks leave.
-- Nothing is printed or saved if a line is found to be malformed or not to fit, if a drop is of no
-  suggestion, or if decisions with different verbs name one word.
+**Decisions.** Reading the file's lines, and finding the words that each one quotes, are only tested.
+From there on, this is proved:
+- The verbatim edition is the same whatever is decided.
+- The words that a `keep` quotes are in every edition.
+- A `drop` is accepted only if it quotes just the words of a suggestion.
+- Of the words that a `filler` quotes, the fluent edition loses all but the notes, which stay. The
+  light edition loses the hesitations, and no other word that the marks would leave.
+- A word that the marks would leave goes only if a `drop` or a `filler` quotes it.
+- A word that no decision quotes stays or goes by the marks alone, unless a `filler` leaves its repair
+  unfinished. If it's not in braces, it goes only if its speaker replaced it with a whole word that no
+  `filler` quotes.
+- Nothing is printed or saved if a decision is malformed or doesn't fit, if a `drop` is of no
+  suggestion, or if decisions with different verbs quote one word.
 
-Only tested: reading a line and finding the words that it quotes, which of a suggestion's words a drop
-removes from each edition, when a cut-off word's drop is refused, that a filler is mended as braces
-are, which words come back to the light edition when a filler leaves a repair unfinished, which
-suggestions are no longer listed, that good decisions are accepted, the messages, and that `write`
-never replaces the file.
+Only tested: that good decisions are accepted, which of a suggestion's words a `drop` removes from each
+edition, and when a cut-off word's drop is refused. So are mending a `filler` as braces are mended,
+which words come back to the light edition when a repair is left unfinished, which suggestions are no
+longer listed, and the messages.
 
-**Printing.** Proved: an edition has the letters of exactly the words that weren't removed, each once
-and in order, and otherwise only those of the transcript's labels. The nearest label above each word
-is its own speaker's. Every label that's recognized as having a remark is in every edition, once and
-in order. At most one character of a word changes, and only in its case. That no letter slips in among
-the mended punctuation is checked on every word as it's printed, and would stop the run. Only tested:
-recognizing a remark, that no sentence is rejoined across one, the punctuation, which words get
-capitals, the spaces and line breaks, and so that no two words run together and that a label begins
-its line.
+**Printing.** Proved:
+- An edition has the letters of exactly the words that weren't removed, each once and in order. Its
+  only other letters are those of the transcript's labels.
+- At most one letter of a word changes, and only in its case.
+- The nearest label above each word is its own speaker's.
+- Every label with a remark is in every edition, once and in order.
 
-**The review.** Proved:
-- Every removed word that's recognized as a negative or a number is inside a listed removal, whose
-  line gives its place and its edition, and quotes its words. Recognizing those words, which goes by
-  English word lists, is only tested. So are counting lines and columns, and the last step of quoting,
-  which closes up white space and replaces control characters. A label isn't made of words in this
-  sense, so nothing is listed when one goes with its turn.
-- If an edition leaves nothing but notes of a turn that's recognized as an answer, each of its removed
-  words is inside a listed removal too. Recognizing an answer, and that no other turn is listed, are
-  only tested.
-- Both lists go by what's removed once the decisions are applied, and no removal in them has a word
-  that stays.
+That no letter slips in among the mended punctuation is checked on every word as it's printed, and
+would stop the run. Only tested: which words get capitals, that no two words run together, that a label
+begins its line, and that no sentence is rejoined across a remark.
+
+**The review.** Proved, of what's removed once the decisions are applied:
+- Every removed negative or number is inside a listed removal, whose line gives its place and its
+  edition, and quotes its words. A label doesn't count as words here, so nothing is listed when one goes
+  with its turn.
+- If an edition leaves nothing but notes of an answer, each of that answer's removed words is inside a
+  listed removal too.
+- No listed removal has a word that stays.
 - An edition is printed only after its listed removals have been written to standard error. If
   `review` succeeds, it has printed those of both tidied editions, and `write` saves them before it
   saves any edition. There's no other way to print or save an edition.
 
-**Also only tested:** the suggestions and the sparing of doublings, the list of unfinished repairs,
-that `write` saves all three editions, and that a crash during it never leaves an edition beside
-another run's review.
+Only tested: counting lines and columns, closing up white space and replacing control characters in a
+quote, and that no other turn is listed as a lost answer. So are the suggestions, the sparing of
+doublings, and the list of unfinished repairs.
+
+**Saving.** It's only tested that `write` saves all three editions, in the right folder and under the
+right names, and that it never replaces the transcript or another file that it reads. So is that a crash
+never leaves an edition beside another run's review.
 
 Generated conversations, in which three speakers cut in on each other's repairs, are compared with a
 model, word for word and remark for remark in all three editions, also with generated decisions. So
