@@ -90,3 +90,98 @@ hurt a user. None gives a warning, unless it says so.
 8. **Should a note with a plus in it be noticed?** `he [laughs + coughs] left` gives `he coughs left`.
 9. **Should doubtful punctuation be listed?** `bread, {um,} butter and jam` gives `bread butter and jam`.
    With "you know" named as a filler, `‘go home, you know’ and left` loses its closing quote.
+
+## 2027-01-08, a second review, of commit 9ae2106
+
+The code is the same as above, so those bugs and questions are all still open. The numbers go on from
+theirs.
+
+**Tried,** all through the built program, and where the first review didn't look:
+- About 100 transcripts written by hand: stops and dashes beside fillers, punctuation that begins a turn
+  or a line, labels alone on a line, no-break spaces, dialect spellings, and stumbles that aren't suggested.
+- 4,000 generated ones, each laid out eight ways, such as wrapped, or with CR LF, tabs or no-break spaces.
+  None crashed, no two words ran together, and no layout changed a word or how many lines were listed.
+- The command line: `--name=value`, `-`, empty and piped arguments, odd file names, `..` in `--out`, and a
+  second `write` over private files. No input file was harmed.
+- Sixteen large inputs of new shapes, such as 1.2 million words on one line. The slowest took 4 s.
+
+### Bugs, worst first
+
+None of these gives a warning, unless it says so.
+
+**5. A full stop is lost between two fillers, so two sentences become one.**
+
+    ANN: I said no {um.} {Er,} one man signed.
+
+Both tidied editions should give `I said no. One man signed.`, as they do for `{um.} One man` and for
+`{um}. {Er,} one man`. NOTES.md says that a stop moves from inside the braces. Both give
+`I said no one man signed.`, which says something else. README.md's warning about guesses covers only
+commas and capitals. Also, in the fluent edition:
+- `We did not, {you know.} {Um,} many did.` gives `We did not many did.`
+- So does `ANN: We did not, you know. Like, many did.` with `filler 1:18 <<you know. Like>>`.
+- `I got an A, {you know.} We left.` gives `I got an A, We left.`
+
+**6. Abandoned words are printed as a finished statement, if the transcriber punctuated the break.**
+
+    ANN: [He hit me— + {um.} He shouted at me].
+
+`light` should give `He hit me— He shouted at me.`, as it does without the transcriber's dash. It gives
+`He hit me. He shouted at me.` So what Ann took back reads as something that she stated, and nothing
+shows the break. It's the same with a comma for the dash. `[He hit me— + {um}].` gives `He hit me.` in
+both tidied editions, where `[He hit me + {um}].` gives `He hit me—`. That one is listed as unfinished.
+
+**7. A dash that resumes a turn becomes a minus sign, even in the verbatim edition.**
+
+    ANN: It was about –
+    BOB: In the hut?
+    ANN: – 10 degrees.
+
+There are no marks here, so every edition should keep the space in `– 10 degrees.` All three give
+`ANN: –10 degrees.`, which NOTES.md reads as minus ten. `ANN: - 5 of us went.` gives `-5 of us went.`
+Other unmarked text is changed too, in every edition:
+- `It was the .com boom.` gives `It was the.com boom.`
+- `We had:`, `- eggs` and `- milk` on three lines give `We had: -`, `eggs -` and `milk`, though NOTES.md
+  says that line breaks are kept.
+
+**8. A second `write` makes private editions readable by everyone.** With the usual umask of 022:
+
+    cleanread write t.txt --out q
+    chmod 600 q/*
+    cleanread write t.txt --out q
+
+All four files should stay private, since an interview may be closed to the public. t.review.txt keeps
+mode 600, but the three editions, which have the whole interview, go back to 644.
+
+**9. An emptied turn keeps its label, if a blank line follows the label.** With a blank line between each
+of `ANN:`, `We went`, `BOB:`, `{Mm.}`, `ANN:` and `to Leeds.`, both tidied editions keep a bare `BOB:`, and
+leave Ann's sentence in two turns. NOTES.md says that such a turn goes and the sentence is rejoined, as
+happens when each label has its words on the very next line.
+
+**10. Three small ones.**
+- `ANN: {‘Course,} we left.` should give `We left.` in the fluent edition, and gives `‘We left.`, with a
+  quote that never closes. `[‘52 + 1953]` gives `‘1953`. A word processor types a leading apostrophe so.
+- `I gave it to [him + 'er].` should give `I gave it to 'er.` in the fluent edition. The dialect "her" is
+  taken for a hesitation, so "him" stays, and the repair is listed as having no replacement.
+- A no-break space (U+00A0) before `(laughing) ANN:`, or before the colon of `BOB (laughing):`, makes it
+  a new speaker, where a plain space doesn't. A `+` there that goes on with their repair stops the run.
+
+### For the owner to decide
+
+10. **Should a removed question be listed, if its answer stays?** Here the fluent edition drops "Were you
+    hungry?", so Ann's "Yes." comes to answer "Did you steal it?" Nothing is listed.
+
+        INT: Did you steal it?
+        ANN: Well.
+        INT: [Were you hungry? +
+        ANN: Yes.
+        INT: Were you starving?]
+
+11. **Should labels that differ only in a remark be one speaker inside a repair?** README.md makes
+    `SMITH (Mr):` and `SMITH (Mrs):` the same person. So if she says "I hated it." between his
+    `We [went to Leeds` and `+ drove to York].`, the fluent edition deletes her words, unlisted.
+12. **Should a filler's stop finish a sentence that was broken off?** With no repair marked,
+    `He hit me— {um}.` gives `He hit me.` in both tidied editions. And `You took it, {right?}` gives
+    `You took it.` in the fluent one, so an interviewer's question becomes an accusation.
+13. **Should more stumbles be suggested?** A cut-off word isn't if "to", "and" or "or" follows, as in
+    `I wan- to go`, or if it ends in a dash, as in `wen-- went`. Nor is "mm" without braces. So they can't
+    be dropped, and neither README.md nor NOTES.md says so.
