@@ -488,3 +488,32 @@ test "a filler is refused if it meets a keep, or doesn't fit" with scenarios {
       }
   })
 }
+
+test "a dialect's negatives, old coins, the wars and \"thirdly\" are listed" with scenarios {
+  with_tool(() => {
+    rest = "\nLost answers (0)\n\nUnfinished repairs (0)\n\nPossible stumbles with no marks (0)\n"
+    input = "ANN: [Naebody + Somebody] had a [tuppenny + large] loaf in [WWII + Korea].\n"
+      + "BOB: Did you sign?\nANN: \{Unh-uh.\} My brother did.\n"
+    listed = """
+      Removals with a negative or a number (4)
+        1:7: the fluent edition drops a negative: <<Naebody>> Somebody had a tuppenny large
+        1:34: the fluent edition drops a number: Naebody Somebody had a <<tuppenny>> large loaf in WWII Korea.
+        1:61: the fluent edition drops a number: a tuppenny large loaf in <<WWII>> Korea.
+        3:7: the fluent edition drops a negative: <<Unh-uh.>> My brother did.
+
+      """
+    expect run_command("review", input: input) == CommandResult { stdout: listed + rest }
+
+    more_input = "ANN: We had [naething + a bit].\nBOB: And [thirdly + lastly] the pay.\n"
+      + "ANN: A [ha'penny + coin].\nBOB: A [thruppenny + small] bit.\n"
+    more_listed = """
+      Removals with a negative or a number (4)
+        1:14: the fluent edition drops a negative: We had <<naething>> a bit.
+        2:11: the fluent edition drops a number: And <<thirdly>> lastly the pay.
+        3:9: the fluent edition drops a number: A <<ha'penny>> coin.
+        4:9: the fluent edition drops a number: A <<thruppenny>> small bit.
+
+      """
+    expect run_command("review", input: more_input) == CommandResult { stdout: more_listed + rest }
+  })
+}
