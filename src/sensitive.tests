@@ -136,3 +136,38 @@ test "a removed word is listed in any delivery, and with any note on it" (at: u8
   transcript = marks.read("[we {note.before}{said}{note.after} + yes]")
   expect report.losses(transcript, :fluent).risky.size == 1
 }
+
+// It has to be listed whole, and wherever it's cut off after three letters.
+fn expect_listed(word: Str, kind: Str) {
+  var forms: List<Text> = [in_any_capitals(word)]
+  for size in 3..word.size {
+    if word[size - 1].is_letter() { forms.extend(["{word[..size]}-", "{word[..size]}—"]) }
+  }
+
+  apostrophe = each("'", "’")
+  for form in forms {
+    transcript = marks.read("[{form.replace("'", apostrophe)} + yes]")
+    expect report.losses(transcript, :fluent).risky.any(line => line.contains("drops a {kind}"))
+  }
+}
+
+test "a spoken no, and a Scots nobody or nothing, is listed, whole or cut off" {
+  expect_listed(one_of("uh-uh unh-uh unh-unh nuh-uh huh-uh naebody naebody's naething"), "negative")
+}
+
+test "every ordinal with -ly is listed, whole or cut off" {
+  ordinals = counting_words.words().filter(word => word.ends_with("th")).join(" ")
+  expect_listed("{one_of("first second third twenty-first {ordinals}")}ly", "number")
+}
+
+test "an old coin is listed with any ending, whole or cut off" {
+  coin = one_of("tup thrup ha' two three half") + one_of("penny pennies penny's penny-bit")
+  expect_listed(coin, "number")
+}
+
+test "either world war is listed" { expect_listed(one_of("WWI WWII WWI's WWII-era"), "number") }
+
+test "what only looks like one of those isn't listed" {
+  word = one_of("unh-huh monthly earthly singly lastly happen hap- ha' penny www")
+  expect report.losses(marks.read("[{word} + yes]"), :fluent).risky.is_empty()
+}
