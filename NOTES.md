@@ -85,9 +85,9 @@ Review:
 - A removal is a run of removed words in one paragraph. It's listed even if the replacement repeats
   the negative or the number.
 - Numbers include figures, number words, ordinals, Roman numerals of two letters or more, and words
-  such as "half", "twice", "fiver" and "tenner", also with an ending, as in "fifties" and
-  "sixpences". Negatives include "hardly", "without" and "uh-uh", but no word with a negative prefix
-  other than "non-", so not "unhappy".
+  such as "half", "twice", "fiver", "tuppenny", "ha'penny" and "WWII", also with an ending, as in
+  "fifties", "sixpences" and an ordinal's "-ly". Negatives include "hardly", "without", "naebody",
+  "uh-uh" and "unh-uh", but no word with a negative prefix other than "non-", so not "unhappy".
 - A cut-off word, or one that ends in an apostrophe, counts if its three or more letters could begin
   a negative, or a number with or without its ending, as `fourpe-` could. A word also counts if it's
   drawn out, as in "nooo", or has a note on it, as in `not[laughs]`.

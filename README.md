@@ -127,6 +127,10 @@ Each line gives a line and column in the transcript.
     Possible stumbles with no marks (1)
       3:58: repetition: had shoes. Mother had had <<the the>> same job. She wove
 
+Negatives and numbers are found by lists of words. No list is complete, so **a rare spelling can be
+missed.** `{Uh-uh.}` is a negative, but `{Uh uh.}` with a space is two hesitations, and isn't listed
+as one.
+
 A turn is an **answer** if the turn before it is another speaker's and has a question mark. If a
 tidied edition removes all of its words, notes aside, each removal in it is listed with "drops an
 answer", as `{Mm-hm.}` is after "Did you like her?".

@@ -148,7 +148,7 @@ test "a number keeps its own point and sign" {
 }
 
 test "what's a number only for listing keeps no comma" {
-  word = each("f-fif-", "sixp—")
+  word = each("f-fif-", "sixp—", "tuppenny", "thirdly")
   expect fluent("It cost, \{um,\} {word} lots") == "It cost {word} lots"
 }
 

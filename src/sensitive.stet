@@ -6,8 +6,8 @@ import ./vocabulary
 
 const negatives = vocabulary.word_set("""
   no not never none nothing nobody noone nowhere neither nor non cannot without hardly scarcely
-  barely seldom rarely nope nah naw nay nae nowt nothin nuthin nuffink ne'er dunno
-  uh-uh nuh-uh huh-uh mm-mm unh-unh
+  barely seldom rarely nope nah naw nay nae naebody naething nowt nothin nuthin nuffink ne'er dunno
+  uh-uh nuh-uh huh-uh mm-mm unh-unh unh-uh
   aint arent cant couldnt didnt doesnt dont hadnt hasnt havent isnt mightnt mustnt neednt shant
   shouldnt wasnt werent wont wouldnt
   cannae couldnae didnae dinnae disnae doesnae hadnae hasnae havenae isnae shouldnae wasnae werenae
@@ -41,7 +41,19 @@ fn with_endings(words: Set<Text>, endings: Str) -> Set<Text> {
 
 // A sum such as "sixpence" takes the endings that any other number does.
 const sums = with_endings(plain_numbers, "pence penny score")
-const numbers = with_endings(sums, "s es th ths eth eths ish fold something")
+const number_endings = "s es th ths eth eths ish fold something"
+const bare_numbers = with_endings(sums, number_endings)
+
+// These only have a number in them.
+const coins_and_wars = vocabulary.word_set("tuppenny thruppenny ha'penny wwi wwii")
+
+const irregular_adverbs =
+  vocabulary.word_set("firstly secondly thirdly fifthly eighthly ninthly twelfthly")
+
+const numbers = bare_numbers
+  .union(with_endings(coins_and_wars, number_endings))
+  .union(with_endings(plain_numbers, "thly ethly"))
+  .union(irregular_adverbs)
 
 // Returns each beginning that's long enough to suggest one of the words, as "nev" is.
 fn starts_of(words: Set<Text>) -> Set<Text> {
@@ -54,6 +66,7 @@ fn starts_of(words: Set<Text>) -> Set<Text> {
 }
 
 const negative_starts = starts_of(negatives)
+const bare_number_starts = starts_of(bare_numbers)
 const number_starts = starts_of(numbers)
 
 // Cuts each run of three or more of a character down to `size`.
@@ -104,11 +117,20 @@ fn is_roman_numeral(part: Str) -> Bool {
   part.size >= 2 and part.chars.all(c => c is 'I' | 'V' | 'X' | 'L' | 'C' | 'D' | 'M')
 }
 
-pub fn is_number(word: Str) -> Bool {
+fn has_number(word: Str, is_known: fn(Str) -> Bool, starts: Set<Text>) -> Bool {
   word.chars.any(vocabulary.is_figure)
     or has_part(word, is_roman_numeral)
-    or readings(word)
-      .any(key => has_part(key, part => numbers.has(part)) or is_cut_off_at(key, number_starts))
+    or readings(word).any(key => has_part(key, is_known) or is_cut_off_at(key, starts))
+}
+
+// The apostrophe of "ha'penny" would part it in two in a longer word, such as "ha'penny-bit".
+pub fn is_number(word: Str) -> Bool {
+  has_number(word, part => numbers.has(part) or part.contains("ha'penn"), number_starts)
+}
+
+// This leaves out words such as "tuppenny" and "thirdly", which are no sign that a comma is needed.
+pub fn is_bare_number(word: Str) -> Bool {
+  has_number(word, part => bare_numbers.has(part), bare_number_starts)
 }
 
 // Returns what was said of a word that's cut off by a hyphen or a dash, and of its last part, such
