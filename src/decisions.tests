@@ -277,3 +277,8 @@ test "a word that a filler brings back replaces nothing, and parts a repetition"
   expect printed(text, decisions, :light) == "so a- a- a- alike"
   expect printed(text, decisions) == "so a- a-"
 }
+
+test "a stop inside a filler stays, if the next word has a capital" {
+  expect printed("ANN: We did not, you know. Like, many did.", "filler 1:18 <<you know. Like>>")
+    == "ANN: We did not. Many did."
+}

@@ -213,3 +213,12 @@ test "quotes and parentheses that were in pairs stay so, whatever is removed" (s
 
   expect awaited.is_empty()
 }
+
+test "a stop between two fillers stays, if the second has a capital" {
+  expect fluent(`I said no {um.} {Er,} one man signed.`) == "I said no. One man signed."
+  expect fluent(`It was cold, {you know.} {Um,} we had no shoes.`)
+    == "It was cold. We had no shoes."
+  expect fluent(`We went to {um.} {er,} the shop.`) == "We went to the shop."
+  expect fluent(`We went to the {um.} {Er,} shop.`) == "We went to the shop."
+  expect fluent(`It was cold {um.} {er,} We left.`) == "It was cold. We left."
+}
