@@ -1,0 +1,51 @@
+// Checks that tidying leaves each sentence ending just where the speaker ended it.
+import ./decisions
+import ./edition
+import ./marks
+import ./removal { Level }
+
+fn printed(text: Str, level: Level, decided: Str = "") -> Text {
+  edition.make(decisions.apply(marks.read(text), decided), level).text.trim_suffix("\n")
+}
+
+// Each word that goes is between < and >.
+table Start | written: Str {
+  plain     | "One"
+  filler    | "<Er,> one"
+  fillers   | "<Er,> <um> one"
+  answer    | "<Mm.> <Er,> one"
+  restart   | "<Er,> [one + one]"
+  abandoned | "[One + <um,> one]"
+}
+
+table Ending | written: Str {
+  plain      | "."
+  inside     | " <um.>"
+  outside    | " <um>."
+  set_off    | ", <um,> <er.>"
+  asking     | " <um?>"
+  exclaiming | " <ah!>"
+}
+
+fn sentences_of(said: [(Start, Ending)]) -> Text {
+  said.map(((start, ending)) => "{start.written} said no{ending.written}").join(" ")
+}
+
+test "sentences stay apart, whatever goes where they meet" (said: List<(Start, Ending)>) {
+  braced = sentences_of(said).replace("> <", each("> <", " ")).replace("<", "\{").replace(">", "\}")
+  expect printed(braced, each(Level.light, Level.fluent)) == said.map(_ => "One said no.").join(" ")
+}
+
+// The editor names each run of fillers with one decision. A ? or a ! at its end would be the
+// sentence's, so these have full stops.
+test "and so they do where decisions name the fillers" (said: List<(Start, Ending)>) {
+  marked = sentences_of(said).replace("?", ".").replace("!", ".")
+  var text = "", decided = ""
+  for piece in marked.replace("> <", " ").replace(">. <", ". ").split('<') {
+    (filler, rest) = piece.cut('>')
+    if rest is not none { decided.add("filler 1:{text.size + 1} <<{filler}>>\n") }
+    text.add(piece.replace(">", ""))
+  }
+
+  expect printed(text, :fluent, decided) == said.map(_ => "One said no.").join(" ")
+}
