@@ -73,6 +73,9 @@ Mending:
 - Punctuation after a filler's `}` is the sentence's, and moves to the word before, where a dash or
   an ellipsis replaces a comma. From inside the braces only a stop, a colon or a semicolon moves,
   and `?` or `!` becomes a full stop.
+- A stop inside braces doesn't move onto a word such as "the" or "and". Nor does it move if the first
+  word after the fillers is in lower case, unless the very next word, which may be a filler too, has a
+  capital.
 - A pair of commas around a filler goes, unless the words beside it suggest a new clause, a list, an
   aside, a name or a number. This is a guess from word lists.
 - A word that now begins a sentence gets a capital. After a restart in mid-sentence, only a common

@@ -14,13 +14,9 @@ const common_words = vocabulary.word_set("""
 fn is_common(word: Str) -> Bool { common_words.has(vocabulary.key(word).cut('\'').0) }
 fn is_pronoun_i(word: Str) -> Bool { vocabulary.key(word).cut('\'').0 is "i" | "i-" }
 
-fn has_capital(word: Str) -> Bool {
-  word.chars.first_where(c => unicode.is_letter(c)) is some(c) and unicode.is_upper(c)
-}
-
 // Says whether the first removed word's capital shows that it began a sentence.
 fn began_sentence(first: Word, previous: Word, closing: Str) -> Bool {
-  if not has_capital(first.text) { return false }
+  if not vocabulary.has_capital(first.text) { return false }
   if first.paragraph != previous.paragraph { return true }
   if first.style.opening.chars.any(c => c != '(') { return true }
   may_follow_sentence = closing.chars.any(c => c is '.' | '?' | '!' | '…' | ':' | '—' | '-')
@@ -36,7 +32,7 @@ fn has_restart_capital(word: Word, removed: [Word]) -> Bool {
   replaced = removed.first_where(each => each.role == :speech) else return false
   is_common(word.text)
     and [word, replaced].all(each => each.style.opening.is_empty())
-    and (not has_capital(replaced.text) or is_pronoun_i(replaced.text))
+    and (not vocabulary.has_capital(replaced.text) or is_pronoun_i(replaced.text))
 }
 
 // `styles` has to have the mended punctuation.

@@ -42,6 +42,10 @@ pub fn is_fragment(word: Str) -> Bool {
   word.ends_with("-") or word.ends_with("\u{2010}") or word.ends_with("\u{2011}")
 }
 
+pub fn has_capital(word: Str) -> Bool {
+  word.chars.first_where(c => unicode.is_letter(c)) is some(c) and unicode.is_upper(c)
+}
+
 pub fn is_figure(c: Char) -> Bool { unicode.category(c).label.starts_with("N") }
 
 fn is_unspoken(c: Char) -> Bool { not (unicode.is_letter(c) or is_figure(c)) }
