@@ -184,3 +184,9 @@ test "a number is printed as written, whatever is beside it" (wrong: Number, rig
   unreplaced: List<Text> = if open == "(" { [first] } else { [] }
   expect bare_words(fluent(text)) == ["At"] + unreplaced + [second, "or", "so"]
 }
+
+test "the stop of a filler after a + doesn't finish the abandoned words" {
+  expect light(`[He hit me— + {um.} He shouted at me].`) == "He hit me— He shouted at me."
+  expect light(`[She left, + {um.} {Er,} Mary stayed].`) == "She left— Mary stayed."
+  expect printed(`[He hit me— + {um}].`, each(Level.light, Level.fluent)) == "He hit me—"
+}
