@@ -29,6 +29,7 @@
 11. A keep or a drop acts only on the words that it quotes, and a `filler` removes no word that it
     doesn't quote.
 12. If any decision is refused, no edition or review is printed or saved.
+13. Removing a filler after a `+` never puts a stop on the abandoned words.
 
 ## Other rules
 Reading:
@@ -76,6 +77,9 @@ Mending:
 - A stop inside braces doesn't move onto a word such as "the" or "and". Nor does it move if the first
   word after the fillers is in lower case, unless the very next word, which may be a filler too, has a
   capital.
+- No stop, colon or semicolon moves from a filler after a `+` to the abandoned words, or to a note
+  after them. Where one would have, a dash shows the break, in place of any comma, and other
+  punctuation of the transcriber's stays. The next word gets the capital that it would have had.
 - A pair of commas around a filler goes, unless the words beside it suggest a new clause, a list, an
   aside, a name or a number. This is a guess from word lists.
 - A word that now begins a sentence gets a capital. After a restart in mid-sentence, only a common

@@ -15,6 +15,19 @@ fn last_abandoned_word(repair: Repair, words: [Word], removed: [Bool]) -> Size? 
   none
 }
 
+// For the last abandoned word that's left of each repair, where the first + after it is.
+pub type BreakOffs = Map<Size, Size>
+
+pub fn find(words: [Word], repairs: [Repair], removed: [Bool]) -> BreakOffs {
+  var found = BreakOffs()
+  for repair in repairs {
+    at = last_abandoned_word(repair, words, removed) else continue
+    if not found.has(at) { found[at] = repair.break_at }
+  }
+
+  found
+}
+
 // The dot of "Mr." shows no break, but a cut-off word does.
 fn shows_break(word: Str, style: Style) -> Bool {
   if style.closing == "." { return sentences.ends_sentence(word, ".") }
@@ -38,15 +51,20 @@ fn closers_in(closing: Str) -> Text {
   unicode.split_where(closing, c => not tokens.is_closer(c)).join("")
 }
 
+// Returns the word's own closing punctuation, with `pause` in place of any comma, and then the
+// quotes and parentheses that mending has moved to it.
+pub fn closed_by(pause: Str, word: Word, mended: Style) -> Text {
+  moved_closers = closers_in(mended.closing).trim_prefix(closers_in(word.style.closing))
+  "{word.style.closing.replace(",", "")}{pause}{moved_closers}"
+}
+
 // Puts a dash after any abandoned words that stay, unless the transcriber's own punctuation still
-// shows the break. The dash replaces a stop that a filler left behind, so that an unfinished
-// "[it was + {um}]." doesn't read as "it was."
-pub fn add_dashes(words: [Word], repairs: [Repair], removed: [Bool], edit styles: [Style]) {
-  for repair in repairs {
-    at = last_abandoned_word(repair, words, removed) else continue
+// shows the break. The dash replaces whatever a filler left behind, so that an unfinished
+// "[it was {um}. +]" doesn't read as "it was."
+pub fn add_dashes(words: [Word], break_offs: BreakOffs, edit styles: [Style]) {
+  for at, _ in break_offs {
     word = words[at]
     if shows_break(word.text, word.style) and shows_break(word.text, styles[at]) { continue }
-    moved_closers = closers_in(styles[at].closing).trim_prefix(closers_in(word.style.closing))
-    styles[at].closing = "{word.style.closing.trim_suffix(",")}—{moved_closers}"
+    styles[at].closing = closed_by("—", word, styles[at])
   }
 }

@@ -1,6 +1,6 @@
 // Works out the punctuation, capitals and spacing of an edition. It returns only styles, so no rule
 // here can add, drop or move a word.
-import ./breaks
+import ./breaks { BreakOffs }
 import ./capitals
 import ./commas
 import ./gaps { Gap }
@@ -9,9 +9,12 @@ import ./quotes
 import ./sentences
 import ./transcript { Repair, Style, Word }
 
+// For each word that a filler's stop has moved to, where that filler is.
+type MovedStops = Map<Size, Size>
+
 // Mends the punctuation of the word before the gap. Abandoned words take their own punctuation with
 // them, so only the fillers that come before any of those can leave some behind.
-fn mend_closing(gap: Gap, words: [Word], edit styles: [Style]) {
+fn mend_closing(gap: Gap, words: [Word], edit styles: [Style], edit moved: MovedStops) {
   at = gap.previous else return
   previous = words[at]
   removed = gap.removed_beside(words, at)
@@ -24,7 +27,13 @@ fn mend_closing(gap: Gap, words: [Word], edit styles: [Style]) {
   }
 
   fillers = removed[..removed.find_where(word => word.role != :filler) else removed.size]
-  if sentences.moved_stop(previous, fillers, removed.get(fillers.size) else next) is some(closing) {
+  stop = sentences.moved_stop(previous, fillers, removed.get(fillers.size) else next)
+
+  // Four dots are an ellipsis and a stop.
+  stopped_by = stop?.0 else fillers.find_where(each => each.after_brace.contains("...."))
+  if stopped_by is some(filler) { moved[at] = gap.removed[filler] }
+
+  if stop is some((_, closing)) {
     styles[at].closing = closing
   } else if (previous.role != :note or next is none)
       and breaks.moved_break(previous, fillers) is some(closing) {
@@ -66,16 +75,43 @@ fn mend_capitals(words: [Word], removed: [Bool], edit styles: [Style]) {
   }
 }
 
+// A stop mustn't finish abandoned words from after their +, even with notes between. It's taken
+// back only once the capitals are mended, since the word after it still begins a sentence.
+fn take_back_stops(
+  words: [Word],
+  removed: [Bool],
+  moved: MovedStops,
+  break_offs: BreakOffs,
+  edit styles: [Style],
+) {
+  var spoken: Size? = none  // The latest word that stays and isn't a note.
+  for at, word in words {
+    if removed[at] { continue }
+    if word.role != :note { spoken = at }
+    filler = moved.get(at) else continue
+    if spoken is some(last)
+        and words[last].paragraph == word.paragraph
+        and break_offs.get(last) is some(plus)
+        and plus <= filler {
+      for each in [last, at] {
+        styles[each].closing = breaks.closed_by("", words[each], styles[each])
+      }
+    }
+  }
+}
+
 pub fn mend(words: [Word], repairs: [Repair], removed: [Bool]) -> List<Style> {
-  var styles = words.map(word => copy word.style)
+  var styles = words.map(word => copy word.style), moved = MovedStops()
   paired = pairs.find(words, removed)
   for gap in gaps.find(words, removed, _ => false) {
-    mend_closing(gap, words, edit styles)
+    mend_closing(gap, words, edit styles, edit moved)
     quotes.mend(gap, words, paired, edit styles)
     mend_spacing(gap, words, edit styles)
   }
 
   mend_capitals(words, removed, edit styles)
-  breaks.add_dashes(words, repairs, removed, edit styles)
+  break_offs = breaks.find(words, repairs, removed)
+  take_back_stops(words, removed, moved, break_offs, edit styles)
+  breaks.add_dashes(words, break_offs, edit styles)
   styles
 }

@@ -63,15 +63,15 @@ fn with_stop(word: Str, closing: Str, stop: Str) -> Text {
   "{rest}{added}"
 }
 
-// Returns the closing punctuation for `previous`, if the fillers after it ended a clause. `next` is
-// the word after them in the paragraph, whether it stays or not.
-pub fn moved_stop(previous: Word, fillers: [Word], next: Word?) -> Text? {
+// If one of the fillers after `previous` ended a clause, returns which, and the closing punctuation
+// for `previous`. `next` is the word after them in the paragraph, whether it stays or not.
+pub fn moved_stop(previous: Word, fillers: [Word], next: Word?) -> (Size, Text)? {
   goes_on = next is some(word) and word.text.chars.first() is some(c) and unicode.is_lower(c)
   may_be_last = not connectives.has(vocabulary.key(previous.text))
   for at, filler in fillers {
     is_before_capital = fillers.get(at + 1) is some(after) and vocabulary.has_capital(after.text)
     if stop_after(filler, may_be_last and (is_before_capital or not goes_on)) is some(stop) {
-      return with_stop(previous.text, previous.style.closing, stop)
+      return (at, with_stop(previous.text, previous.style.closing, stop))
     }
   }
 
