@@ -47,3 +47,10 @@ expect_text err 'no such file or folder'
 
 expect_exit 0 "$PROGRAM" --help
 expect_text out usage
+
+# A second write leaves private files private.
+umask 022
+chmod 600 editions/1/*
+expect_exit 0 "$PROGRAM" write ann.txt --out editions/1
+test "$(ls -lA editions/1 | grep -c '^-rw------- ')" = 4
+test "$(ls -A editions/1 | wc -l)" -eq 4
