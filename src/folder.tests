@@ -1,3 +1,4 @@
+import file_details
 import sim
 import system { FakeDisk }
 import ./marks
@@ -34,4 +35,59 @@ test "whatever fails, no edition is left beside another run's review" {
 
     Disk.restart(Sim.below(9))
   })
+}
+
+// Who may use a file: its mode, its owner and its group.
+fn access_to(name: Str) -> (Int, Int, Int)? {
+  file_details.metadata("out/{name}", follow: true).map(file => (file.mode, file.user, file.group))
+}
+
+const names: List<Text> = ["a.fluent.txt", "a.light.txt", "a.review.txt", "a.verbatim.txt"]
+
+fn restrict(name: Str, mode: Int, group: Int) {
+  file_details.chown("out/{name}", user: none, group: group)
+  file_details.chmod("out/{name}", mode)
+  io.sync("out/{name}")
+}
+
+test "each file keeps its own permissions, and a new one has the usual ones" {
+  io.save("out/new", "")
+  usual = access_to("new")
+  io.remove("out/new")
+
+  for at, name in names { restrict(name, each(0o600, 0o640, 0o666), group: 10 + at) }
+  gone = names[each(0..names.size)]
+  io.remove("out/{gone}")
+  wanted = names.map(name => access_to(name) else usual)
+  save("out", "a", marks.read("yes"), Doublings())
+  expect names.map(name => access_to(name)) == wanted
+  expect io.list_names("out") == names
+}
+
+test "an edition that's read-only is replaced, and stays so" {
+  restrict("a.light.txt", 0o400, group: 0)
+  save("out", "a", marks.read("yes"), Doublings())
+  expect io.read_text("out/a.light.txt") == "yes\n"
+  expect access_to("a.light.txt")?.0 == 0o400
+}
+
+test "whatever fails, no private text is opened to others, by that run or the next" {
+  for name in names { restrict(name, 0o640, group: 7) }
+  private = access_to(names[0])
+  transcript = marks.read("[no + no] [one + two]")
+  simulate(() => sim.with_crashes(() => {
+    save("out", "a", transcript, Doublings()) catch _ {}
+  }))
+
+  Disk.restart(Sim.below(9))
+  for name in io.list_names("out") {
+    (mode, _, group) = access_to(name) else panic("it was listed")
+    if not io.read("out/{name}").is_empty() {
+      expect (mode & 0o007) == 0 and (group == 7 or (mode & 0o070) == 0)
+    }
+  }
+
+  save("out", "a", transcript, Doublings())
+  expect names.all(name => access_to(name) == private)
+  expect io.list_names("out") == names
 }
