@@ -30,6 +30,8 @@
     doesn't quote.
 12. If any decision is refused, no edition or review is printed or saved.
 13. Removing a filler after a `+` never puts a stop on the abandoned words.
+14. `write` never lets anyone read a file who couldn't read the one that it replaces.
+15. An edition is never left beside another run's review.
 
 ## Other rules
 Reading:
@@ -127,3 +129,8 @@ Decisions:
   the last word of each is the sentence's.
 - Where decisions with different verbs name one word, each is refused. A bad mark is reported before
   any decision.
+
+Saving:
+- A `write` that's stopped may leave hidden files, such as `.mill.light~`, which is empty and has the
+  missing edition's permissions. The next `write` uses them, and removes them.
+- If an edition's name is a link to a file in the folder, the link is replaced by a file with mode 600.

@@ -12,8 +12,8 @@ Build it with `stet build`, which writes tmp/main, and copy that onto your PATH 
 
 All but `write` read standard input if there's no file. An edition goes to standard output, after its
 risky removals, lost answers and unfinished repairs have gone to standard error. `write` saves
-mill.verbatim.txt, mill.light.txt, mill.fluent.txt and mill.review.txt. It replaces earlier ones, but
-never a file that it reads.
+mill.verbatim.txt, mill.light.txt, mill.fluent.txt and mill.review.txt. It replaces earlier ones, and
+each keeps its permissions. It never replaces a file that it reads.
 
 The exit code is 1 for a mark that makes no sense or an unclear line, 2 for a wrong command line,
 input that can't be read or a decision that's refused, and 3 if output couldn't be written.

@@ -71,6 +71,21 @@ test "an edition that's read-only is replaced, and stays so" {
   expect access_to("a.light.txt")?.0 == 0o400
 }
 
+test "an edition that replaces a link is private, and what the link led to is left alone" {
+  io.make_private_folders("out/closed")
+  io.rename("out/a.light.txt", "out/closed/light")
+  file_details.make_symlink("closed/light", "out/a.light.txt")
+  save("out", "a", marks.read("yes"), Doublings())
+  expect io.read_text("out/a.light.txt") == "yes\n" and io.read_text("out/closed/light") == "old"
+  expect access_to("a.light.txt")?.0 == 0o600
+}
+
+test "an input isn't taken for one of the hidden files" {
+  hidden = each(".a.light~", ".a.fluent#")
+  io.save("out/{hidden}", "so so")
+  expect would_replace("out", "a", "out/{hidden}")
+}
+
 test "whatever fails, no private text is opened to others, by that run or the next" {
   for name in names { restrict(name, 0o640, group: 7) }
   private = access_to(names[0])
