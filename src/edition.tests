@@ -190,3 +190,13 @@ test "the stop of a filler after a + doesn't finish the abandoned words" {
   expect light(`[She left, + {um.} {Er,} Mary stayed].`) == "She left— Mary stayed."
   expect printed(`[He hit me— + {um}].`, each(Level.light, Level.fluent)) == "He hit me—"
 }
+
+test "a corrected number doesn't become a range" {
+  level = each(Level.light, Level.fluent)
+  expect printed(`It was 1952—{um,} 1953, and we were five—{um,} six.`, level)
+    == "It was 1952— 1953, and we were five— six."
+  expect printed(`It was cold—{um,} wet in {uh} 1947–48.`, level) == "It was cold—wet in 1947–48."
+  expect light("ANN: I was there [1952— +\nBOB: \{Mm.\}\nANN: 1953].")
+    == "ANN: I was there 1952— 1953."
+  expect light(`It was [1952—{um,} + 1953].`) == "It was 1952— 1953."
+}
