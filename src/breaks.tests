@@ -1,4 +1,5 @@
-// Checks that abandoned words never read as finished because a filler went.
+// Checks that abandoned words never read as finished, nor a corrected number as a range.
+import unicode
 import ./decisions
 import ./edition
 import ./marks
@@ -73,4 +74,79 @@ test "the word after such a stop still begins a sentence" {
 test "a stop still moves from before the +, or onto the replacement" {
   expect printed(`[He hit me, {um.} + Tom did].`, :light) == "He hit me. Tom did."
   expect printed(`[He hit me, + Tom did {um}].`, :light) == "He hit me, Tom did."
+}
+
+// What comes before a number, whose place is marked by an N.
+table Lead    | written: Str {
+  nothing     | "N"
+  space       | " N"
+  filler      | `{um}N`
+  set_off     | `{um,} N`
+  lone_filler | ` {um} N`
+  in_braces   | `{N}`
+  corrected   | "[9 + N]"
+  restarted   | "[so + so] N"
+  interrupted | "\nB: \{Mm.\}\nA: N"
+  resumed     | "\nB: \{Mm.\}\nA: —\{um\} N"
+  replacing   | "+N]"
+}
+
+table Dash | written: Str {
+  em       | "—"
+  en       | "–"
+  hyphens  | "--"
+  lone     | " —"
+  moved    | ` {er}—`
+}
+
+// Returns each two numbers that have only a dash between them, with no space after it.
+fn ranges_in(text: Str) -> List<Text> {
+  var ranges = List<Text>(), pieces = List<Text>()
+  for run in text.char_list().chunks_by(c => c.is_digit()) {
+    pieces.push(run.map(c => "{c}").join(""))
+  }
+
+  for at in 1..pieces.size - 1 {
+    if pieces[at].trim_start() is "—" | "–" | "--" { ranges.push(pieces[at - 1..at + 2].join("")) }
+  }
+
+  ranges
+}
+
+test "an edition has a range just where the transcript does" (steps: List<(Dash, Lead)>) {
+  var text = "A: In 100", latest = "100"
+  for at, (dash, lead) in steps {
+    // A repair may begin at the number before.
+    if lead == :replacing {
+      if not text.ends_with(latest) { continue }
+      text.insert(text.size - latest.size, "[")
+    }
+
+    latest = "{101 + at}"
+    text.add(dash.written + lead.written.replace("N", latest))
+  }
+
+  // Only a + parts a range, and not the other marks.
+  var unmarked = copy text
+  for mark in ["[", "]", "\{", "\}"] { unmarked = unmarked.replace(mark, "") }
+  for level in Level.all {
+    made = printed(text, level)
+    numbers = unicode.split_where(made, c => not c.is_digit())
+    stays = ranges_in(unmarked).filter(range => {
+      unicode.split_where(range, c => not c.is_digit()).all(each => each == "" or numbers.has(each))
+    })
+
+    expect ranges_in(made) == stays
+  }
+}
+
+test "a number is one in words too, and no other word needs the space" {
+  number = each("five", "£5", "third", "thirdly", "WWI", "tuppenny", "–5")
+  expect printed("so {number}—\{um,\} {number}", :light) == "so {number}— {number}"
+  expect printed("so for—\{um,\} {number}—\{um,\} so", :light) == "so for—{number}—so"
+}
+
+test "a drop or a keep leaves no range" {
+  expect printed("in 1952—um 1953", :light, "drop 1:9 <<um>>") == "in 1952— 1953"
+  expect printed("in [1950–1951 + 1952]", :fluent, "keep 1:5 <<1950>>") == "in 1950– 1952"
 }
