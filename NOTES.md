@@ -30,8 +30,9 @@
     doesn't quote.
 12. If any decision is refused, no edition or review is printed or saved.
 13. Removing a filler after a `+` never puts a stop on the abandoned words.
-14. `write` never lets anyone read a file who couldn't read the one that it replaces.
-15. An edition is never left beside another run's review.
+14. Tidying never makes a range that the transcript doesn't have.
+15. `write` never lets anyone read a file who couldn't read the one that it replaces.
+16. An edition is never left beside another run's review.
 
 ## Other rules
 Reading:
@@ -70,6 +71,9 @@ The light edition:
 Mending:
 - The dash at a break has a space after it, so that "1952— 1953" isn't read as a range. There's no
   dash if the transcriber's punctuation or a cut-off word already shows the break.
+- Where only a dash is left between two numbers, and a removed word or a `+` was there too, the dash
+  gets a space after it. So `1952–[1953 + 1954]` gives `1952– 1954`, and `[1952—+1953]` has the space
+  even in the verbatim edition. Between other words the gap closes up, as in `cold—wet`.
 - Abandoned words take their punctuation with them. Double quotes and parentheses stay in pairs,
   unless a pair is inside its own kind, which looks like the mark that `["Go + "Stay]."` says again.
   A single quote that touches a removed word may go with it, since it might be an apostrophe.

@@ -1,5 +1,6 @@
 // Shows where a speaker broke off, since the marks themselves are never printed.
 import unicode
+import ./sensitive
 import ./sentences
 import ./tokens
 import ./transcript { Repair, Style, Word }
@@ -66,5 +67,32 @@ pub fn add_dashes(words: [Word], break_offs: BreakOffs, edit styles: [Style]) {
     word = words[at]
     if shows_break(word.text, word.style) and shows_break(word.text, styles[at]) { continue }
     styles[at].closing = closed_by("—", word, styles[at])
+  }
+}
+
+fn is_only_dash(punctuation: Str) -> Bool {
+  not punctuation.is_blank() and punctuation.chars.all(c => c == ' ' or tokens.is_dash(c))
+}
+
+fn is_number(word: Word) -> Bool { word.role != :note and sensitive.is_number(word.text) }
+
+// Puts a space after a dash that's all that's left between two numbers, if a removed word or a +
+// was there too. Otherwise they'd read as a range.
+pub fn part_numbers(words: [Word], removed: [Bool], break_offs: BreakOffs, edit styles: [Style]) {
+  var latest_kept: Size? = none
+  for at, word in words {
+    if removed[at] { continue }
+    if latest_kept is some(previous)
+        and words[previous].paragraph == word.paragraph
+        and styles[at].spacing == :joined
+        and (previous + 1 < at or break_offs.has(previous))
+        and is_only_dash(styles[previous].closing)
+        and styles[at].opening.is_empty()
+        and is_number(words[previous])
+        and is_number(word) {
+      styles[at].spacing = :space
+    }
+
+    latest_kept = at
   }
 }

@@ -113,5 +113,6 @@ pub fn mend(words: [Word], repairs: [Repair], removed: [Bool]) -> List<Style> {
   break_offs = breaks.find(words, repairs, removed)
   take_back_stops(words, removed, moved, break_offs, edit styles)
   breaks.add_dashes(words, break_offs, edit styles)
+  breaks.part_numbers(words, removed, break_offs, edit styles)
   styles
 }
