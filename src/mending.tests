@@ -222,3 +222,9 @@ test "a stop between two fillers stays, if the second has a capital" {
   expect fluent(`We went to the {um.} {Er,} shop.`) == "We went to the shop."
   expect fluent(`It was cold {um.} {er,} We left.`) == "It was cold. We left."
 }
+
+test "a filler's stop goes with it if only notes come before it in its sentence" {
+  expect fluent(`BOB: [nods] {Mm.}`) == "BOB: [nods]"
+  expect fluent(`I went. [laughs] {Um.} It was far [sighs] {um.} We walked.`)
+    == "I went. [laughs] It was far [sighs]. We walked."
+}
