@@ -49,3 +49,19 @@ test "and so they do where decisions name the fillers" (said: List<(Start, Endin
 
   expect printed(text, :fluent, decided) == said.map(_ => "One said no.").join(" ")
 }
+
+test "notes alone get no stop, wherever their sentence begins" {
+  start =
+    each("", "B: ", "A: So\nB: ", "So\n\n", "I went. ", `"Go!" `, "In the U.S. ", "So [sighs]. ")
+  notes = each("[nods]", "[nods] [coughs]", "[nods] \{Mm.\} [coughs]", "\{Um,\} [nods]")
+  filler = each(` {Mm.}`, ` {Mm}.`, ` {Mm?}`, ` {Mm}!`, `, {Mm.}`, ` {Mm.} {Um.}`)
+  (rest, shown) = each(("", ""), (" We left.", " We left."), (` {Er,} we left.`, " We left."))
+  left = notes.replace(" \{Mm.\}", "").replace("\{Um,\} ", "")
+  expect printed("{start}{notes}{filler}{rest}", :light) == "{start}{left}{shown}"
+}
+
+test "a note that follows speech in its sentence gets the stop" {
+  start = each("It was far ", "It was, [coughs] ", "It was... ", "In the U.S. ")
+  expect printed("{start}[sighs] \{um.\} We left.", :light) == "{start}[sighs]. We left."
+  expect printed("A: We went\nB: \{Mm.\}\nA: [sighs] \{um.\}", :light) == "A: We went [sighs]."
+}
