@@ -86,6 +86,8 @@ Mending:
 - No stop, colon or semicolon moves from a filler after a `+` to the abandoned words, or to a note
   after them. Where one would have, a dash shows the break, in place of any comma, and other
   punctuation of the transcriber's stays. The next word gets the capital that it would have had.
+- A filler's stop goes with it if only notes are left before it in its sentence, so `[nods] {Mm.}`
+  gives `[nods]`. For this, each turn or paragraph begins a sentence, unless it's rejoined.
 - A pair of commas around a filler goes, unless the words beside it suggest a new clause, a list, an
   aside, a name or a number. This is a guess from word lists.
 - A word that now begins a sentence gets a capital. After a restart in mid-sentence, only a common

@@ -8,6 +8,7 @@ import ./pairs
 import ./quotes
 import ./sentences
 import ./transcript { Repair, Style, Word }
+import ./vocabulary
 
 // For each word that a filler's stop has moved to, where that filler is.
 type MovedStops = Map<Size, Size>
@@ -75,8 +76,10 @@ fn mend_capitals(words: [Word], removed: [Bool], edit styles: [Style]) {
   }
 }
 
-// A stop mustn't finish abandoned words from after their +, even with notes between. It's taken
-// back only once the capitals are mended, since the word after it still begins a sentence.
+fn take_back(word: Word, edit style: Style) { style.closing = breaks.closed_by("", word, style) }
+
+// A stop mustn't finish a sentence that has only notes, or abandoned words from after their +. It's
+// taken back only once the capitals are mended, since the word after it still begins a sentence.
 fn take_back_stops(
   words: [Word],
   removed: [Bool],
@@ -84,18 +87,33 @@ fn take_back_stops(
   break_offs: BreakOffs,
   edit styles: [Style],
 ) {
-  var spoken: Size? = none  // The latest word that stays and isn't a note.
+  // The latest word that stays, and the latest in its sentence that isn't a note.
+  var latest_kept: Size? = none, spoken: Size? = none
   for at, word in words {
     if removed[at] { continue }
-    if word.role != :note { spoken = at }
+    if word.role != :note {
+      spoken = at
+    } else if latest_kept is some(previous)
+        and (words[previous].paragraph != word.paragraph
+          or sentences.has_stop(words[previous].text, styles[previous].closing)) {
+      spoken = none
+    }
+
+    latest_kept = at
     filler = moved.get(at) else continue
-    if spoken is some(last)
-        and words[last].paragraph == word.paragraph
-        and break_offs.get(last) is some(plus)
-        and plus <= filler {
-      for each in [last, at] {
-        styles[each].closing = breaks.closed_by("", words[each], styles[each])
-      }
+    last = spoken else {
+      take_back(word, edit styles[at])
+      continue
+    }
+
+    if break_offs.get(last) is some(plus) and plus <= filler {
+      take_back(words[last], edit styles[last])
+      take_back(word, edit styles[at])
+    } else if last != at
+        and styles[last].closing == "."
+        and vocabulary.has_capital(words[filler].text) {
+      // The filler's capital shows that an abbreviation's dot ended the sentence.
+      take_back(word, edit styles[at])
     }
   }
 }

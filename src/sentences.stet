@@ -51,10 +51,13 @@ fn stop_after(filler: Word, may_end_sentence: Bool) -> Text? {
   none
 }
 
+// Says whether the word needs no more punctuation to end its sentence, as "go!" in quotes doesn't.
+pub fn has_stop(word: Str, closing: Str) -> Bool {
+  closing.contains("?") or closing.contains("!") or ends_sentence(word, closing)
+}
+
 fn with_stop(word: Str, closing: Str, stop: Str) -> Text {
-  if closing.contains("?") or closing.contains("!") or ends_sentence(word, closing) {
-    return closing
-  }
+  if has_stop(word, closing) { return closing }
 
   // An abbreviation's dot, or an ellipsis, does for a full stop too.
   added = if stop == "." and (closing.contains(".") or closing.contains("…")) { "" } else { stop }
