@@ -228,3 +228,7 @@ test "a filler's stop goes with it if only notes come before it in its sentence"
   expect fluent(`I went. [laughs] {Um.} It was far [sighs] {um.} We walked.`)
     == "I went. [laughs] It was far [sighs]. We walked."
 }
+
+test "an escaped colon gains no comma" {
+  expect fluent(`Mother said\: {um}, go.`) == "Mother said: go."
+}
