@@ -232,3 +232,16 @@ test "a filler's stop goes with it if only notes come before it in its sentence"
 test "an escaped colon gains no comma" {
   expect fluent(`Mother said\: {um}, go.`) == "Mother said: go."
 }
+
+test "an escaped colon gains no other pause, whatever goes after it" {
+  pause = each("", ",", ".", ";", "\\:", "—", " –", "...")
+  gone = each("\{um\}{pause}", "\{um{pause}\}", "\{uh,\} \{um\}{pause}")
+  rest = each("", " Tom left.", " [we + Tom] left.", "\nB: What?")
+  expect fluent("A: She said\\: {gone}{rest}") == "A: She said:{rest.replace("[we + Tom]", "Tom")}"
+}
+
+test "nor does it where its sentence is interrupted, but a question stays one" {
+  expect fluent("A: She said\\: [we\nB: Who?\nA: + Tom] left.")
+    == "A: She said:\nB: Who?\nA: Tom left."
+  expect fluent(`Did she say\: {um}?`) == "Did she say:?"
+}
