@@ -88,6 +88,7 @@ Mending:
   punctuation of the transcriber's stays. The next word gets the capital that it would have had.
 - A filler's stop goes with it if only notes are left before it in its sentence, so `[nods] {Mm.}`
   gives `[nods]`. For this, each turn or paragraph begins a sentence, unless it's rejoined.
+- After an escaped colon, a removal leaves no punctuation but a `?`, a `!`, a quote or a parenthesis.
 - A pair of commas around a filler goes, unless the words beside it suggest a new clause, a list, an
   aside, a name or a number. This is a guess from word lists.
 - A word that now begins a sentence gets a capital. After a restart in mid-sentence, only a common

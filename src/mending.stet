@@ -46,6 +46,12 @@ fn mend_closing(gap: Gap, words: [Word], edit styles: [Style], edit moved: Moved
   } else {
     styles[at].closing = commas.final_closing(previous, fillers)
   }
+
+  // An escaped colon is part of its word, and needs no other pause. A ? or a ! is more than one.
+  has_colon = previous.text.ends_with(":") and not previous.style.has_pause()
+  if has_colon and not styles[at].closing.chars.any(c => c is '?' | '!') {
+    styles[at].closing = previous.style.closing
+  }
 }
 
 // Closes up the gap, but keeps a line break that was in it.

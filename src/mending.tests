@@ -234,7 +234,7 @@ test "an escaped colon gains no comma" {
 }
 
 test "an escaped colon gains no other pause, whatever goes after it" {
-  pause = each("", ",", ".", ";", "\\:", "—", " –", "...")
+  pause = each("", ",", ".", ";", ":", "—", " –", "...")
   gone = each("\{um\}{pause}", "\{um{pause}\}", "\{uh,\} \{um\}{pause}")
   rest = each("", " Tom left.", " [we + Tom] left.", "\nB: What?")
   expect fluent("A: She said\\: {gone}{rest}") == "A: She said:{rest.replace("[we + Tom]", "Tom")}"
