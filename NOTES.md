@@ -84,8 +84,9 @@ Mending:
   word after the fillers is in lower case, unless the very next word, which may be a filler too, has a
   capital.
 - No stop, colon or semicolon moves from a filler after a `+` to the abandoned words, or to a note
-  after them. Where one would have, a dash shows the break, in place of any comma, and other
-  punctuation of the transcriber's stays. The next word gets the capital that it would have had.
+  after them. Where one would have, a dash shows the break, in place of any comma, semicolon or colon.
+  The transcriber's own stop, dash or ellipsis stays, and a cut-off word needs no dash. The next word
+  gets the capital that it would have had.
 - A filler's stop goes with it if only notes are left before it in its sentence, so `[nods] {Mm.}`
   gives `[nods]`. For this, each turn or paragraph begins a sentence, unless it's rejoined.
 - After an escaped colon, a removal leaves no punctuation but a `?`, a `!`, a quote or a parenthesis.

@@ -52,11 +52,12 @@ fn closers_in(closing: Str) -> Text {
   unicode.split_where(closing, c => not tokens.is_closer(c)).join("")
 }
 
-// Returns the word's own closing punctuation, with `pause` in place of any comma, and then the
-// quotes and parentheses that mending has moved to it.
+// Returns the word's own closing punctuation, with `pause` in place of any comma, semicolon or
+// colon, and then the quotes and parentheses that mending has moved to it.
 pub fn closed_by(pause: Str, word: Word, mended: Style) -> Text {
   moved_closers = closers_in(mended.closing).trim_prefix(closers_in(word.style.closing))
-  "{word.style.closing.replace(",", "")}{pause}{moved_closers}"
+  own = unicode.split_where(word.style.closing, c => c is ',' | ';' | ':').join("")
+  "{own}{pause}{moved_closers}"
 }
 
 // Puts a dash after any abandoned words that stay, unless the transcriber's own punctuation still

@@ -16,6 +16,7 @@ table Break  | written: Str | shown: Str {
   lone_dash  | "me –"       | "me –"
   hyphens    | "me--"       | "me--"
   comma      | "me,"        | "me—"
+  semicolon  | "me;"        | "me—"
   quoted     | `"me,"`      | `"me"—`
   ellipsis   | "me..."      | "me..."
   cut_off    | "m-"         | "m-"
