@@ -1,7 +1,7 @@
 #!/bin/sh
 # Runs the built program on a million words, with and without timestamps, on a million times in one
 # line, on repairs that nest 2,000 deep, and on very many remarks, brackets, unclear lines,
-# lost answers and decisions.
+# lost answers, decisions and stops.
 set -eu
 
 repeat() { awk -v count="$1" -v text="$2" 'BEGIN { while (count-- > 0) printf "%s", text }'; }
@@ -67,3 +67,12 @@ grep -q '^Unfinished repairs (80000)' out/missed.review.txt
 { printf 'So '; repeat 500000 'you know, '; echo 'we left.'; } > one.txt
 { printf 'filler 1:4 <<'; repeat 500000 'you know '; echo '>>'; } > decisions.txt
 test "$("$PROGRAM" fluent one.txt --decisions decisions.txt)" = 'So, we left.'
+
+# Very many stops that are taken back, and numbers that are parted.
+repeat 80000 'A: [He hit me, + {um.} Tom did] in 1952—{um,} 1953. [nods] {Mm.}\n' > stops.txt
+"$PROGRAM" light stops.txt > stops.light.txt
+repeat 80000 'A: He hit me— Tom did in 1952— 1953. [nods]\n' | cmp - stops.light.txt
+
+{ printf '[He hit me, + '; repeat 400000 '[sobs] {um}; '; echo ']'; } > notes.txt
+"$PROGRAM" fluent notes.txt > notes.fluent.txt 2> review
+{ printf 'He hit me—'; repeat 400000 ' [sobs]'; echo; } | cmp - notes.fluent.txt
