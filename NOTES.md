@@ -1,16 +1,10 @@
 # Notes
 
 ## Open questions
-- **What if a `filler` names every whole word of a repair's replacement,** as "you know" in
-  `[Leeds + you know]`? The repair is then unfinished, as it would be with braces: "Leeds" comes back,
-  and the repair is listed. Otherwise it would be lost with no real word in its place, against rule 2.
-  This is the one way in which a decision changes whether a word that it doesn't quote stays.
-- **Should a `filler` bring back a word that the light edition already loses in a repair,** as the
-  first "like" of `[like I + like I]`? It doesn't, though braces would. "Loses only hesitations" is
-  read as what the decision itself takes out.
-- **Does naming a note, or a word in braces, change nothing at all?** It changes no edition. But the
-  word is still named, so it clashes with a keep or a drop, and a suggestion that holds it, as
-  `the {um} the` does, is no longer listed.
+- **Should `1952–[1953 + 1954]` stay a range?** The fluent edition has `1952– 1954`, since 1954 never
+  touched the dash, though the speaker may have been correcting the end of a range.
+- **Should a comma at a break become a dash if the filler's stop wouldn't have moved anyway,** as in
+  `[She left, + {um.} she stayed]`? It stays a comma, as it does with no filler.
 
 ## Rules that must always hold
 1. A tidied edition keeps the speaker's remaining words in their original order, and adds none.
@@ -135,6 +129,10 @@ Decisions:
 - A `filler` is mended as if its braces closed after its last word that isn't a note or in braces
   already, so `Oh, I don't know.` as `{Oh, I don't know}.` is. Where two overlap, the punctuation after
   the last word of each is the sentence's.
+- A `filler` doesn't bring back a word that the light edition already loses in a repair, as the first
+  "like" of `[like I + like I]`, though braces would.
+- A note or a word in braces that a `filler` names still clashes with a keep or a drop, and a
+  suggestion that holds it, as `the {um} the` does, is no longer listed.
 - Where decisions with different verbs name one word, each is refused. A bad mark is reported before
   any decision.
 

@@ -109,6 +109,10 @@ review, as `[we went +]` is. None of these is a whole word:
 - a word in round brackets that open and close within the replacement, as in `[Leeds + (inaudible)]`
 - a hesitation such as "um", even with no braces
 
+A filler's stop moves to the word before it, but never back across a `+` to the abandoned words, so
+`[He hit me, + {um.} He shouted]` is `He hit me— He shouted` in the light edition. Tidying never makes
+a range: `1952—{um,} 1953` gives `1952— 1953`.
+
 The commas and capitals around a removal are guesses, which can be wrong and aren't listed for
 review. `bread, {um,} butter` loses both of its commas, but `bread, {um} butter` keeps its comma.
 
@@ -182,6 +186,38 @@ A malformed line, a decision that doesn't fit, a drop of what isn't suggested, a
 by two of `keep`, `drop` and `filler` are refused. Nothing is then printed or saved, but for a message
 with `FILE:LINE` for every such decision.
 
+## Known limits
+
+These can mislead a reader or lose work, and give no warning. REVIEWS.md has fuller examples.
+
+Words and speakers:
+- Labels that differ only in a remark, such as `SMITH (Mr):` and `SMITH (Mrs):`, are one speaker, so his
+  repair can remove her words. So can a repair around a missed label with no colon. A no-break space
+  beside a remark can make one speaker into two.
+- `<inaudible>`, `xxx` or a bare timestamp completes a repair, so `[Leeds + xxx]` loses "Leeds".
+- A note with a plus in it is a repair, so `[laughs + coughs]` gives the word "coughs". Write `\+`.
+- A removed question isn't listed, so its answer may seem to answer an earlier one.
+- A lost answer isn't listed if another turn came after the question, or if anything but a note is
+  left in its turn, even `(nods)`.
+- Some stumbles are never suggested, such as `wan- to`, `wen-- went` and "mm". The dialect `'er` is
+  taken for a hesitation.
+
+Punctuation:
+- An en dash before a currency sign isn't read as a minus, so `{Um,} –£50` gives `£50`, and
+  `[–£50 + £50]` leaves the dash behind. Write `-£50`.
+- In every edition, a dash that begins a turn joins what follows, so `– 10 degrees` becomes
+  `–10 degrees`. The dashes of a list move to the line above, and `the .com` becomes `the.com`.
+- A filler's stop can finish what was broken off, unless a `+` comes between, so `He hit me— {um}.` gives
+  `He hit me.` It's lost before a word in lower case, and in `I got an A, {you know.} We left.`
+- A question can become a statement, as `You took it, {right?}` does. A statement can become a
+  question, as `It was cold, you know?` does if a `filler` names "you know".
+- A list can lose a comma, and a single quote can be lost or left alone, as by `{‘Course,}`.
+
+Files:
+- Only the last `--decisions` counts, and only the first decision on a line.
+- `write` leaves out a transcript's extension, so a.txt and a.md replace each other's editions, as do
+  `Smith 1987.03.01` and `Smith 1987.03.02`.
+
 ## What's proved, and what's tested
 
 The proofs follow a transcript from its text to what's printed or saved. All of them have these limits:
@@ -193,8 +229,6 @@ The proofs follow a transcript from its text to what's printed or saved. All of 
   space, punctuation and marks. So punctuation is only tested, even a word's apostrophe, or a number's
   point, sign or dash. So are the spaces between words, and the line breaks.
 - They hold for runs that finish, and don't rule out a crash.
-
-REVIEWS.md has cases where a negative goes unlisted, and where tidying changes a number's sign or dash.
 
 **Reading.** Proved:
 - The labels and words that are read have the transcript's letters, each once and in order.
@@ -240,7 +274,8 @@ longer listed, and the messages.
 
 That no letter slips in among the mended punctuation is checked on every word as it's printed, and
 would stop the run. Only tested: which words get capitals, that no two words run together, that a label
-begins its line, and that no sentence is rejoined across a remark.
+begins its line, and that no sentence is rejoined across a remark. So is where a filler's stop goes,
+and that tidying makes no range.
 
 **The review.** Proved, of what's removed once the decisions are applied:
 - Every removed negative or number is inside a listed removal, whose line gives its place and its
@@ -258,8 +293,9 @@ quote, and that no other turn is listed as a lost answer. So are the suggestions
 doublings, and the list of unfinished repairs.
 
 **Saving.** It's only tested that `write` saves all three editions, in the right folder and under the
-right names, and that it never replaces the transcript or another file that it reads. So is that a crash
-never leaves an edition beside another run's review.
+right names, and that it never replaces the transcript or another file that it reads. So is that each file
+keeps its mode and group, even if a run is stopped and another finishes the job, and that a crash never
+leaves an edition beside another run's review.
 
 Generated conversations, in which three speakers cut in on each other's repairs, are compared with a
 model, word for word and remark for remark in all three editions, also with generated decisions. So
