@@ -1,41 +1,37 @@
 # Notes
 
-## Open questions
-- **Should `1952–[1953 + 1954]` stay a range?** The fluent edition has `1952– 1954`, since 1954 never
-  touched the dash, though the speaker may have been correcting the end of a range.
-- **Should a comma at a break become a dash if the filler's stop wouldn't have moved anyway,** as in
-  `[She left, + {um.} she stayed]`? It stays a comma, as it does with no filler.
-
 ## Rules that must always hold
 1. A tidied edition keeps the speaker's remaining words in their original order, and adds none.
 2. Abandoned words are removed only when their repair is complete, so only when their speaker has
-   said a real word in their place. A word that a `filler` names isn't one.
+   said a real word in their place. A word that a `filler` names isn't one. One speaker's repair never
+   removes another's words, and is never completed by them.
 3. A removal that contains a negative or a number is always listed for review.
-4. One speaker's repair never removes another's words, and is never completed by them.
-5. The verbatim edition has every word.
-6. A suggestion changes an edition only when a `drop` accepts it, and a listed doubling is never
+4. The verbatim edition has every word, and is the same whatever is decided.
+5. A suggestion changes an edition only when a `drop` accepts it, and a listed doubling is never
    suggested.
-7. Apart from the labels as printed and the columns in the review, a transcript gives the same
+6. Apart from the labels as printed and the columns in the review, a transcript gives the same
    editions and review however its timestamps are written, and with none.
-8. No edition is made from a transcript with an unclear line, as README.md defines that.
-9. Every remark in a label is in every edition, once and in order.
-10. A kept word is in every edition, and the verbatim edition is the same whatever is decided.
-11. A keep or a drop acts only on the words that it quotes, and a `filler` removes no word that it
-    doesn't quote.
-12. If any decision is refused, no edition or review is printed or saved.
-13. Removing a filler after a `+` never puts a stop on the abandoned words.
-14. Tidying never makes a range that the transcript doesn't have.
-15. `write` never lets anyone read a file who couldn't read the one that it replaces.
-16. An edition is never left beside another run's review.
+7. No edition is made from a transcript with an unclear line, as README.md defines that.
+8. Every remark in a label is in every edition, once and in order.
+9. A kept word is in every edition. A keep or a drop acts only on the words that it quotes, and a
+   `filler` removes no word that it doesn't quote.
+10. If any decision is refused, no edition or review is printed or saved.
+11. Removing a filler after a `+` never puts a stop, a colon or a semicolon on the abandoned words, or
+    on a note after them.
+12. Tidying never makes a range that the transcript doesn't have. Where only a dash is left between two
+    numbers, and a removed word or a `+` was there too, the dash gets a space after it. So
+    `1952–[1953 + 1954]` gives `1952– 1954`, and `[1952—+1953]` has the space even in the verbatim edition.
+13. `write` never lets anyone read a file who couldn't read the one that it replaces.
+14. An edition is never left beside another run's review.
 
 ## Other rules
 Reading:
 - A filler holds only words and notes, and has to close in its own paragraph.
-- A stray `+`, `]` or `}`, a second `+`, or a `+` with nothing before it stops the run, with no
-  output. A repair that's never closed doesn't, and is listed for review.
-- Of several unclear lines, the first is reported, and only once the marks all make sense.
-- A bracket with no marks inside is a note, so `[the the]` is printed as it is. A note that touches
-  a word, as in `walk[ed]`, is part of that word, and is removed with it.
+- A stray `+`, `]` or `}`, a second `+`, or a `+` with nothing before it stops the run, with no output.
+- A bad mark is reported before any unclear line or decision. Of several unclear lines, the first is
+  reported.
+- A bracket with no marks inside is a note, even `[the the]`. A note that touches a word, as in
+  `walk[ed]`, is part of that word.
 - A mark parts two words, unless the second is an ending that begins with a hyphen or an apostrophe,
   as in `[Tom + John]'s`.
 - A remark before a name is set aside whatever follows, so `(laughing) van Dyke:` is no more a label
@@ -53,8 +49,7 @@ Reading:
   the inner repair is complete and the outer one isn't.
 - A line ends at LF, CR LF, CR, a vertical tab, a page break that's not beside another ending, or one
   of Unicode's own line endings. Each counts as a line in the review, and is printed as LF.
-- Line breaks are kept. Runs of spaces, and of blank lines, shrink to one.
-- Speech that looks like a label is printed as it is, so `Bob\: hi` gives `Bob: hi`.
+- Runs of spaces, and of blank lines, shrink to one.
 
 The light edition:
 - A repair only repeats itself if its abandoned speech is one or more tries at the beginning of its
@@ -63,26 +58,23 @@ The light edition:
 - Fillers are left out of that comparison. One that isn't a hesitation stays, even before the `+`.
 
 Mending:
-- The dash at a break has a space after it, so that "1952— 1953" isn't read as a range. There's no
-  dash if the transcriber's punctuation or a cut-off word already shows the break.
-- Where only a dash is left between two numbers, and a removed word or a `+` was there too, the dash
-  gets a space after it. So `1952–[1953 + 1954]` gives `1952– 1954`, and `[1952—+1953]` has the space
-  even in the verbatim edition. Between other words the gap closes up, as in `cold—wet`.
+- The dash at a break has a space after it. There's no dash if the transcriber's punctuation or a
+  cut-off word already shows the break. But where rule 11 holds a stop back, a comma, a semicolon or a
+  colon gives way to the dash, and the next word gets the capital that it would have had.
+  `[She left, + {um.} she stayed]` keeps its comma, since that stop wouldn't have moved anyway.
+- A gap keeps a line break that was in it. After a dash it closes up, as in `cold—wet`, unless that
+  would break rule 12.
 - Abandoned words take their punctuation with them. Double quotes and parentheses stay in pairs,
   unless a pair is inside its own kind, which looks like the mark that `["Go + "Stay]."` says again.
   A single quote that touches a removed word may go with it, since it might be an apostrophe.
-- Punctuation after a filler's `}` is the sentence's, and moves to the word before, where a dash or
-  an ellipsis replaces a comma. From inside the braces only a stop, a colon or a semicolon moves,
-  and `?` or `!` becomes a full stop.
-- A stop inside braces doesn't move onto a word such as "the" or "and". Nor does it move if the first
-  word after the fillers is in lower case, unless the very next word, which may be a filler too, has a
-  capital.
-- No stop, colon or semicolon moves from a filler after a `+` to the abandoned words, or to a note
-  after them. Where one would have, a dash shows the break, in place of any comma, semicolon or colon.
-  The transcriber's own stop, dash or ellipsis stays, and a cut-off word needs no dash. The next word
-  gets the capital that it would have had.
-- A filler's stop goes with it if only notes are left before it in its sentence, so `[nods] {Mm.}`
-  gives `[nods]`. For this, each turn or paragraph begins a sentence, unless it's rejoined.
+- A filler's punctuation may move to the word before it.
+  - What follows its `}` is the sentence's, and moves. A dash or an ellipsis replaces a comma there.
+  - From inside the braces only a stop, a colon or a semicolon moves, and `?` or `!` becomes a full
+    stop. Such a stop doesn't move onto a word such as "the" or "and". Nor does it move if the first
+    word after the fillers is in lower case, unless the very next word, which may be a filler too, has
+    a capital.
+  - No stop moves if only notes are left before it in its sentence, so `[nods] {Mm.}` gives `[nods]`.
+    For this, each turn or paragraph begins a sentence, unless it's rejoined.
 - After an escaped colon, a removal leaves no punctuation but a `?`, a `!`, a quote or a parenthesis.
 - A pair of commas around a filler goes, unless the words beside it suggest a new clause, a list, an
   aside, a name or a number. This is a guess from word lists.
@@ -99,11 +91,10 @@ Review:
   such as "half", "twice", "fiver", "tuppenny", "ha'penny" and "WWII", also with an ending, as in
   "fifties", "sixpences" and an ordinal's "-ly". Negatives include "hardly", "without", "naebody",
   "uh-uh" and "unh-uh", but no word with a negative prefix other than "non-", so not "unhappy".
-- A cut-off word, or one that ends in an apostrophe, counts if its three or more letters could begin
-  a negative, or a number with or without its ending, as `fourpe-` could. A word also counts if it's
-  drawn out, as in "nooo", or has a note on it, as in `not[laughs]`.
-- For listing, a word that's directly followed by a dash is cut off, as `nev—` is, and a cut-off
-  word also counts by its last part, as `f-fif-` does.
+- A word that's cut off by a hyphen, an apostrophe or a dash directly after it counts if its three or
+  more letters could begin a negative, or a number with or without its ending, as `fourpe-` and `nev—`
+  could. It also counts by its last part, as `f-fif-` does.
+- A word counts even if it's drawn out, as in "nooo", or has a note on it, as in `not[laughs]`.
 - Each label begins a turn, even the same speaker's, and the turn runs to the next label. Whatever
   comes before the first label is a turn too, of a speaker of its own.
 - Any question mark after a label makes the next speaker's turn an answer, even a transcriber's `[?]`.
@@ -117,7 +108,6 @@ Decisions:
 - Marks count as punctuation in a quote, and so does a hyphen, an apostrophe or a sign at either end
   of a word. What's inside a word has to match, so neither `were` nor `we re` fits "we're".
 - If a line has several `<<`, as a transcript's own words may, the first quote that fits is taken.
-- The usual doublings, such as "had had", are never suggested, so they can't be dropped.
 - A repetition may be dropped even if its second saying has no whole word, as in `wen- wen-`.
 - Neither a drop nor a `filler` lets the light edition tidy a repair around it. With "um" gone,
   `[I + um I]` gives `I— I`, where `[I + {um} I]` gives `I`.
@@ -133,8 +123,6 @@ Decisions:
   "like" of `[like I + like I]`, though braces would.
 - A note or a word in braces that a `filler` names still clashes with a keep or a drop, and a
   suggestion that holds it, as `the {um} the` does, is no longer listed.
-- Where decisions with different verbs name one word, each is refused. A bad mark is reported before
-  any decision.
 
 Saving:
 - A `write` that's stopped may leave hidden files, such as `.mill.light~`, which is empty and has the
