@@ -72,6 +72,12 @@ test "the word after such a stop still begins a sentence" {
   expect printed(`[He hit me, + {um}]. {Er,} we left.`, :light) == "He hit me— We left."
 }
 
+test "a pause at a break becomes a dash only if a stop would have moved there" {
+  expect printed(`ANN: [She left, + {um.} she stayed].`, :light) == "ANN: She left, she stayed."
+  expect printed(`BOB: [He hit me; + [sobs] {um.} Tom did].`, :light)
+    == "BOB: He hit me— [sobs] Tom did."
+}
+
 test "a stop still moves from before the +, or onto the replacement" {
   expect printed(`[He hit me, {um.} + Tom did].`, :light) == "He hit me. Tom did."
   expect printed(`[He hit me, + Tom did {um}].`, :light) == "He hit me, Tom did."
@@ -145,6 +151,15 @@ test "a number is one in words too, and no other word needs the space" {
   number = each("five", "£5", "third", "thirdly", "WWI", "tuppenny", "–5")
   expect printed("so {number}—\{um,\} {number}", :light) == "so {number}— {number}"
   expect printed("so for—\{um,\} {number}—\{um,\} so", :light) == "so for—{number}—so"
+}
+
+test "a range whose end is corrected is parted too" {
+  expect printed("ANN: It was 1952–[1953 + 1954].", :fluent) == "ANN: It was 1952– 1954."
+}
+
+test "a word may be a number for a range, though not for a comma" {
+  expect printed(`We sold, {um,} tuppenny buns in WWI—{um,} WWII.`, :fluent)
+    == "We sold tuppenny buns in WWI— WWII."
 }
 
 test "a drop or a keep leaves no range" {

@@ -261,6 +261,14 @@ test "a repair stays complete while it has a whole word that isn't a filler" {
   expect printed("to [[Leeds + like] + York]", "filler 1:14 <<like>>") == "to York"
 }
 
+test "each repair is judged by its own fillers" {
+  text = "ANN: We went to [Leeds + you know]. It was [wet + like cold]."
+  fillers = "filler 1:26 <<you know>>\nfiller 1:51 <<like>>"
+  expect printed(text, fillers) == "ANN: We went to Leeds— It was cold."
+  expect unfinished(text, fillers)
+    == ["1:17: this repair has no replacement, so it removes nothing"]
+}
+
 test "the light edition gets back just what an unfinished repair took" {
   expect printed("so [[a + b] + a b]", "filler 1:15 <<a b>>", :light) == "so a— b— a b"
   expect printed("so [[a + a] b + a b]", "filler 1:17 <<a b>>", :light) == "so a b— a b"

@@ -61,6 +61,25 @@ test "the review covers both tidied editions" with scenarios {
   })
 }
 
+test "the review says why each unfinished repair is so" with scenarios {
+  with_tool(() => {
+    stdout = """
+      Removals with a negative or a number (0)
+
+      Lost answers (0)
+
+      Unfinished repairs (2)
+        1:9: this repair has no replacement, so it removes nothing
+        1:29: this repair is never closed, so it removes nothing
+
+      Possible stumbles with no marks (0)
+
+      """
+    expect run_command("review", input: "ANN: We [went + \{um\}] home. [They left +\n")
+      == CommandResult { stdout }
+  })
+}
+
 test "--spare lists more doublings" with scenarios {
   with_tool(() => {
     write_file("good", "Wagga Wagga\n")
@@ -74,6 +93,26 @@ test "--spare lists more doublings" with scenarios {
   })
 }
 
+test "--spare leaves the usual doublings spared, and other stumbles suggested" with scenarios {
+  with_tool(() => {
+    write_file("t.txt", "ANN: We had had a week in Wagga Wagga, er, with with Tom.\n")
+    write_file("s.txt", "# Places\nWagga Wagga\n")
+    stdout = """
+      Removals with a negative or a number (0)
+
+      Lost answers (0)
+
+      Unfinished repairs (0)
+
+      Possible stumbles with no marks (2)
+        1:40: hesitation: a week in Wagga Wagga, <<er,>> with with Tom.
+        1:44: repetition: week in Wagga Wagga, er, <<with with>> Tom.
+
+      """
+    expect run_command("review t.txt --spare s.txt") == CommandResult { stdout }
+  })
+}
+
 test "write saves the three editions and the review" with scenarios {
   with_tool(() => {
     for _ in 0..2 {
@@ -84,6 +123,22 @@ test "write saves the three editions and the review" with scenarios {
     expect read_file("out/ann.light.txt") == "ANN: We left in 1952— 1953.\n"
     expect read_file("out/ann.fluent.txt") == "ANN: We left in 1953.\n"
     expect read_file("out/ann.review.txt") == interview_review
+  })
+}
+
+test "write saves what each command prints, and an edition can be read back" with scenarios {
+  with_tool(() => {
+    write_file(
+      "t.txt",
+      "ANN: [[I + I] was + I \{uh\} was] [th- + there], \{you know\}.\r\nBOB: Yes.\r\n",
+    )
+    expect run_command("write t.txt --out out") == CommandResult {}
+    for command in ["verbatim", "light", "fluent", "review"] {
+      expect read_file("out/t.{command}.txt") == run_command("{command} t.txt").stdout
+    }
+
+    expect run_command("verbatim out/t.light.txt")
+      == CommandResult { stdout: "ANN: I was there, you know.\nBOB: Yes.\n" }
   })
 }
 

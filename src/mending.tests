@@ -55,6 +55,7 @@ test "a comma that the sentence needs stays" {
   expect fluent(`We grew beans, {um,} peas, and leeks.`) == "We grew beans, peas, and leeks."
   expect fluent(`Let's eat, {um,} Grandma.`) == "Let's eat, Grandma."
   expect fluent(`About twenty, {um,} five of them.`) == "About twenty, five of them."
+  expect fluent(`We sold bread, {um,} six loaves.`) == "We sold bread, six loaves."
   expect fluent(`At last, {um} spring came.`) == "At last, spring came."
   expect fluent(`At last, [we, + spring] came.`) == "At last, spring came."
 }
@@ -138,6 +139,13 @@ test "a break is shown whatever punctuation is near it" {
 
 test "an ending stays on the word that was repaired" {
   expect fluent(`[Tom + John]'s [two + three]-room house`) == "John's three-room house"
+}
+
+test "quotes, capitals, endings and escapes are mended together" {
+  expect fluent(
+    `ANN: He said, "{Um,} go, {you know}." And then [I went. + We drove] to [Tom + John]'s.`
+      + "\nBOB: I got a B\\+ \{um\} for it.\n"
+  ) == "ANN: He said, \"Go.\" And then we drove to John's.\nBOB: I got a B+ for it."
 }
 
 test "a number keeps its own point and sign" {
@@ -231,6 +239,11 @@ test "a filler's stop goes with it if only notes come before it in its sentence"
 
 test "an escaped colon gains no comma" {
   expect fluent(`Mother said\: {um}, go.`) == "Mother said: go."
+}
+
+test "an escaped colon gains no stop" {
+  expect edition.make(marks.read(`BOB: Mother said\: {um}. Go.`), :light).text
+    == "BOB: Mother said: Go.\n"
 }
 
 test "an escaped colon gains no other pause, whatever goes after it" {

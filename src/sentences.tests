@@ -60,6 +60,11 @@ test "notes alone get no stop, wherever their sentence begins" {
   expect printed("{start}{notes}{filler}{rest}", :light) == "{start}{left}{shown}"
 }
 
+test "a filler's capital shows that an abbreviation ended the sentence before a note" {
+  expect printed(`ANN: In the U.S. [nods] {Mm.} We left.`, :light)
+    == "ANN: In the U.S. [nods] We left."
+}
+
 test "a note that follows speech in its sentence gets the stop" {
   start = each("It was far ", "It was, [coughs] ", "It was... ", "In the U.S. ")
   expect printed("{start}[sighs] \{um.\} We left.", :light) == "{start}[sighs]. We left."
