@@ -1,8 +1,9 @@
 // Decides whether the word after a gap needs its first letter changed.
 import unicode
+import ./endings { Endings }
 import ./gaps { Gap }
 import ./sentences
-import ./transcript { Initial, Style, Word }
+import ./transcript { Initial, Word }
 import ./vocabulary
 
 // These have a capital only when they begin a sentence. Any other word might be a name.
@@ -35,10 +36,9 @@ fn has_restart_capital(word: Word, removed: [Word]) -> Bool {
     and (not vocabulary.has_capital(replaced.text) or is_pronoun_i(replaced.text))
 }
 
-// `styles` has to have the mended punctuation.
-pub fn initial_after(gap: Gap, next: Word, words: [Word], styles: [Style]) -> Initial {
+pub fn initial_after(gap: Gap, next: Word, words: [Word], mended: Endings) -> Initial {
   at = gap.previous else return :upper
-  (previous, closing) = (words[at], styles[at].closing)
+  (previous, closing) = (words[at], endings.as_spoken(mended, words, at))
   removed = gap.removed.map(each => copy words[each])
   if sentences.ends_sentence(previous.text, closing)
       or began_sentence(removed[0], previous, closing) {

@@ -21,9 +21,7 @@ pub fn find(words: [Word], removed: [Bool], is_skipped: fn(Size) -> Bool) -> Lis
   gaps + open_gaps.values().filter(gap => not gap.removed.is_empty())
 }
 
-// Returns the removed words that share a paragraph with the word at `at`.
-pub fn Gap.removed_beside(self, words: [Word], at: Size) -> List<Word> {
-  @removed
-    .filter(each => words[each].paragraph == words[at].paragraph)
-    .map(each => copy words[each])
+// Returns the positions of the removed words that share a paragraph with the word at `at`.
+pub fn Gap.removed_beside(self, words: [Word], at: Size) -> List<Size> {
+  @removed.filter(each => words[each].paragraph == words[at].paragraph)
 }

@@ -3,24 +3,26 @@ import unicode
 import ./gaps { Gap }
 import ./pairs { End, kind_of }
 import ./tokens
-import ./transcript { Style, Word }
+import ./transcript { Word }
 
 type Opener { mark: Char, is_needed: Bool }
-type Closer { mark: Char, at: Size, is_abandoned: Bool }
+pub data Closer { mark: Char, is_before_pause: Bool, is_abandoned: Bool }
+
+// The marks that a gap passes to the word before it, and to the word after.
+pub data Moved { closers: List<Closer>, openers: Text }
 
 fn is_opener(c: Char) -> Bool { tokens.is_quote(c) or c == '(' }
 
-// Adds a closer to a word's punctuation, on the side of its pause where `removed` had it.
-fn with_closer(closing: Str, closer: Char, removed: Word) -> Text {
-  is_before_pause = removed.style.closing.chars.first() == closer and removed.style.has_pause()
-  if not is_before_pause { return "{closing}{closer}" }
+// Adds it to a word's punctuation, on the side of the pause where its removed word had it.
+pub fn Closer.added_to(self, closing: Str) -> Text {
+  if not @is_before_pause { return "{closing}{@mark}" }
   (start, pause) = unicode.split_suffix_where(closing, c => not tokens.is_closer(c))
-  "{start}{closer}{pause}"
+  "{start}{@mark}{pause}"
 }
 
 // A pair that's all inside the gap goes with it. A mark among abandoned words goes too, unless it's
 // one of the `paired` ones, or the one in front of them all.
-pub fn mend(gap: Gap, words: [Word], paired: Set<End>, edit styles: [Style]) {
+pub fn find_moved(gap: Gap, words: [Word], paired: Set<End>) -> Moved {
   var openers = List<Opener>(), closers = List<Closer>(), is_past_speech = false
   for at in gap.removed {
     word = words[at]
@@ -43,24 +45,19 @@ pub fn mend(gap: Gap, words: [Word], paired: Set<End>, edit styles: [Style]) {
     for mark in word.style.closing.chars {
       if not tokens.is_closer(mark) or openers.pop() is not none { continue }
       if not is_past_speech or paired.has(End { at, kind: kind_of(mark), opens: false }) {
-        closers.push(Closer { mark, at, is_abandoned: is_past_speech })
+        is_before_pause = word.style.closing.chars.first() == mark and word.style.has_pause()
+        closers.push(Closer { mark, is_before_pause, is_abandoned: is_past_speech })
       }
     }
   }
 
-  if gap.previous is some(previous) {
-    for closer in closers {
-      styles[previous].closing =
-        with_closer(styles[previous].closing, closer.mark, words[closer.at])
-    }
-  }
-
-  next = gap.next else return
   var carried = ""
   for opener in openers {
-    is_reopened = is_past_speech and styles[next].opening.chars.any(c => c == opener.mark)
+    is_reopened = is_past_speech
+      and gap.next is some(next)
+      and words[next].style.opening.chars.any(c => c == opener.mark)
     if opener.is_needed and not is_reopened { carried.push_char(opener.mark) }
   }
 
-  styles[next].opening.insert(0, carried)
+  Moved { closers, openers: carried }
 }

@@ -57,6 +57,15 @@ pub fn is_word_char(c: Char) -> Bool {
   not (c.is_space() or is_punctuation(c) or mark_of(c) is not none)
 }
 
+pub fn ends_with_dash(punctuation: Str) -> Bool {
+  punctuation.chars.last() is some(c) and is_dash(c)
+}
+
+// Says whether there's anything more than closing quotes and parentheses.
+pub fn has_pause(punctuation: Str) -> Bool {
+  punctuation.chars.any(c => c != ' ' and not is_closer(c))
+}
+
 type Scanner { chars: List<Char>, at: Size = 0, place: Place }
 
 spec fn Scanner.passed(self) -> [Int] { letters.among(@chars[..min(@at, @chars.size)]) }

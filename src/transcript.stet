@@ -16,12 +16,8 @@ pub data Style {
   initial: Initial = :as_written,
 }
 
-pub fn Style.ends_with_dash(self) -> Bool { @closing.chars.last() is some(c) and tokens.is_dash(c) }
-
-// Says whether the word is followed by anything more than closing quotes and parentheses.
-pub fn Style.has_pause(self) -> Bool {
-  @closing.chars.any(c => c != ' ' and not tokens.is_closer(c))
-}
+pub fn Style.ends_with_dash(self) -> Bool { tokens.ends_with_dash(@closing) }
+pub fn Style.has_pause(self) -> Bool { tokens.has_pause(@closing) }
 
 fn is_letterless(text: Str) -> Bool {
   claim if result { letters.of(text) == [] }
