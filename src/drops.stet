@@ -31,7 +31,7 @@ pub fn find_rulings(transcript: Transcript, accepted: [Stumble]) -> List<Ruling>
 
   words = transcript.words
   in_light = removal.find_removed(transcript, :light).map(is_removed => not is_removed)
-  in_fluent = removal.find_marked(transcript, :fluent).map(is_removed => not is_removed)
+  in_fluent = removal.find_marked(transcript, :fluent).removed.map(is_removed => not is_removed)
   is_said = List.filled_by(words.size, at => in_fluent[at] and words[at].role == :speech)
 
   // The last comes first, since each depends on what's left after it.

@@ -57,6 +57,16 @@ spec fn was_undone(transcript: Transcript, at: Int) -> Bool {
   }
 }
 
+// Says whether the word at `at` is abandoned speech in one of the repairs that `tidied` picks.
+pub spec fn was_tidied_away(transcript: Transcript, tidied: [Bool], at: Int) -> Bool {
+  any index, repair in transcript.repairs {
+    index < tidied.size
+      and tidied[index]
+      and abandons(repair, transcript.words, at)
+      and transcript.words[at].role == :speech
+  }
+}
+
 // The light edition loses the hesitations, and then, from the innermost repair out, the abandoned
 // speech of each complete repair whose replacement says again what's left of it.
 spec fn lightly_removed(words: [Word], repairs: [Repair]) -> [Bool] {
@@ -133,8 +143,13 @@ pub fn goes_as_filler(word: Word, level: Level) -> Bool {
   }
 }
 
+fn goes_in_braces(word: Word, level: Level) -> Bool {
+  word.role == :filler and goes_as_filler(word, level)
+}
+
 fn is_tidied(repair: Repair, words: [Word], removed: [Bool], level: Level) -> Bool {
-  is_complete(repair, words)
+  level != :verbatim
+    and is_complete(repair, words)
     and (level != :light or repetitions.is_repetition(repair, words, removed))
 }
 
@@ -149,58 +164,73 @@ fn remove_abandoned(edit removed: [Bool], repair: Repair, words: [Word]) {
   }
 }
 
-// Returns a flag for each word, which is true if the edition would leave it out by the marks alone.
-pub fn find_marked(transcript: Transcript, level: Level) -> List<Bool> {
-  claim result.size == transcript.words.size
+// What an edition would leave out by the marks alone.
+pub data Marked {
+  removed: List<Bool>,  // There's one for each word.
+  tidied: List<Bool>,   // There's one for each repair, which is true if its abandoned speech goes.
+}
+
+pub fn find_marked(transcript: Transcript, level: Level) -> Marked {
+  claim result.removed.size == transcript.words.size
+  claim result.tidied.size == transcript.repairs.size
 
   // A word goes only if it's a filler, or its own speaker abandoned it and completed the repair.
   claim every at, word in transcript.words {
-    if result[at] {
+    if result.removed[at] {
       word.role == :filler or (word.role == :speech and was_replaced(transcript, at))
     }
   }
 
   // The verbatim edition loses nothing, and the fluent one keeps nothing that may go.
   claim if level == :verbatim {
-    every is_removed in result { not is_removed }
+    every is_removed in result.removed { not is_removed }
   }
 
   claim if level == :fluent {
     every at, word in transcript.words {
       if word.role == :filler or (word.role == :speech and was_replaced(transcript, at)) {
-        result[at]
+        result.removed[at]
       }
     }
   }
 
   claim if level == :light {
-    result == lightly_removed(transcript.words, transcript.repairs)
+    result.removed == lightly_removed(transcript.words, transcript.repairs)
   }
 
   // The light edition loses no filler but a hesitation, and no speech that isn't said again.
   claim if level == :light {
     every at, word in transcript.words {
       if word.role == :filler {
-        result[at] == vocabulary.is_hesitation(word.text)
-      } else if result[at] {
+        result.removed[at] == vocabulary.is_hesitation(word.text)
+      } else if result.removed[at] {
         is_said_later(transcript.words, at)
       }
     }
   }
 
-  words = transcript.words
-  var removed = words.map(word => word.role == :filler and goes_as_filler(word, level))
-  if level == :verbatim { return removed }
+  // Only complete repairs are tidied, and they account for all that goes but the fillers.
+  claim every index, repair in transcript.repairs {
+    if result.tidied[index] { was_completed(repair, transcript.words) }
+  }
 
+  claim every at, word in transcript.words {
+    result.removed[at]
+      == (goes_in_braces(word, level) or was_tidied_away(transcript, result.tidied, at))
+  }
+
+  words = transcript.words
+  var removed = words.map(word => goes_in_braces(word, level)), tidied = List<Bool>()
   for index, repair in transcript.repairs {
     invariant if level == :light {
       removed == lightly_removed(words, transcript.repairs[..index])
     }
 
-    if is_tidied(repair, words, removed, level) { remove_abandoned(edit removed, repair, words) }
+    tidied.push(is_tidied(repair, words, removed, level))
+    if tidied[index] { remove_abandoned(edit removed, repair, words) }
   }
 
-  removed
+  Marked { removed, tidied }
 }
 
 // The same, but a repair removes nothing once the editor has called its replacement a filler.
@@ -209,56 +239,34 @@ fn find_still_marked(transcript: Transcript, level: Level) -> List<Bool> {
   claim find_marked(transcript, level) returns _
   claim every at, word in transcript.words {
     if result[at] {
-      find_marked(transcript, level)[at]
+      find_marked(transcript, level).removed[at]
         and (word.role == :filler or stays_replaced(transcript, at))
     }
   }
 
   // A word comes back only from a repair that the marks complete and the editor leaves unfinished.
   claim every at in 0..transcript.words.size {
-    if find_marked(transcript, level)[at] and not result[at] { was_undone(transcript, at) }
+    if find_marked(transcript, level).removed[at] and not result[at] { was_undone(transcript, at) }
   }
 
   by_marks = find_marked(transcript, level)
-  if level == :verbatim or not transcript.rulings.any(ruling => ruling is :filler(_)) {
-    return by_marks
-  }
+  if not transcript.rulings.any(ruling => ruling is :filler(_)) { return by_marks.removed }
 
-  // Repetitions are judged by the marks alone, or a word that comes back could make a new one.
-  words = transcript.words
-  var marked = words.map(word => word.role == :filler and goes_as_filler(word, level))
-  var removed = copy marked
+  // Repetitions aren't judged again, or a word that comes back could make a new one.
+  var removed = transcript.words.map(word => goes_in_braces(word, level))
   for index, repair in transcript.repairs {
-    invariant if level == :light {
-      marked == lightly_removed(words, transcript.repairs[..index])
-    }
-
-    invariant marked.size == words.size and removed.size == words.size
-    invariant every at, word in words {
-      if removed[at] {
-        marked[at]
-          and (word.role == :filler or (word.role == :speech and stays_replaced(transcript, at)))
+    invariant every at, word in transcript.words {
+      if not removed[at] {
+        not goes_in_braces(word, level)
+          and if was_tidied_away(transcript, by_marks.tidied[..index], at) {
+            was_undone(transcript, at)
+          }
       }
     }
 
-    invariant every at in 0..words.size {
-      if marked[at] and not removed[at] { was_undone(transcript, at) }
+    if by_marks.tidied[index] and is_still_complete(repair, transcript) {
+      remove_abandoned(edit removed, repair, transcript.words)
     }
-
-    invariant if level == :fluent {
-      every at, word in words {
-        if word.role == :filler
-            or (word.role == :speech and any done in transcript.repairs[..index] {
-              abandons(done, words, at) and was_completed(done, words)
-            }) {
-          marked[at]
-        }
-      }
-    }
-
-    if not is_tidied(repair, words, marked, level) { continue }
-    remove_abandoned(edit marked, repair, words)
-    if is_still_complete(repair, transcript) { remove_abandoned(edit removed, repair, words) }
   }
 
   removed
@@ -292,14 +300,14 @@ pub fn find_removed(transcript: Transcript, level: Level) -> List<Bool> {
   claim find_marked(transcript, level) returns _
   claim every at, word in transcript.words {
     if transcript.rulings[at] == :undecided and result[at] {
-      find_marked(transcript, level)[at]
+      find_marked(transcript, level).removed[at]
         and (word.role == :filler or stays_replaced(transcript, at))
     }
   }
 
   // It goes whenever they remove it, unless its repair is left with only fillers.
   claim every at, ruling in transcript.rulings {
-    if ruling != :kept and find_marked(transcript, level)[at] {
+    if ruling != :kept and find_marked(transcript, level).removed[at] {
       result[at] or was_undone(transcript, at)
     }
   }
@@ -312,7 +320,7 @@ pub fn find_removed(transcript: Transcript, level: Level) -> List<Bool> {
       } else if level == :fluent or (level == :light and vocabulary.is_hesitation(word.text)) {
         result[at]
       } else {
-        find_marked(transcript, level)[at] or not result[at]
+        find_marked(transcript, level).removed[at] or not result[at]
       }
     }
   }

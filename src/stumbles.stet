@@ -32,7 +32,7 @@ fn ends_clause(word: Word) -> Bool {
 
 // Leaves out notes, and whatever the marks already remove.
 fn sentences_of(transcript: Transcript) -> List<Sentence> {
-  removed = removal.find_marked(transcript, :fluent)
+  removed = removal.find_marked(transcript, :fluent).removed
   var found = List<Sentence>(), current = Sentence {}
   for at, word in transcript.words {
     if not removed[at] and word.role == :speech {
