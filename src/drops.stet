@@ -39,7 +39,7 @@ pub fn find_rulings(transcript: Transcript, accepted: [Stumble]) -> List<Ruling>
   for stumble in reverse accepted {
     span = stumble.span
     drop = match stumble.kind {
-      :hesitation => Drop { is_filler: true }
+      :hesitation => Drop { goes_as_if_braced: true }
       :fragment => {
         is_replaced = any_in(span.end, stumble.sentence_end, at => {
           is_said[at] and rulings[at] == :undecided and is_replacement(words[at], words[span.start])
@@ -50,10 +50,13 @@ pub fn find_rulings(transcript: Transcript, accepted: [Stumble]) -> List<Ruling>
       }
       :repetition => {
         // If both words of "um, um." go, the first has to be a filler too, or the stop is lost.
-        is_replaced =
-          any_in(stumble.drop_end, span.end, at => is_said[at] and not rulings[at].is_filler())
+        is_replaced = any_in(
+          stumble.drop_end,
+          span.end,
+          at => is_said[at] and not rulings[at].goes_as_if_braced(),
+        )
         stays_in_light = any_in(span.start, span.end, at => in_light[at] and not in_fluent[at])
-        Drop { is_filler: not is_replaced, stays_in_light }
+        Drop { goes_as_if_braced: not is_replaced, stays_in_light }
       }
     }
 

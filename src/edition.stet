@@ -26,7 +26,7 @@ fn with_braces(transcript: Transcript, level: Level, removed: [Bool]) -> List<Wo
   for at, edit word in words {
     if not removed[at] or word.role != :speech { continue }
     is_last = match transcript.rulings[at] {
-      :dropped(drop) if drop.is_filler => true
+      :dropped(drop) if drop.goes_as_if_braced => true
       :filler(ends) if removal.goes_as_filler(word, level) => ends
       else => continue
     }
@@ -86,7 +86,7 @@ fn remaining_words(transcript: Transcript, level: Level) -> List<Word> {
   }
 
   removed = removal.find_removed(transcript, level)
-  if level != :verbatim and transcript.rulings.any(ruling => ruling.is_filler()) {
+  if level != :verbatim and transcript.rulings.any(ruling => ruling.goes_as_if_braced()) {
     braced = with_braces(transcript, level, removed)
     mended(transcript.paragraphs, braced, transcript.repairs, removed)
   } else {

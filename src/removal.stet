@@ -1,4 +1,6 @@
-// Decides which words each edition leaves out.
+// Decides which words each edition leaves out. A named filler is a word that one of the editor's
+// `filler` decisions quotes. It can't replace anything, so a repair that's complete by the marks
+// may not be so despite the named fillers.
 import ./repetitions { key_at, tries }
 import ./transcript { Repair, Transcript, Word }
 import ./vocabulary
@@ -26,34 +28,35 @@ pub spec fn replaces(repair: Repair, words: [Word], at: Int) -> Bool {
 }
 
 // Says whether the repair was closed, and its speaker replaced what they gave up on.
-pub spec fn was_completed(repair: Repair, words: [Word]) -> Bool {
+pub spec fn was_completed_by_marks(repair: Repair, words: [Word]) -> Bool {
   any at in repair.break_at..repair.end { replaces(repair, words, at) }
 }
 
-// The same, with a word that the editor hasn't called a filler.
-pub spec fn stays_completed(repair: Repair, transcript: Transcript) -> Bool {
+// The same, with a word that isn't a named filler.
+pub spec fn was_completed_despite_named_fillers(repair: Repair, transcript: Transcript) -> Bool {
   any at, ruling in transcript.rulings {
     replaces(repair, transcript.words, at) and ruling is not :filler(_)
   }
 }
 
-pub spec fn was_replaced(transcript: Transcript, at: Int) -> Bool {
+pub spec fn was_replaced_by_marks(transcript: Transcript, at: Int) -> Bool {
   any repair in transcript.repairs {
-    abandons(repair, transcript.words, at) and was_completed(repair, transcript.words)
+    abandons(repair, transcript.words, at) and was_completed_by_marks(repair, transcript.words)
   }
 }
 
-spec fn stays_replaced(transcript: Transcript, at: Int) -> Bool {
-  any repair in transcript.repairs {
-    abandons(repair, transcript.words, at) and stays_completed(repair, transcript)
-  }
-}
-
-spec fn was_undone(transcript: Transcript, at: Int) -> Bool {
+spec fn was_replaced_despite_named_fillers(transcript: Transcript, at: Int) -> Bool {
   any repair in transcript.repairs {
     abandons(repair, transcript.words, at)
-      and was_completed(repair, transcript.words)
-      and not stays_completed(repair, transcript)
+      and was_completed_despite_named_fillers(repair, transcript)
+  }
+}
+
+spec fn was_undone_by_named_fillers(transcript: Transcript, at: Int) -> Bool {
+  any repair in transcript.repairs {
+    abandons(repair, transcript.words, at)
+      and was_completed_by_marks(repair, transcript.words)
+      and not was_completed_despite_named_fillers(repair, transcript)
   }
 }
 
@@ -76,7 +79,10 @@ spec fn lightly_removed(words: [Word], repairs: [Repair]) -> [Bool] {
     else return words.map(word => word.role == :filler and vocabulary.is_hesitation(word.text))
 
   before = lightly_removed(words, repairs[..repairs.size - 1])
-  if not (was_completed(last, words) and repetitions.repeats(last, words, before)) { return before }
+  if not (was_completed_by_marks(last, words) and repetitions.repeats(last, words, before)) {
+    return before
+  }
+
   range_list(0, words.size)
     .map(at => before[at] or (abandons(last, words, at) and words[at].role == :speech))
 }
@@ -119,17 +125,16 @@ fn has_replacement(repair: Repair, words: [Word], counts: fn(Size) -> Bool) -> B
   false
 }
 
-// This goes by the marks alone.
-fn is_complete(repair: Repair, words: [Word]) -> Bool {
+fn is_complete_by_marks(repair: Repair, words: [Word]) -> Bool {
   require repair.end <= words.size
-  claim result == was_completed(repair, words)
+  claim result == was_completed_by_marks(repair, words)
 
   has_replacement(repair, words, _ => true)
 }
 
-pub fn is_still_complete(repair: Repair, transcript: Transcript) -> Bool {
+pub fn is_complete_despite_named_fillers(repair: Repair, transcript: Transcript) -> Bool {
   require repair.end <= transcript.words.size
-  claim result == stays_completed(repair, transcript)
+  claim result == was_completed_despite_named_fillers(repair, transcript)
 
   has_replacement(repair, transcript.words, at => transcript.rulings[at] is not :filler(_))
 }
@@ -143,13 +148,13 @@ pub fn goes_as_filler(word: Word, level: Level) -> Bool {
   }
 }
 
-fn goes_in_braces(word: Word, level: Level) -> Bool {
+fn is_braced_and_goes(word: Word, level: Level) -> Bool {
   word.role == :filler and goes_as_filler(word, level)
 }
 
 fn is_tidied(repair: Repair, words: [Word], removed: [Bool], level: Level) -> Bool {
   level != :verbatim
-    and is_complete(repair, words)
+    and is_complete_by_marks(repair, words)
     and (level != :light or repetitions.is_repetition(repair, words, removed))
 }
 
@@ -177,7 +182,7 @@ pub fn find_marked(transcript: Transcript, level: Level) -> Marked {
   // A word goes only if it's a filler, or its own speaker abandoned it and completed the repair.
   claim every at, word in transcript.words {
     if result.removed[at] {
-      word.role == :filler or (word.role == :speech and was_replaced(transcript, at))
+      word.role == :filler or (word.role == :speech and was_replaced_by_marks(transcript, at))
     }
   }
 
@@ -188,7 +193,7 @@ pub fn find_marked(transcript: Transcript, level: Level) -> Marked {
 
   claim if level == :fluent {
     every at, word in transcript.words {
-      if word.role == :filler or (word.role == :speech and was_replaced(transcript, at)) {
+      if word.role == :filler or (word.role == :speech and was_replaced_by_marks(transcript, at)) {
         result.removed[at]
       }
     }
@@ -211,16 +216,16 @@ pub fn find_marked(transcript: Transcript, level: Level) -> Marked {
 
   // Only complete repairs are tidied, and they account for all that goes but the fillers.
   claim every index, repair in transcript.repairs {
-    if result.tidied[index] { was_completed(repair, transcript.words) }
+    if result.tidied[index] { was_completed_by_marks(repair, transcript.words) }
   }
 
   claim every at, word in transcript.words {
     result.removed[at]
-      == (goes_in_braces(word, level) or was_tidied_away(transcript, result.tidied, at))
+      == (is_braced_and_goes(word, level) or was_tidied_away(transcript, result.tidied, at))
   }
 
   words = transcript.words
-  var removed = words.map(word => goes_in_braces(word, level)), tidied = List<Bool>()
+  var removed = words.map(word => is_braced_and_goes(word, level)), tidied = List<Bool>()
   for index, repair in transcript.repairs {
     invariant if level == :light {
       removed == lightly_removed(words, transcript.repairs[..index])
@@ -233,38 +238,41 @@ pub fn find_marked(transcript: Transcript, level: Level) -> Marked {
   Marked { removed, tidied }
 }
 
-// The same, but a repair removes nothing once the editor has called its replacement a filler.
-fn find_still_marked(transcript: Transcript, level: Level) -> List<Bool> {
+// Returns a flag for each word, as `find_marked` does, but a repair removes nothing if only named
+// fillers replace it.
+fn find_marked_despite_named_fillers(transcript: Transcript, level: Level) -> List<Bool> {
   claim result.size == transcript.words.size
   claim find_marked(transcript, level) returns _
   claim every at, word in transcript.words {
     if result[at] {
       find_marked(transcript, level).removed[at]
-        and (word.role == :filler or stays_replaced(transcript, at))
+        and (word.role == :filler or was_replaced_despite_named_fillers(transcript, at))
     }
   }
 
   // A word comes back only from a repair that the marks complete and the editor leaves unfinished.
   claim every at in 0..transcript.words.size {
-    if find_marked(transcript, level).removed[at] and not result[at] { was_undone(transcript, at) }
+    if find_marked(transcript, level).removed[at] and not result[at] {
+      was_undone_by_named_fillers(transcript, at)
+    }
   }
 
   by_marks = find_marked(transcript, level)
   if not transcript.rulings.any(ruling => ruling is :filler(_)) { return by_marks.removed }
 
   // Repetitions aren't judged again, or a word that comes back could make a new one.
-  var removed = transcript.words.map(word => goes_in_braces(word, level))
+  var removed = transcript.words.map(word => is_braced_and_goes(word, level))
   for index, repair in transcript.repairs {
     invariant every at, word in transcript.words {
       if not removed[at] {
-        not goes_in_braces(word, level)
+        not is_braced_and_goes(word, level)
           and if was_tidied_away(transcript, by_marks.tidied[..index], at) {
-            was_undone(transcript, at)
+            was_undone_by_named_fillers(transcript, at)
           }
       }
     }
 
-    if by_marks.tidied[index] and is_still_complete(repair, transcript) {
+    if by_marks.tidied[index] and is_complete_despite_named_fillers(repair, transcript) {
       remove_abandoned(edit removed, repair, transcript.words)
     }
   }
@@ -275,23 +283,24 @@ fn find_still_marked(transcript: Transcript, level: Level) -> List<Bool> {
 // Returns a flag for each word, which is true if the edition leaves it out.
 pub fn find_removed(transcript: Transcript, level: Level) -> List<Bool> {
   claim result.size == transcript.words.size
-  claim find_still_marked(transcript, level) returns _
+  claim find_marked_despite_named_fillers(transcript, level) returns _
 
   // A kept word is in every edition, and a word that nobody decided on goes by the marks that
   // still count.
   claim every at, ruling in transcript.rulings {
     match ruling {
-      :undecided => result[at] == find_still_marked(transcript, level)[at]
+      :undecided => result[at] == find_marked_despite_named_fillers(transcript, level)[at]
       :kept => not result[at]
       :dropped(drop) => {
         if level == :fluent or (level == :light and not drop.stays_in_light) {
           result[at]
         } else {
-          result[at] == find_still_marked(transcript, level)[at]
+          result[at] == find_marked_despite_named_fillers(transcript, level)[at]
         }
       }
       :filler(_) => result[at]
-        == (find_still_marked(transcript, level)[at] or goes_as_filler(transcript.words[at], level))
+        == (find_marked_despite_named_fillers(transcript, level)[at]
+          or goes_as_filler(transcript.words[at], level))
     }
   }
 
@@ -301,14 +310,14 @@ pub fn find_removed(transcript: Transcript, level: Level) -> List<Bool> {
   claim every at, word in transcript.words {
     if transcript.rulings[at] == :undecided and result[at] {
       find_marked(transcript, level).removed[at]
-        and (word.role == :filler or stays_replaced(transcript, at))
+        and (word.role == :filler or was_replaced_despite_named_fillers(transcript, at))
     }
   }
 
   // It goes whenever they remove it, unless its repair is left with only fillers.
   claim every at, ruling in transcript.rulings {
     if ruling != :kept and find_marked(transcript, level).removed[at] {
-      result[at] or was_undone(transcript, at)
+      result[at] or was_undone_by_named_fillers(transcript, at)
     }
   }
 
@@ -330,7 +339,7 @@ pub fn find_removed(transcript: Transcript, level: Level) -> List<Bool> {
     every is_removed in result { not is_removed }
   }
 
-  var removed = find_still_marked(transcript, level)
+  var removed = find_marked_despite_named_fillers(transcript, level)
   for at, ruling in transcript.rulings {
     match ruling {
       :undecided => {}

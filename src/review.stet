@@ -104,8 +104,9 @@ pub fn lost_answers(transcript: Transcript, removed: [Bool]) -> List<Span> {
 }
 
 pub fn unfinished_repairs(transcript: Transcript) -> List<Repair> {
-  var unfinished =
-    transcript.repairs.filter(repair => not removal.is_still_complete(repair, transcript))
+  var unfinished = transcript.repairs.filter(
+    repair => not removal.is_complete_despite_named_fillers(repair, transcript)
+  )
   unfinished.sort_by(repair => (repair.place.line, repair.place.column))
   unfinished
 }

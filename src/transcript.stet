@@ -77,7 +77,7 @@ pub spec fn are_in_place(words: [Word], paragraphs: [Paragraph]) -> Bool {
 }
 
 // A dropped word goes as a filler does, or else as an abandoned word does.
-pub data Drop { is_filler: Bool = false, stays_in_light: Bool = false }
+pub data Drop { goes_as_if_braced: Bool = false, stays_in_light: Bool = false }
 
 // What the editor has decided about a word.
 pub type Ruling =
@@ -87,8 +87,9 @@ pub type Ruling =
   // A filler decision names it. Its braces would close after the last word.
   | filler(is_last: Bool)
 
-pub fn Ruling.is_filler(self) -> Bool {
-  self is :filler(_) or (self is :dropped(drop) and drop.is_filler)
+// Besides the words that a filler decision names, this takes in a dropped hesitation.
+pub fn Ruling.goes_as_if_braced(self) -> Bool {
+  self is :filler(_) or (self is :dropped(drop) and drop.goes_as_if_braced)
 }
 
 pub type Transcript {
