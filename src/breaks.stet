@@ -30,8 +30,6 @@ fn is_only_dash(punctuation: Str) -> Bool {
   not punctuation.is_blank() and punctuation.chars.all(c => c == ' ' or tokens.is_dash(c))
 }
 
-fn is_number(word: Word) -> Bool { word.role != :note and sensitive.is_number(word.text) }
-
 // Puts a space after a dash that's all that's left between two numbers, if a removed word or a +
 // was there too. Otherwise they'd read as a range.
 pub fn part_numbers(words: [Word], removed: [Bool], break_offs: BreakOffs, edit styles: [Style]) {
@@ -44,8 +42,8 @@ pub fn part_numbers(words: [Word], removed: [Bool], break_offs: BreakOffs, edit 
         and (previous + 1 < at or break_offs.has(previous))
         and is_only_dash(styles[previous].closing)
         and styles[at].opening.is_empty()
-        and is_number(words[previous])
-        and is_number(word) {
+        and sensitive.is_number_for_ranges(words[previous])
+        and sensitive.is_number_for_ranges(word) {
       styles[at].spacing = :space
     }
 

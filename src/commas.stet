@@ -30,7 +30,7 @@ const asides = vocabulary.word_set("""
   """)
 
 fn is_name_or_number(word: Word) -> Bool {
-  word.text.chars.first() is some(c) and unicode.is_upper(c) or sensitive.is_bare_number(word.text)
+  word.text.chars.first() is some(c) and unicode.is_upper(c) or sensitive.is_number_for_commas(word)
 }
 
 fn leads_on(previous: Word, next: Word) -> Bool {

@@ -52,8 +52,8 @@ fn describe_removal(words: [Word], span: Span, level: Level, loss: Str) -> Text 
 
 fn risks_in(lost: [Word]) -> Text {
   var kinds = List<Text>()
-  if lost.any(sensitive.may_be_negative) { kinds.push("a negative") }
-  if lost.any(sensitive.may_be_number) { kinds.push("a number") }
+  if lost.any(sensitive.is_negative_for_review) { kinds.push("a negative") }
+  if lost.any(sensitive.is_number_for_review) { kinds.push("a number") }
   kinds.join(" and ")
 }
 

@@ -8,7 +8,7 @@ import ./transcript { Repair, Transcript, Word }
 pub data Span { start: Size, end: Size }
 
 pub fn is_sensitive(word: Word) -> Bool {
-  sensitive.may_be_negative(word) or sensitive.may_be_number(word)
+  sensitive.is_negative_for_review(word) or sensitive.is_number_for_review(word)
 }
 
 // Returns the whole run of removed words around the one at `at`.

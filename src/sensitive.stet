@@ -1,10 +1,13 @@
 // Recognizes negatives and numbers, whose loss could change what a speaker is taken to have said.
-// A false alarm only costs a reviewer a moment, so every doubt is settled by saying yes.
+//
+// The review lists their removals. A false alarm only costs a reviewer a moment, so there every
+// doubt is settled by saying yes. But the lists of numbers also change editions: a comma stays
+// beside a number, and a dash that's left between two numbers gets a space after it.
 import unicode
 import ./transcript { Word }
 import ./vocabulary
 
-const negatives = vocabulary.word_set("""
+const negative_words = vocabulary.word_set("""
   no not never none nothing nobody noone nowhere neither nor non cannot without hardly scarcely
   barely seldom rarely nope nah naw nay nae naebody naething nowt nothin nuthin nuffink ne'er dunno
   uh-uh nuh-uh huh-uh mm-mm unh-unh unh-uh
@@ -42,32 +45,37 @@ fn with_endings(words: Set<Text>, endings: Str) -> Set<Text> {
 // A sum such as "sixpence" takes the endings that any other number does.
 const sums = with_endings(plain_numbers, "pence penny score")
 const number_endings = "s es th ths eth eths ish fold something"
-const bare_numbers = with_endings(sums, number_endings)
+const counts = with_endings(sums, number_endings)
 
 // These only have a number in them.
-const coins_and_wars = vocabulary.word_set("tuppenny thruppenny ha'penny wwi wwii")
+const coins_and_wars = vocabulary.word_set("tuppenny thruppenny wwi wwii")
 
 const irregular_adverbs =
   vocabulary.word_set("firstly secondly thirdly fifthly eighthly ninthly twelfthly")
 
-const numbers = bare_numbers
-  .union(with_endings(coins_and_wars, number_endings))
+const derived_words = with_endings(coins_and_wars, number_endings)
   .union(with_endings(plain_numbers, "thly ethly"))
   .union(irregular_adverbs)
 
-// Returns each beginning that's long enough to suggest one of the words, as "nev" is.
-fn starts_of(words: Set<Text>) -> Set<Text> {
+type WordList {
+  words: Set<Text>,
+  // These count anywhere in a word. They can't be among `words`, since an apostrophe parts them.
+  pieces: List<Text>,
+  starts: Set<Text>,  // Each beginning that's long enough to suggest one of those, as "nev" is.
+}
+
+fn WordList.new(take words: Set<Text>, take pieces: List<Text> = []) -> WordList {
   var starts = Set<Text>()
-  for word in words {
+  for word in words.keys() + pieces {
     for size in 3..=word.size { starts.add(word[..size]) }
   }
 
-  starts
+  WordList { words, pieces, starts }
 }
 
-const negative_starts = starts_of(negatives)
-const bare_number_starts = starts_of(bare_numbers)
-const number_starts = starts_of(numbers)
+const negatives = WordList(negative_words, pieces: ["n't"])
+const bare_numbers = WordList(counts)
+const all_numbers = WordList(counts.union(derived_words), pieces: ["ha'penn"])
 
 // Cuts each run of three or more of a character down to `size`.
 fn shortened(word: Str, size: Size) -> Text {
@@ -99,16 +107,31 @@ fn has_part(key: Str, is_match: fn(Str) -> Bool) -> Bool {
     or unicode.split_where(key, c => not unicode.is_letter(c)).any(part => is_match(part))
 }
 
-// Says whether the word is one of `starts`, and was cut off there.
-fn is_cut_off_at(key: Str, starts: Set<Text>) -> Bool {
-  key.strip_suffix("-") is some(start) and starts.has(start.trim_suffix("'"))
+// The review takes more for a cut-off word than mending does.
+type Purpose = mending | review
+
+// Returns what was said of the word, if this reading of it is cut off. For the review a dash cuts
+// it off too, and its last part counts by itself, as the "fif" of "f-fif-" does.
+fn cut_off_starts(word: Word, key: Str, purpose: Purpose) -> List<Text> {
+  var starts = List<Text>()
+  if key.strip_suffix("-") is some(start) { starts.push(start.trim_suffix("'")) }
+  if purpose == :mending { return starts }
+
+  // An apostrophe at its end is enough only in a word with a hyphen, such as "f-fif'".
+  if word.has_dash or (key.ends_with("-") and word.text.chars.any(c => c is '-' | '‐' | '‑')) {
+    said = unicode.trim_where(key, c => c is '-' | '\'')
+    starts.push(said)
+    starts.push(unicode.split_suffix_where(said, c => unicode.is_letter(c) or c == '\'').1)
+  }
+
+  starts
 }
 
-pub fn is_negative(word: Str) -> Bool {
-  readings(word).any(key => {
-    key.contains("n't")
-      or has_part(key, part => negatives.has(part))
-      or is_cut_off_at(key, negative_starts)
+fn WordList.has(self, word: Word, purpose: Purpose) -> Bool {
+  readings(word.text).any(key => {
+    has_part(key, part => @words.has(part))
+      or @pieces.any(piece => key.contains(piece))
+      or cut_off_starts(word, key, purpose).any(start => @starts.has(start))
   })
 }
 
@@ -117,42 +140,21 @@ fn is_roman_numeral(part: Str) -> Bool {
   part.size >= 2 and part.chars.all(c => c is 'I' | 'V' | 'X' | 'L' | 'C' | 'D' | 'M')
 }
 
-fn has_number(word: Str, is_known: fn(Str) -> Bool, starts: Set<Text>) -> Bool {
-  word.chars.any(vocabulary.is_figure)
-    or has_part(word, is_roman_numeral)
-    or readings(word).any(key => has_part(key, is_known) or is_cut_off_at(key, starts))
-}
-
-// The apostrophe of "ha'penny" would part it in two in a longer word, such as "ha'penny-bit".
-pub fn is_number(word: Str) -> Bool {
-  has_number(word, part => numbers.has(part) or part.contains("ha'penn"), number_starts)
+fn has_numeral(word: Word) -> Bool {
+  word.text.chars.any(vocabulary.is_figure) or has_part(word.text, is_roman_numeral)
 }
 
 // This leaves out words such as "tuppenny" and "thirdly", which are no sign that a comma is needed.
-pub fn is_bare_number(word: Str) -> Bool {
-  has_number(word, part => bare_numbers.has(part), bare_number_starts)
+pub fn is_number_for_commas(word: Word) -> Bool {
+  has_numeral(word) or bare_numbers.has(word, :mending)
 }
 
-// Returns what was said of a word that's cut off by a hyphen or a dash, and of its last part, such
-// as the "fif" of "f-fif-".
-fn unfinished_parts(word: Word) -> List<Text> {
-  var parts = List<Text>()
-  if not word.has_dash and not word.text.chars.any(c => c is '-' | '‐' | '‑') { return parts }
-  for key in readings(word.text) {
-    if not word.has_dash and not key.ends_with("-") { continue }
-    said = unicode.trim_where(key, c => c is '-' | '\'')
-    parts.push(said)
-    parts.push(unicode.split_suffix_where(said, c => unicode.is_letter(c) or c == '\'').1)
-  }
-
-  parts
+pub fn is_number_for_ranges(word: Word) -> Bool {
+  word.role != :note and (has_numeral(word) or all_numbers.has(word, :mending))
 }
 
-// These two are for listing, and say yes to more than the tests that mending goes by.
-pub fn may_be_negative(word: Word) -> Bool {
-  is_negative(word.text) or unfinished_parts(word).any(part => negative_starts.has(part))
+pub fn is_number_for_review(word: Word) -> Bool {
+  has_numeral(word) or all_numbers.has(word, :review)
 }
 
-pub fn may_be_number(word: Word) -> Bool {
-  is_number(word.text) or unfinished_parts(word).any(part => number_starts.has(part))
-}
+pub fn is_negative_for_review(word: Word) -> Bool { negatives.has(word, :review) }

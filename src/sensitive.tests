@@ -1,9 +1,24 @@
 import ./marks
+import ./paragraphs { Place }
 import ./report
+import ./transcript { Style }
 
 fn one_of(words: Str) -> Str {
   choices = words.words().list()
   choices[each(0..choices.size)]
+}
+
+fn spoken(text: Str) -> Word {
+  (style, place) = (Style { spacing: :space }, Place { line: 1, column: 1 })
+  Word { text, role: :speech, style, speaker: 0, paragraph: 0, place, depth: 0 }
+}
+
+fn is_negative(text: Str) -> Bool { is_negative_for_review(spoken(text)) }
+
+// Ranges and the review have to agree on it.
+fn is_number(text: Str) -> Bool {
+  expect is_number_for_ranges(spoken(text)) == is_number_for_review(spoken(text))
+  is_number_for_ranges(spoken(text))
 }
 
 test "negatives" {
@@ -33,8 +48,21 @@ test "words that aren't numbers" {
   expect not is_number(one_of("I I'd often someone did tent th- to"))
 }
 
-// The proofs take these two functions on trust, so here the words come from grammar, and not from
-// their lists.
+test "the review takes the most for a number, and commas the least" {
+  (text, wanted) = each(
+    ("six", (true, true, true)),
+    ("fif-", (true, true, true)),
+    ("thirdly", (false, true, true)),
+    ("ha'p-", (false, true, true)),
+    ("f-fif-", (false, false, true)),
+    ("fif—", (false, false, true)),
+  )
+  word = marks.read(text).words[0]
+  expect (is_number_for_commas(word), is_number_for_ranges(word), is_number_for_review(word))
+    == wanted
+}
+
+// The proofs take the lists on trust, so here the words come from grammar, and not from them.
 fn in_any_capitals(word: Str) -> Text {
   each(word.lower_ascii(), word.upper_ascii(), word[..1].upper_ascii() + word[1..])
 }
