@@ -6,7 +6,7 @@ import ./fitting
 import ./line_endings
 import ./paragraphs { Place }
 import ./review { Span }
-import ./stumbles
+import ./stumbles { Stumble }
 import ./transcript { Ruling, Transcript, Word }
 
 pub table Problem  | message: Str {
@@ -86,16 +86,43 @@ fn named_by(verb: Verb, lines: [Line], word_count: Size) -> List<Bool> {
   named
 }
 
+// For each verb, a flag for each word.
+data Named { keep: List<Bool>, drop: List<Bool>, filler: List<Bool> }
+
+spec fn is_uncontested(verb: Verb, span: Span, named: Named) -> Bool {
+  every at in span.start..span.end {
+    (verb == :keep or named.keep.get(at) != true)
+      and (verb == :drop or named.drop.get(at) != true)
+      and (verb == :filler or named.filler.get(at) != true)
+  }
+}
+
+// Returns the problem if a decision with another verb names one of this decision's words.
+fn Named.clash(self, verb: Verb, span: Span) -> Problem? {
+  claim if result is none { is_uncontested(verb, span, self) }
+
+  Span { start, end } = span
+  match verb {
+    :keep if @drop[start..end].has(true) => :contested
+    :drop if @keep[start..end].has(true) => :contested
+    :keep | :drop if @filler[start..end].has(true) => :contested_filler
+    :filler if @keep[start..end].has(true) or @drop[start..end].has(true) => :contested_filler
+    else => none
+  }
+}
+
 // Returns a ruling for each word, by the filler decisions alone. A note or a word in braces doesn't
 // count as a filler's last, so that naming one changes no punctuation.
-fn filler_rulings(lines: [Line], words: [Word]) -> List<Ruling> {
+fn filler_rulings(lines: [Line], words: [Word], is_filler: [Bool]) -> List<Ruling> {
+  proved require is_filler.size == words.size
+  proved require every at in 0..words.size { is_filler[at] == is_named(at, :filler, lines) }
   claim result.size == words.size
   claim every at, ruling in result {
     if is_named(at, :filler, lines) { ruling is :filler(_) } else { ruling == :undecided }
   }
 
-  var rulings = named_by(:filler, lines, words.size)
-    .map(is_filler => if is_filler { Ruling.filler(is_last: false) } else { Ruling.undecided })
+  var rulings =
+    is_filler.map(named => if named { Ruling.filler(is_last: false) } else { Ruling.undecided })
   for line in lines {
     :decision(:filler, span) = line else continue
     last = words[span.start..span.end].find_last_where(word => word.role == :speech) else continue
@@ -103,6 +130,77 @@ fn filler_rulings(lines: [Line], words: [Word]) -> List<Ruling> {
   }
 
   rulings
+}
+
+fn with_keeps(take rulings: List<Ruling>, is_kept: [Bool]) -> List<Ruling> {
+  require rulings.size == is_kept.size
+  claim result.size == is_kept.size
+  claim every at, ruling in result {
+    ruling == if is_kept[at] { :kept } else { (old rulings)[at] }
+  }
+
+  for at, edit ruling in rulings {
+    if is_kept[at] { ruling = :kept }
+  }
+
+  rulings
+}
+
+// Returns the suggestions that a drop quotes. What may be dropped doesn't depend on --spare.
+fn find_accepted(lines: [Line], transcript: Transcript) -> List<Stumble> {
+  claim every stumble in result {
+    stumbles.find(transcript, Doublings.only_usual()).has(stumble)
+  }
+
+  claim every stumble in result {
+    every at in stumble.span.start..stumble.drop_end { is_named(at, :drop, lines) }
+  }
+
+  quoted =
+    Set.of(lines.filter_map(line => if line is :decision(:drop, span) { span } else { none }))
+  stumbles.find(transcript, Doublings.only_usual()).filter(stumble => quoted.has(stumble.span))
+}
+
+// Says whether the line fits, drops only a suggestion, and shares no word with another verb.
+spec fn is_sound(line: Line, named: Named, accepted: [Stumble]) -> Bool {
+  match line {
+    :skipped => true
+    :faulty(_) => false
+    :decision(verb, span) => is_uncontested(verb, span, named)
+      and (verb != :drop or any stumble in accepted { stumble.span == span })
+  }
+}
+
+// Each line is refused for its first problem.
+fn find_refusals(
+  lines: [Line],
+  named: Named,
+  accepted: [Stumble],
+  unreplaced: Set<Span>,
+) -> List<Refusal> {
+  claim if result.is_empty() {
+    every line in lines { is_sound(line, named, accepted) }
+  }
+
+  suggested = Set.of(accepted.map(stumble => stumble.span))
+  var refusals = List<Refusal>()
+  for index, line in lines {
+    invariant if refusals.is_empty() {
+      every done in lines[..index] { is_sound(done, named, accepted) }
+    }
+
+    problem: Problem = match line {
+      :faulty(fault) => fault
+      :decision(:drop, span) if not suggested.has(span) => :not_suggested
+      :decision(verb, span) if named.clash(verb, span) is some(clash) => clash
+      :decision(:drop, span) if unreplaced.has(span) => :not_replaced
+      :decision(_, _) | :skipped => continue
+    }
+
+    refusals.push(Refusal { line: index + 1, problem })
+  }
+
+  refusals
 }
 
 pub fn apply(take transcript: Transcript, text: Str) -> Transcript {
@@ -151,61 +249,21 @@ pub fn apply(take transcript: Transcript, text: Str) -> Transcript {
   }
 
   lines = read(text, transcript.words)
-  to_keep = named_by(:keep, lines, transcript.words.size)
-  to_drop = named_by(:drop, lines, transcript.words.size)
-  as_filler = named_by(:filler, lines, transcript.words.size)
+  named = Named {
+    keep: named_by(:keep, lines, transcript.words.size),
+    drop: named_by(:drop, lines, transcript.words.size),
+    filler: named_by(:filler, lines, transcript.words.size),
+  }
 
-  // What may be dropped doesn't depend on --spare.
-  quoted =
-    Set.of(lines.filter_map(line => if line is :decision(:drop, span) { span } else { none }))
-  accepted =
-    stumbles.find(transcript, Doublings.only_usual()).filter(stumble => quoted.has(stumble.span))
-  suggested = Set.of(accepted.map(stumble => stumble.span))
+  accepted = find_accepted(lines, transcript)
 
   // The fillers come first, since none can replace a cut-off word that's dropped.
-  fillers = filler_rulings(lines, transcript.words)
+  fillers = filler_rulings(lines, transcript.words, named.filler)
   with_fillers = transcript.with_rulings(fillers)
-  var rulings = drops.find_rulings(with_fillers, accepted)
+  dropped = drops.accept(with_fillers, accepted)
 
-  prove every span in suggested {
-    any stumble in suggestions { stumble.span == span }
-  }
-
-  var refusals = List<Refusal>()
-  for index, line in lines {
-    invariant if refusals.is_empty() {
-      every done in lines[..index] {
-        done is not :faulty(_)
-          and if done is :decision(:drop, span) {
-            suggested.has(span) and every at in span.start..span.end { not to_keep[at] }
-          }
-          and if done is :decision(:keep | :drop, span) {
-            every at in span.start..span.end { not as_filler[at] }
-          }
-      }
-    }
-
-    problem: Problem = match line {
-      :faulty(fault) => fault
-      :decision(:keep, span) if to_drop[span.start..span.end].has(true) => :contested
-      :decision(:drop, span) if not suggested.has(span) => :not_suggested
-      :decision(:drop, span) if to_keep[span.start..span.end].has(true) => :contested
-      :decision(:keep | :drop, span) if as_filler[span.start..span.end].has(true) =>
-        :contested_filler
-      :decision(:filler, span) if to_keep[span.start..span.end].has(true) => :contested_filler
-      :decision(:filler, span) if to_drop[span.start..span.end].has(true) => :contested_filler
-      :decision(:drop, span) if rulings[span.start] == :undecided => :not_replaced
-      :decision(_, _) | :skipped => continue
-    }
-
-    refusals.push(Refusal { line: index + 1, problem })
-  }
-
+  refusals = find_refusals(lines, named, accepted, dropped.unreplaced)
   if not refusals.is_empty() { fail Refused { refusals } }
 
-  for at, is_kept in to_keep {
-    if is_kept { rulings[at] = :kept }
-  }
-
-  with_fillers.with_rulings(rulings)
+  with_fillers.with_rulings(with_keeps(dropped.rulings, named.keep))
 }

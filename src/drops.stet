@@ -1,5 +1,6 @@
 // Works out which words go when an editor accepts suggestions.
 import ./removal
+import ./review { Span }
 import ./stumbles { Stumble }
 import ./transcript { Drop, Ruling, Transcript, Word }
 import ./vocabulary
@@ -18,11 +19,16 @@ fn any_in(from: Size, to: Size, is_match: fn(Size) -> Bool) -> Bool {
   false
 }
 
-// Returns the transcript's rulings, with the drops added. `accepted` is in the transcript's order.
-// A cut-off word is left undecided if no whole word stays after it in its sentence.
-pub fn find_rulings(transcript: Transcript, accepted: [Stumble]) -> List<Ruling> {
-  claim result.size == transcript.words.size
-  claim every at, ruling in result {
+pub data Outcome {
+  rulings: List<Ruling>,  // The transcript's own, with the drops added.
+  // The cut-off words that aren't dropped, since no whole word stays later in their sentence.
+  unreplaced: Set<Span>,
+}
+
+// `accepted` is in the transcript's order.
+pub fn accept(transcript: Transcript, accepted: [Stumble]) -> Outcome {
+  claim result.rulings.size == transcript.words.size
+  claim every at, ruling in result.rulings {
     ruling == transcript.rulings[at]
       or (ruling is :dropped(_)
         and transcript.words[at].role == :speech
@@ -35,7 +41,7 @@ pub fn find_rulings(transcript: Transcript, accepted: [Stumble]) -> List<Ruling>
   is_said = List.filled_by(words.size, at => in_fluent[at] and words[at].role == :speech)
 
   // The last comes first, since each depends on what's left after it.
-  var rulings = copy transcript.rulings
+  var rulings = copy transcript.rulings, unreplaced = Set<Span>()
   for stumble in reverse accepted {
     span = stumble.span
     drop = match stumble.kind {
@@ -45,7 +51,11 @@ pub fn find_rulings(transcript: Transcript, accepted: [Stumble]) -> List<Ruling>
           is_said[at] and rulings[at] == :undecided and is_replacement(words[at], words[span.start])
         })
 
-        if not is_replaced { continue }
+        if not is_replaced {
+          unreplaced.add(span)
+          continue
+        }
+
         Drop {}
       }
       :repetition => {
@@ -65,5 +75,5 @@ pub fn find_rulings(transcript: Transcript, accepted: [Stumble]) -> List<Ruling>
     }
   }
 
-  rulings
+  Outcome { rulings, unreplaced }
 }
