@@ -1,13 +1,7 @@
 // Checks that abandoned words never read as finished, nor a corrected number as a range.
 import unicode
-import ./decisions
-import ./edition
-import ./marks
+import ./helpers { printed }
 import ./removal { Level }
-
-fn printed(text: Str, level: Level, decided: Str = "") -> Text {
-  edition.make(decisions.apply(marks.read(text), decided), level).text.trim_suffix("\n")
-}
 
 // How the abandoned words end in the transcript, and in an edition.
 table Break  | written: Str | shown: Str {

@@ -1,14 +1,10 @@
 import ./doublings { Doublings }
-import ./edition
+import ./helpers { printed }
 import ./marks
 import ./removal { Level }
 import ./report
 
 fn decided(text: Str, decisions: Str) -> Transcript { apply(marks.read(text), decisions) }
-
-fn printed(text: Str, decisions: Str, level: Level = :fluent) -> Text {
-  edition.make(decided(text, decisions), level).text.trim_suffix("\n")
-}
 
 fn problems(text: Str, decisions: Str) -> List<(Int, Problem)> {
   transcript = marks.read(text)
@@ -26,7 +22,7 @@ test "a decision may be written in several ways" {
     "# So\r\r  # and so\n \t\n\tkeep   1:2: the light edition drops an answer: <<Um,>> # yes",
     "keep 1:2 <<um>>\nkeep 1:2 <<um yes>>\nkeep 1:2 <<um>>",
   )
-  expect printed(`{Um,} yes {uh}.`, line) == "Um, yes."
+  expect printed(`{Um,} yes {uh}.`, :fluent, line) == "Um, yes."
 }
 
 test "a malformed line is refused" {
@@ -54,15 +50,15 @@ test "every decision that doesn't fit is refused" {
     == [(1, :no_word), (4, :other_words), (5, :no_word), (6, :other_words)]
 }
 
-expect printed("\{Um\} go (", "keep 1:2 <<um>>") == "Um go ("
-expect printed("go \{um\} (", "keep 1:1 <<go um>>") == "go um ("
+expect printed("\{Um\} go (", :fluent, "keep 1:2 <<um>>") == "Um go ("
+expect printed("go \{um\} (", :fluent, "keep 1:1 <<go um>>") == "go um ("
 
 test "a keep changes neither which other words go, nor which repairs are complete" {
   level = each(Level.light, Level.fluent)
-  expect printed("[we had + we had] six", "keep 1:2 <<we>>", level) == "we— we had six"
-  expect printed("[[I + I] was + I was] six", "keep 1:3 <<I>>", level) == "I— I was six"
-  expect printed(`we [went + {um}] out`, "keep 1:13 <<um>>", level) == "we went— um out"
-  expect printed(`we [went + [ran + {um}]]`, "keep 1:13 <<ran>>", level) == "we went— ran—"
+  expect printed("[we had + we had] six", level, "keep 1:2 <<we>>") == "we— we had six"
+  expect printed("[[I + I] was + I was] six", level, "keep 1:3 <<I>>") == "I— I was six"
+  expect printed(`we [went + {um}] out`, level, "keep 1:13 <<um>>") == "we went— um out"
+  expect printed(`we [went + [ran + {um}]]`, level, "keep 1:13 <<ran>>") == "we went— ran—"
 }
 
 test "what's kept isn't listed, and the rest of its removal is judged afresh" {
@@ -89,7 +85,7 @@ test "a keep neither makes a suggestion nor parts one" {
 
 // Accepts every suggestion, by pasting its line of the review.
 fn all_dropped(text: Str, level: Level) -> Text {
-  printed(text, suggested(text, "").map(line => "drop {line}").join("\n"), level)
+  printed(text, level, suggested(text, "").map(line => "drop {line}").join("\n"))
 }
 
 test "a dropped hesitation goes as it would in braces" {
@@ -97,7 +93,7 @@ test "a dropped hesitation goes as it would in braces" {
   after =
     each("", ".", "? No.", ", we left.", " wet", "... wet", "—wet", ".\" So", "\nB: \{Mm.\}\nA: so")
   level = each(Level.light, Level.fluent)
-  expect all_dropped("{before}um{after}", level) == printed("{before}\{um\}{after}", "", level)
+  expect all_dropped("{before}um{after}", level) == printed("{before}\{um\}{after}", level)
 }
 
 test "a dropped cut-off word or first saying goes as it would in a repair" {
@@ -105,13 +101,13 @@ test "a dropped cut-off word or first saying goes as it would in a repair" {
   before = each("", "So, ", "So. ", "He said \"")
   level = each(Level.light, Level.fluent)
   expect all_dropped("{before}{first} {second} more.", level)
-    == printed("{before}[{first} + {second}] more.", "", level)
+    == printed("{before}[{first} + {second}] more.", level)
 }
 
 test "a hesitation that's said twice and dropped twice leaves its stop behind" {
   level = each(Level.light, Level.fluent)
   expect all_dropped("Was it cold, um, um, um? We left.", level) == "Was it cold? We left."
-  expect printed("We um, um went.", "drop 1:4 <<um um>>", level) == "We um went."
+  expect printed("We um, um went.", level, "drop 1:4 <<um um>>") == "We um went."
 }
 
 test "the light edition leaves a repetition if it keeps something else inside it" {
@@ -123,7 +119,7 @@ test "the light edition leaves a repetition if it keeps something else inside it
 }
 
 test "a drop removes no word that it doesn't quote" {
-  expect printed("so [I + um I] left", "drop 1:9 <<um>>", :light) == "so I— I left"
+  expect printed("so [I + um I] left", :light, "drop 1:9 <<um>>") == "so I— I left"
 }
 
 test "a drop needs just the place and the words of a suggestion" {
@@ -188,34 +184,34 @@ test "a filler goes as it would in braces" {
   level = each(Level.light, Level.fluent)
   lines = before.split('\n').list()
   place = "{lines.size}:{lines[lines.size - 1].char_count() + 1}"
-  expect printed("{before}{said}{after}", "filler {place} <<{said}>>", level)
-    == printed("{before}\{{said}\}{after}", "", level)
+  expect printed("{before}{said}{after}", level, "filler {place} <<{said}>>")
+    == printed("{before}\{{said}\}{after}", level)
 }
 
 test "naming a note or a word in braces as a filler changes no edition" {
   level = each(Level.all)
   text = `It was cold, {you know?} [sighs] We left.`
-  expect printed(text, "filler 1:15 <<you know sighs>>", level) == printed(text, "", level)
+  expect printed(text, level, "filler 1:15 <<you know sighs>>") == printed(text, level)
 
   asked = `Was it far, like? {Um,} [sighs] I forget.`
-  expect printed(asked, "filler 1:13 <<like um{each("", " sighs")}>>", level)
-    == printed(asked, "filler 1:13 <<like>>", level)
+  expect printed(asked, level, "filler 1:13 <<like um{each("", " sighs")}>>")
+    == printed(asked, level, "filler 1:13 <<like>>")
 }
 
 test "the punctuation after each of two overlapping fillers is the sentence's" {
   (text, both) = ("It was far, right? You know. We left.", "filler 1:13 <<right you know>>")
-  expect printed(text, both) == "It was far. We left."
-  expect printed(text, "{both}\nfiller 1:13 <<right>>") == "It was far? We left."
-  expect printed(text, "filler 1:13 <<right>>\n{both}") == "It was far? We left."
+  expect printed(text, :fluent, both) == "It was far. We left."
+  expect printed(text, :fluent, "{both}\nfiller 1:13 <<right>>") == "It was far? We left."
+  expect printed(text, :fluent, "filler 1:13 <<right>>\n{both}") == "It was far? We left."
 }
 
 test "a filler removes no word that it doesn't quote" {
-  expect printed("so [I + um I] left", "filler 1:9 <<um>>", :light) == "so I— I left"
-  expect printed("so [I + like I] left", "filler 1:9 <<like>>", :light) == "so I— like I left"
+  expect printed("so [I + um I] left", :light, "filler 1:9 <<um>>") == "so I— I left"
+  expect printed("so [I + like I] left", :light, "filler 1:9 <<like>>") == "so I— like I left"
 }
 
 test "the light edition still tidies a repair whose abandoned words a filler names" {
-  expect printed("so [like. + like] I said", "filler 1:5 <<like>>", :light) == "so like I said"
+  expect printed("so [like. + like] I said", :light, "filler 1:5 <<like>>") == "so like I said"
 }
 
 test "a suggestion isn't listed once a filler names any of its words" {
@@ -236,7 +232,7 @@ test "each filler, and each keep or drop that names one of its words, is refused
 test "a filler doesn't replace a cut-off word" {
   decisions = "drop 1:4 <<wen->>\nfiller 1:9 <<you know>>"
   expect problems("We wen- you know. So", decisions) == [(1, :not_replaced)]
-  expect printed("We wen- you know went.", decisions) == "We went."
+  expect printed("We wen- you know went.", :fluent, decisions) == "We went."
 }
 
 fn unfinished(text: Str, decisions: Str) -> List<Text> {
@@ -245,36 +241,36 @@ fn unfinished(text: Str, decisions: Str) -> List<Text> {
 
 test "a repair whose replacement is only a filler removes nothing, and is listed" {
   (text, filler) = ("We went to [Leeds + you know].", "filler 1:21 <<you know>>")
-  expect printed(text, filler) == "We went to Leeds—"
-  expect printed(text, filler, :light) == "We went to Leeds— you know."
+  expect printed(text, :fluent, filler) == "We went to Leeds—"
+  expect printed(text, :light, filler) == "We went to Leeds— you know."
   expect unfinished(text, filler) == ["1:12: this repair has no replacement, so it removes nothing"]
-  expect printed("[like + like] so", "filler 1:9 <<like>>", :light) == "like— like so"
-  expect printed("[a + [b + like]] so", "filler 1:11 <<like>>") == "a— b— so"
-  expect printed("[a + like wen- um] so", "filler 1:6 <<like>>") == "a— wen- um so"
+  expect printed("[like + like] so", :light, "filler 1:9 <<like>>") == "like— like so"
+  expect printed("[a + [b + like]] so", :fluent, "filler 1:11 <<like>>") == "a— b— so"
+  expect printed("[a + like wen- um] so", :fluent, "filler 1:6 <<like>>") == "a— wen- um so"
   expect report.losses(decided("[two + like]", "filler 1:8 <<like>>"), :fluent).risky.is_empty()
 }
 
 test "a repair stays complete while it has a whole word that isn't a filler" {
   (text, filler) = ("We went to [Leeds + like York].", "filler 1:21 <<like>>")
-  expect printed(text, filler) == "We went to York."
+  expect printed(text, :fluent, filler) == "We went to York."
   expect unfinished(text, filler).is_empty()
-  expect printed("to [[Leeds + like] + York]", "filler 1:14 <<like>>") == "to York"
+  expect printed("to [[Leeds + like] + York]", :fluent, "filler 1:14 <<like>>") == "to York"
 }
 
 test "each repair is judged by its own fillers" {
   text = "ANN: We went to [Leeds + you know]. It was [wet + like cold]."
   fillers = "filler 1:26 <<you know>>\nfiller 1:51 <<like>>"
-  expect printed(text, fillers) == "ANN: We went to Leeds— It was cold."
+  expect printed(text, :fluent, fillers) == "ANN: We went to Leeds— It was cold."
   expect unfinished(text, fillers)
     == ["1:17: this repair has no replacement, so it removes nothing"]
 }
 
 test "the light edition gets back just what an unfinished repair took" {
-  expect printed("so [[a + b] + a b]", "filler 1:15 <<a b>>", :light) == "so a— b— a b"
-  expect printed("so [[a + a] b + a b]", "filler 1:17 <<a b>>", :light) == "so a b— a b"
-  expect printed("so [x a a b + x [a + a] b]", "filler 1:22 <<a>>", :light)
+  expect printed("so [[a + b] + a b]", :light, "filler 1:15 <<a b>>") == "so a— b— a b"
+  expect printed("so [[a + a] b + a b]", :light, "filler 1:17 <<a b>>") == "so a b— a b"
+  expect printed("so [x a a b + x [a + a] b]", :light, "filler 1:22 <<a>>")
     == "so x a a b— x a— a b"
-  expect printed("so [x a b + x [a + a] b]", "filler 1:20 <<a>>", :light) == "so x a— a b"
+  expect printed("so [x a b + x [a + a] b]", :light, "filler 1:20 <<a>>") == "so x a— a b"
 }
 
 test "a word that a filler brings back replaces nothing, and parts a repetition" {
@@ -282,16 +278,19 @@ test "a word that a filler brings back replaces nothing, and parts a repetition"
     == [(1, :not_replaced)]
 
   (text, decisions) = ("so a- [a- + a- alike]", "drop 1:4 <<a- a- a->>\nfiller 1:16 <<alike>>")
-  expect printed(text, decisions, :light) == "so a- a- a- alike"
-  expect printed(text, decisions) == "so a- a-"
+  expect printed(text, :light, decisions) == "so a- a- a- alike"
+  expect printed(text, :fluent, decisions) == "so a- a-"
 }
 
 test "a stop inside a filler stays, if the next word has a capital" {
-  expect printed("ANN: We did not, you know. Like, many did.", "filler 1:18 <<you know. Like>>")
-    == "ANN: We did not. Many did."
+  expect printed(
+    "ANN: We did not, you know. Like, many did.",
+    :fluent,
+    "filler 1:18 <<you know. Like>>",
+  ) == "ANN: We did not. Many did."
 }
 
 test "a filler that's named between two numbers leaves no range" {
-  expect printed("BOB: It was 1952—I mean, 1953.", "filler 1:18 <<I mean>>")
+  expect printed("BOB: It was 1952—I mean, 1953.", :fluent, "filler 1:18 <<I mean>>")
     == "BOB: It was 1952— 1953."
 }

@@ -1,10 +1,6 @@
 import unicode
+import ./helpers { fluent, light, printed, verbatim_of }
 import ./marks
-
-fn printed(text: Str, level: Level) -> Text { make(marks.read(text), level).text.trim_suffix("\n") }
-fn verbatim_of(text: Str) -> Text { printed(text, :verbatim) }
-fn light(text: Str) -> Text { printed(text, :light) }
-fn fluent(text: Str) -> Text { printed(text, :fluent) }
 
 test "a transcript with no marks is printed as it was written" {
   text = each(

@@ -2,6 +2,7 @@
 import unicode
 import ./doublings { Doublings }
 import ./edition
+import ./helpers { fluent }
 import ./marks
 import ./paragraphs
 import ./removal { Level }
@@ -165,16 +166,14 @@ test "every remark is in every edition, once and in order" (drawn: List<Turn>) {
   }
 }
 
-fn fluent(text: Str) -> Text { edition.make(marks.read(text), :fluent).text }
-
 test "one speaker's repair is nobody else's" (owner: Turn, other: Turn, owner_again: Turn) {
   if other.speaker.person == owner.speaker.person { return }
   (first, second) = (owner.label(), other.label())
   third = Turn { ..owner_again, speaker: owner.speaker }.label()
   expect fluent("{first} In [May\n{second} When?\n{third} + June].")
-    == "{first} In—\n{second} When?\n{third} June.\n"
+    == "{first} In—\n{second} When?\n{third} June."
   expect fluent("{first} In [May +\n{second} June?\n{third} ] Yes.")
-    == "{first} In May—\n{second} June?\n{third} Yes.\n"
+    == "{first} In May—\n{second} June?\n{third} Yes."
   expect fluent("{first} In [May +\n{second} June].") fails marks.BadMark {
     problem: :stray_bracket,
     ..,

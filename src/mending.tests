@@ -1,10 +1,5 @@
 import unicode
-import ./edition
-import ./marks
-
-fn fluent(text: Str) -> Text {
-  edition.make(marks.read(text), :fluent).text.trim_suffix("\n")
-}
+import ./helpers { fluent, light }
 
 test "a stop after a filler moves to the word before it" {
   expect fluent(`It was cold, {you know}. We left.`) == "It was cold. We left."
@@ -242,8 +237,7 @@ test "an escaped colon gains no comma" {
 }
 
 test "an escaped colon gains no stop" {
-  expect edition.make(marks.read(`BOB: Mother said\: {um}. Go.`), :light).text
-    == "BOB: Mother said: Go.\n"
+  expect light(`BOB: Mother said\: {um}. Go.`) == "BOB: Mother said: Go."
 }
 
 test "an escaped colon gains no other pause, whatever goes after it" {

@@ -1,12 +1,6 @@
 // Checks that tidying leaves each sentence ending just where the speaker ended it.
-import ./decisions
-import ./edition
-import ./marks
+import ./helpers { printed }
 import ./removal { Level }
-
-fn printed(text: Str, level: Level, decided: Str = "") -> Text {
-  edition.make(decisions.apply(marks.read(text), decided), level).text.trim_suffix("\n")
-}
 
 // Each word that goes is between < and >.
 table Start | written: Str {
