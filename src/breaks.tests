@@ -1,7 +1,40 @@
 // Checks that abandoned words never read as finished, nor a corrected number as a range.
 import unicode
-import ./helpers { printed }
+import ./helpers { fluent, light, printed, verbatim_of }
 import ./removal { Level }
+
+test "the verbatim edition shows each break with a dash" {
+  expect verbatim_of(`[[I + I] was + {um,} we were] late.`) == "I— I was— um, we were late."
+  expect verbatim_of(`in [1952+1953]`) == "in 1952— 1953"
+  expect verbatim_of(`[I [coughs] + I]`) == "I— [coughs] I"
+  expect verbatim_of("A: in [May\nB: Mm\nA: + June]") == "A: in May—\nB: Mm\nA: June"
+  expect verbatim_of(`I [was +`) == "I was—"
+}
+
+test "a break that's already shown needs no dash" {
+  expect verbatim_of(`[I, + I] [wen- + went] [home— + out]`) == "I, I wen- went home— out"
+}
+
+test "the light edition shows the breaks that it keeps" {
+  expect light(`[[I + I] was {um} + we were] late`) == "I was— we were late"
+}
+
+test "a sentence that's interrupted in a repair ends with a dash" {
+  expect fluent("A: We left in [May\nB: When?\nA: + June].") == "A: We left in—\nB: When?\nA: June."
+  expect fluent("A: Yes. [We +\nB: When?\nA: We] left.") == "A: Yes.\nB: When?\nA: We left."
+}
+
+test "a break is shown whatever punctuation is near it" {
+  expect fluent(`"Yes, [it was + {um}]." He left.`) == `"Yes, it was—" He left.`
+  expect fluent(`I saw [the, {um,} + a-] one`) == "I saw the— a- one"
+  expect fluent(`Ask [Mr. + Mrs. Jones`) == "Ask Mr.— Mrs. Jones"
+}
+
+test "the stop of a filler after a + doesn't finish the abandoned words" {
+  expect light(`[He hit me— + {um.} He shouted at me].`) == "He hit me— He shouted at me."
+  expect light(`[She left, + {um.} {Er,} Mary stayed].`) == "She left— Mary stayed."
+  expect printed(`[He hit me— + {um}].`, each(Level.light, Level.fluent)) == "He hit me—"
+}
 
 // How the abandoned words end in the transcript, and in an edition.
 table Break  | written: Str | shown: Str {
@@ -77,6 +110,20 @@ test "a stop still moves from before the +, or onto the replacement" {
   expect printed(`[He hit me, + Tom did {um}].`, :light) == "He hit me, Tom did."
 }
 
+test "a corrected number doesn't become a range" {
+  level = each(Level.light, Level.fluent)
+  expect printed(`It was 1952—{um,} 1953, and we were five—{um,} six.`, level)
+    == "It was 1952— 1953, and we were five— six."
+  expect printed(`It was cold—{um,} wet in {uh} 1947–48.`, level) == "It was cold—wet in 1947–48."
+  expect light("ANN: I was there [1952— +\nBOB: \{Mm.\}\nANN: 1953].")
+    == "ANN: I was there 1952— 1953."
+  expect light(`It was [1952—{um,} + 1953].`) == "It was 1952— 1953."
+}
+
+test "a range whose end is corrected is parted too" {
+  expect printed("ANN: It was 1952–[1953 + 1954].", :fluent) == "ANN: It was 1952– 1954."
+}
+
 // What comes before a number, whose place is marked by an N.
 table Lead    | written: Str {
   nothing     | "N"
@@ -147,10 +194,6 @@ test "a number is one in words too, and no other word needs the space" {
   expect printed("so for—\{um,\} {number}—\{um,\} so", :light) == "so for—{number}—so"
 }
 
-test "a range whose end is corrected is parted too" {
-  expect printed("ANN: It was 1952–[1953 + 1954].", :fluent) == "ANN: It was 1952– 1954."
-}
-
 test "a word may be a number for a range, though not for a comma" {
   expect printed(`We sold, {um,} tuppenny buns in WWI—{um,} WWII.`, :fluent)
     == "We sold tuppenny buns in WWI— WWII."
@@ -159,4 +202,9 @@ test "a word may be a number for a range, though not for a comma" {
 test "a drop or a keep leaves no range" {
   expect printed("in 1952—um 1953", :light, "drop 1:9 <<um>>") == "in 1952— 1953"
   expect printed("in [1950–1951 + 1952]", :fluent, "keep 1:5 <<1950>>") == "in 1950– 1952"
+}
+
+test "a filler that's named between two numbers leaves no range" {
+  expect printed("BOB: It was 1952—I mean, 1953.", :fluent, "filler 1:18 <<I mean>>")
+    == "BOB: It was 1952— 1953."
 }

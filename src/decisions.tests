@@ -281,16 +281,3 @@ test "a word that a filler brings back replaces nothing, and parts a repetition"
   expect printed(text, :light, decisions) == "so a- a- a- alike"
   expect printed(text, :fluent, decisions) == "so a- a-"
 }
-
-test "a stop inside a filler stays, if the next word has a capital" {
-  expect printed(
-    "ANN: We did not, you know. Like, many did.",
-    :fluent,
-    "filler 1:18 <<you know. Like>>",
-  ) == "ANN: We did not. Many did."
-}
-
-test "a filler that's named between two numbers leaves no range" {
-  expect printed("BOB: It was 1952—I mean, 1953.", :fluent, "filler 1:18 <<I mean>>")
-    == "BOB: It was 1952— 1953."
-}

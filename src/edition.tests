@@ -34,22 +34,6 @@ test "a note can hold an escaped mark" {
   expect verbatim_of("I left [tape\nends\\: noise].") == "I left [tape\nends: noise]."
 }
 
-test "the verbatim edition shows each break with a dash" {
-  expect verbatim_of(`[[I + I] was + {um,} we were] late.`) == "I— I was— um, we were late."
-  expect verbatim_of(`in [1952+1953]`) == "in 1952— 1953"
-  expect verbatim_of(`[I [coughs] + I]`) == "I— [coughs] I"
-  expect verbatim_of("A: in [May\nB: Mm\nA: + June]") == "A: in May—\nB: Mm\nA: June"
-  expect verbatim_of(`I [was +`) == "I was—"
-}
-
-test "a break that's already shown needs no dash" {
-  expect verbatim_of(`[I, + I] [wen- + went] [home— + out]`) == "I, I wen- went home— out"
-}
-
-test "the light edition shows the breaks that it keeps" {
-  expect light(`[[I + I] was {um} + we were] late`) == "I was— we were late"
-}
-
 test "a gap is closed up, and lines stay as they were" {
   expect fluent(`un[happy+kind]`) == "un kind"
   expect fluent(`home—[we + we] left`) == "home—we left"
@@ -179,20 +163,4 @@ test "a number is printed as written, whatever is beside it" (wrong: Number, rig
   // A number in round brackets is no replacement.
   unreplaced: List<Text> = if open == "(" { [first] } else { [] }
   expect bare_words(fluent(text)) == ["At"] + unreplaced + [second, "or", "so"]
-}
-
-test "the stop of a filler after a + doesn't finish the abandoned words" {
-  expect light(`[He hit me— + {um.} He shouted at me].`) == "He hit me— He shouted at me."
-  expect light(`[She left, + {um.} {Er,} Mary stayed].`) == "She left— Mary stayed."
-  expect printed(`[He hit me— + {um}].`, each(Level.light, Level.fluent)) == "He hit me—"
-}
-
-test "a corrected number doesn't become a range" {
-  level = each(Level.light, Level.fluent)
-  expect printed(`It was 1952—{um,} 1953, and we were five—{um,} six.`, level)
-    == "It was 1952— 1953, and we were five— six."
-  expect printed(`It was cold—{um,} wet in {uh} 1947–48.`, level) == "It was cold—wet in 1947–48."
-  expect light("ANN: I was there [1952— +\nBOB: \{Mm.\}\nANN: 1953].")
-    == "ANN: I was there 1952— 1953."
-  expect light(`It was [1952—{um,} + 1953].`) == "It was 1952— 1953."
 }

@@ -1,37 +1,6 @@
+// Checks commas, quotes and capitals. Stops are in sentences.tests, and dashes in breaks.tests.
 import unicode
-import ./helpers { fluent, light }
-
-test "a stop after a filler moves to the word before it" {
-  expect fluent(`It was cold, {you know}. We left.`) == "It was cold. We left."
-  expect fluent(`It was cold {you know.} We left.`) == "It was cold. We left."
-  expect fluent(`Was it cold—{um}?`) == "Was it cold?"
-  expect fluent(`It was cold, {um,} {like}; we left.`) == "It was cold; we left."
-  expect fluent(`It was cold {you know;} we left.`) == "It was cold; we left."
-  expect fluent(`It was "cold," {you know}.`) == `It was "cold."`
-  expect fluent(`It was cold [laughs], {um}.`) == "It was cold [laughs]."
-}
-
-test "a stop is never doubled" {
-  expect fluent(`It was cold. {Um}. We left! {Um.}`) == "It was cold. We left!"
-  expect fluent(`In the U.S., {you know}.`) == "In the U.S."
-  expect fluent(`In the U.S., {um}?`) == "In the U.S.?"
-}
-
-test "a filler's own question or exclamation isn't the sentence's" {
-  expect fluent(`It was cold, {you know?} We left.`) == "It was cold. We left."
-  expect fluent(`It was {oh!} huge and {oh!} I ran.`) == "It was huge and I ran."
-  expect fluent(`It was {um...} huge.`) == "It was huge."
-}
-
-test "abandoned words take their punctuation with them" {
-  expect fluent(`We left in [May. + {No, sorry.} June.]`) == "We left in June."
-  expect fluent(`We left {um.} [It + It] rained.`) == "We left. It rained."
-}
-
-test "a sentence that's interrupted in a repair ends with a dash" {
-  expect fluent("A: We left in [May\nB: When?\nA: + June].") == "A: We left in—\nB: When?\nA: June."
-  expect fluent("A: Yes. [We +\nB: When?\nA: We] left.") == "A: Yes.\nB: When?\nA: We left."
-}
+import ./helpers { fluent }
 
 test "commas that only set off a filler go with it" {
   expect fluent(`I was, {um,} going.`) == "I was going."
@@ -53,6 +22,16 @@ test "a comma that the sentence needs stays" {
   expect fluent(`We sold bread, {um,} six loaves.`) == "We sold bread, six loaves."
   expect fluent(`At last, {um} spring came.`) == "At last, spring came."
   expect fluent(`At last, [we, + spring] came.`) == "At last, spring came."
+}
+
+test "what's a number only for listing keeps no comma" {
+  word = each("f-fif-", "sixp—", "tuppenny", "thirdly")
+  expect fluent("It cost, \{um,\} {word} lots") == "It cost {word} lots"
+}
+
+test "no comma is left dangling" {
+  expect fluent(`The end, {you know}`) == "The end"
+  expect fluent(`Yes. [laughs] {Um}, we left.`) == "Yes. [laughs] We left."
 }
 
 test "a pause outside a filler's braces is the sentence's own" {
@@ -108,6 +87,8 @@ test "a word that now begins a sentence gets a capital" {
   expect fluent("A: Yes. [We\nB: Who?\nA: + we] left.") == "A: Yes.\nB: Who?\nA: We left."
 }
 
+expect fluent(`"Yes." {um} that was it.`) == `"Yes." That was it.`
+
 test "a word in mid-sentence gets no capital" {
   expect fluent(`Then [I + we] left at 5 p.m. {um} on foot.`) == "Then we left at 5 p.m. on foot."
   expect fluent(`"Why?" {um} she said... {uh} twice.`) == `"Why?" she said... twice.`
@@ -124,12 +105,6 @@ test "a name keeps its capitals" {
   expect fluent(`So [we + I] saw [her + Mary] in [Leeds + The Hague].`)
     == "So I saw Mary in The Hague."
   expect fluent(`{Um,} eBay had [the + IT] and vitamin [B + A].`) == "eBay had IT and vitamin A."
-}
-
-test "a break is shown whatever punctuation is near it" {
-  expect fluent(`"Yes, [it was + {um}]." He left.`) == `"Yes, it was—" He left.`
-  expect fluent(`I saw [the, {um,} + a-] one`) == "I saw the— a- one"
-  expect fluent(`Ask [Mr. + Mrs. Jones`) == "Ask Mr.— Mrs. Jones"
 }
 
 test "an ending stays on the word that was repaired" {
@@ -149,18 +124,6 @@ test "a number keeps its own point and sign" {
   expect fluent(`It was [–5 + 5] degrees.`) == "It was 5 degrees."
   expect fluent(`It was [5 + –5] degrees.`) == "It was –5 degrees."
 }
-
-test "what's a number only for listing keeps no comma" {
-  word = each("f-fif-", "sixp—", "tuppenny", "thirdly")
-  expect fluent("It cost, \{um,\} {word} lots") == "It cost {word} lots"
-}
-
-test "no comma is left dangling" {
-  expect fluent(`The end, {you know}`) == "The end"
-  expect fluent(`Yes. [laughs] {Um}, we left.`) == "Yes. [laughs] We left."
-}
-
-expect fluent(`"Yes." {um} that was it.`) == `"Yes." That was it.`
 
 table Pair | open: Str | close: Str {
   straight | "\""      | "\""
@@ -215,40 +178,4 @@ test "quotes and parentheses that were in pairs stay so, whatever is removed" (s
   }
 
   expect awaited.is_empty()
-}
-
-test "a stop between two fillers stays, if the second has a capital" {
-  expect fluent(`I said no {um.} {Er,} one man signed.`) == "I said no. One man signed."
-  expect fluent(`It was cold, {you know.} {Um,} we had no shoes.`)
-    == "It was cold. We had no shoes."
-  expect fluent(`We went to {um.} {er,} the shop.`) == "We went to the shop."
-  expect fluent(`We went to the {um.} {Er,} shop.`) == "We went to the shop."
-  expect fluent(`It was cold {um.} {er,} We left.`) == "It was cold. We left."
-}
-
-test "a filler's stop goes with it if only notes come before it in its sentence" {
-  expect fluent(`BOB: [nods] {Mm.}`) == "BOB: [nods]"
-  expect fluent(`I went. [laughs] {Um.} It was far [sighs] {um.} We walked.`)
-    == "I went. [laughs] It was far [sighs]. We walked."
-}
-
-test "an escaped colon gains no comma" {
-  expect fluent(`Mother said\: {um}, go.`) == "Mother said: go."
-}
-
-test "an escaped colon gains no stop" {
-  expect light(`BOB: Mother said\: {um}. Go.`) == "BOB: Mother said: Go."
-}
-
-test "an escaped colon gains no other pause, whatever goes after it" {
-  pause = each("", ",", ".", ";", ":", "—", " –", "...")
-  gone = each("\{um\}{pause}", "\{um{pause}\}", "\{uh,\} \{um\}{pause}")
-  rest = each("", " Tom left.", " [we + Tom] left.", "\nB: What?")
-  expect fluent("A: She said\\: {gone}{rest}") == "A: She said:{rest.replace("[we + Tom]", "Tom")}"
-}
-
-test "nor does it where its sentence is interrupted, but a question stays one" {
-  expect fluent("A: She said\\: [we\nB: Who?\nA: + Tom] left.")
-    == "A: She said:\nB: Who?\nA: Tom left."
-  expect fluent(`Did she say\: {um}?`) == "Did she say:?"
 }
