@@ -1,5 +1,7 @@
 // Checks that timestamps change nothing but the labels, however they're written.
 import unicode
+import server/scenarios { CommandResult, run_command, write_file }
+import ./commands { review_of, with_tool }
 import ./doublings { Doublings }
 import ./edition
 import ./helpers { fluent }
@@ -178,4 +180,68 @@ test "one speaker's repair is nobody else's" (owner: Turn, other: Turn, owner_ag
     problem: :stray_bracket,
     ..,
   }
+}
+
+const raid =
+  "00:12:01 ANN: We left in [May\n00:12:04 BOB: Before the raid?\n00:12:06 ANN: + June].\n"
+
+test "a repair spares an interruption whose label has a timestamp" with scenarios {
+  with_tool(() => {
+    expect run_command("fluent", input: raid) == CommandResult {
+      stdout: "00:12:01 ANN: We left in—\n00:12:04 BOB: Before the raid?\n00:12:06 ANN: June.\n",
+    }
+
+    bracketed = "(00:12:01) ANN: We left in [May\n(00:12:04) BOB: Before the raid?\n"
+      + "(00:12:06) ANN: + June].\n"
+    expect run_command("verbatim", input: bracketed) == CommandResult {
+      stdout: "(00:12:01) ANN: We left in May—\n(00:12:04) BOB: Before the raid?\n"
+        + "(00:12:06) ANN: June.\n",
+    }
+
+    mixed = "ANN 0:12:01: [She wove\n00:12:04.5 Dr. Mary Ann Smith: At the same mill?\n"
+      + "(12:06) Ann: + she spun] cotton.\n"
+    expect run_command("fluent", input: mixed) == CommandResult {
+      stdout: "00:12:04.5 Dr. Mary Ann Smith: At the same mill?\n(12:06) Ann: She spun cotton.\n",
+    }
+  })
+}
+
+test "an interruption whose label has a timestamp can't complete a repair" with scenarios {
+  with_tool(() => {
+    unfinished = "00:12:01 ANN: I [went to Leeds +\n00:12:04 BOB: Where?\n00:12:06 ANN: \{um\}].\n"
+    expect run_command("fluent", input: unfinished) == CommandResult {
+      stdout: "00:12:01 ANN: I went to Leeds—\n00:12:04 BOB: Where?\n",
+      stderr: "review: 3:16: the fluent edition drops an answer: <<um.>>\n"
+        + "review: 1:17: this repair has no replacement, so it removes nothing\n",
+    }
+
+    closed_by_bob = "00:12:01 ANN: [He said +\n00:12:04 BOB: she said] yes.\n"
+    expect run_command("fluent", input: closed_by_bob) == CommandResult {
+      exit_code: 1,
+      stderr: "cleanread: stdin:2:23: this ] closes no repair of this speaker's\n",
+    }
+  })
+}
+
+test "a timestamp goes with its label, and isn't a removed number" with scenarios {
+  with_tool(() => {
+    input = "12:01 ANN: \{Um,\} I was born in Leeds.\n12:03 BOB: \{Mm.\}\n"
+      + "12:05 ANN: [We + we] left in May.\n"
+    expect run_command("light", input: input)
+      == CommandResult { stdout: "12:01 ANN: I was born in Leeds.\n12:05 ANN: We left in May.\n" }
+
+    write_file("t.txt", raid)
+    expect run_command("review t.txt") == CommandResult { stdout: review_of() }
+  })
+}
+
+test "a time with no name and colon after it is speech, and not a timestamp" with scenarios {
+  with_tool(() => {
+    input = "00:12:01 ANN: The siren went [at\n10:30 or so + at midnight].\n"
+    expect run_command("fluent", input: input) == CommandResult {
+      stdout: "00:12:01 ANN: The siren went\nat midnight.\n",
+      stderr: "review: 1:31: the fluent edition drops a number: "
+        + "The siren went <<at 10:30 or so>> at midnight.\n",
+    }
+  })
 }

@@ -1,3 +1,5 @@
+import server/scenarios { CommandResult, run_command }
+import ./commands { review_of, with_tool }
 import ./marks
 import ./paragraphs { Place }
 import ./report
@@ -194,6 +196,30 @@ test "an old coin is listed with any ending, whole or cut off" {
 }
 
 test "either world war is listed" { expect_listed(one_of("WWI WWII WWI's WWII-era"), "number") }
+
+test "a dialect's negatives, old coins, the wars and \"thirdly\" are listed" with scenarios {
+  with_tool(() => {
+    input = "ANN: [Naebody + Somebody] had a [tuppenny + large] loaf in [WWII + Korea].\n"
+      + "BOB: Did you sign?\nANN: \{Unh-uh.\} My brother did.\n"
+    listed = review_of(risky: [
+      "1:7: the fluent edition drops a negative: <<Naebody>> Somebody had a tuppenny large",
+      "1:34: the fluent edition drops a number: Naebody Somebody had a <<tuppenny>> large loaf in WWII Korea.",
+      "1:61: the fluent edition drops a number: a tuppenny large loaf in <<WWII>> Korea.",
+      "3:7: the fluent edition drops a negative: <<Unh-uh.>> My brother did.",
+    ])
+    expect run_command("review", input: input) == CommandResult { stdout: listed }
+
+    more_input = "ANN: We had [naething + a bit].\nBOB: And [thirdly + lastly] the pay.\n"
+      + "ANN: A [ha'penny + coin].\nBOB: A [thruppenny + small] bit.\n"
+    more_listed = review_of(risky: [
+      "1:14: the fluent edition drops a negative: We had <<naething>> a bit.",
+      "2:11: the fluent edition drops a number: And <<thirdly>> lastly the pay.",
+      "3:9: the fluent edition drops a number: A <<ha'penny>> coin.",
+      "4:9: the fluent edition drops a number: A <<thruppenny>> small bit.",
+    ])
+    expect run_command("review", input: more_input) == CommandResult { stdout: more_listed }
+  })
+}
 
 test "what only looks like one of those isn't listed" {
   word = one_of("unh-huh monthly earthly singly lastly happen hap- ha' penny www")

@@ -1,5 +1,7 @@
 // Checks that a transcript is refused just if it has an unclear line, on lines that are drawn with
 // colons of every kind on either side of every mark.
+import server/scenarios { CommandResult, read_file, run_command, write_file }
+import ./commands { with_tool }
 import ./marks
 import ./paragraphs { Place }
 
@@ -119,4 +121,23 @@ test "any two pieces make a line that's refused just if it's unclear" {
       }
     }
   }
+}
+
+test "a turn whose label is missed inside a repair stops every command" with scenarios {
+  with_tool(() => {
+    write_file("t.txt", "ANN: We left in [May\nvan Dyke: Before the raid?\nANN: + June].\n")
+    for command in ["verbatim", "light", "fluent", "review", "write --out out"] {
+      expect run_command("{command} t.txt") == CommandResult {
+        exit_code: 1,
+        stderr: "cleanread: t.txt:2:9: this line is inside a repair, and may be someone else's "
+          + "(write a label, or \\: for speech)\n",
+      }
+    }
+
+    expect read_file("out/t.review.txt") is none
+
+    timed =
+      run_command("review", input: "ANN: We left in [May +\n0:04,500 BOB:When?\nANN: June].\n")
+    expect timed.exit_code == 1 and timed.stdout == "" and timed.stderr.contains("stdin:2:13: ")
+  })
 }
