@@ -144,8 +144,10 @@ fn space_before_first(word: Word, paragraph: Paragraph) -> Spacing {
   if paragraph.label is none or is_empty { :joined } else { word.style.spacing.widest(:space) }
 }
 
+// allow(slow-guard): It reads only the few characters of punctuation that are being printed.
 fn add_word(edit output: Text, spacing: Spacing, word: Word) {
-  // Mending works on punctuation, and mustn't slip a word in among it.
+  // Mending works on punctuation, and mustn't slip a word in among it. Nothing is proved about
+  // mending, so this is meant to be checked on every word.
   require word.style.is_only_punctuation()
   claim letters.of(output)
     == letters.of(old output) + letters.of(capitals.apply(word.style.initial, word.text))
