@@ -8,6 +8,29 @@ fn run_decided(command: Str, text: Str, decided: Str) -> CommandResult {
   run_command("{command} t.txt --decisions d.txt")
 }
 
+const mill: [u8] = embed "../examples/mill.txt"
+const mill_decisions: [u8] = embed "../examples/mill-decisions.txt"
+
+test "the example in README.md runs as shown" with scenarios {
+  with_tool(() => {
+    write_file("mill.txt", mill)
+    write_file("d.txt", mill_decisions)
+    expect run_command("write mill.txt --decisions d.txt --out editions") == CommandResult {}
+    expect read_file("editions/mill.fluent.txt") == """
+      INTERVIEWER: When did you start at the mill?
+      ANN: I started in 1952, sorry, 1953. It was cold.
+      We hardly had shoes. Mother had had the same job.
+      INTERVIEWER: At the same mill?
+      ANN: She spun cotton there for years.
+
+      """
+    expect read_file("editions/mill.review.txt") == review_of(risky: [
+      "2:77: the fluent edition drops a negative: "
+        + "1953. It was, uh, cold, <<you know. We we didn't>> we hardly had shoes. Mother",
+    ])
+  })
+}
+
 test "kept words stay in an edition" with scenarios {
   with_tool(() => {
     write_file(
