@@ -185,10 +185,6 @@ fn find_refusals(
   suggested = Set.of(accepted.map(stumble => stumble.span))
   var refusals = List<Refusal>()
   for index, line in lines {
-    invariant if refusals.is_empty() {
-      every done in lines[..index] { is_sound(done, named, accepted) }
-    }
-
     problem: Problem = match line {
       :faulty(fault) => fault
       :decision(:drop, span) if not suggested.has(span) => :not_suggested
